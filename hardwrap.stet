@@ -1,0 +1,3 @@
+// Rejoins text that was broken at a fixed width into paragraphs.
+
+pub module
