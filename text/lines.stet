@@ -1,0 +1,55 @@
+// Splits a text into lines, and measures them in columns.
+
+import unicode
+
+const tab_stop = 8
+const padding = ascii_set(" \t")
+const line_endings = ascii_set("\r\n")
+
+// The body is the line without its ending, or the spaces and tabs on either side.
+pub data Line {
+  body: Str,
+  start: Size,  // The byte offset of the body in the text.
+  indent: Int,  // The column where the body starts.
+  width: Int,   // The column where the body ends.
+}
+
+// Lines end at LF, CR LF or a lone CR. What follows the last ending is a line too, even if it's
+// empty, so that each break lies between two lines.
+pub fn split(text: Str) -> List<Line> {
+  var lines = List<Line>(), at = 0
+  loop {
+    start = text.bytes.skip(at, padding)
+    stop = start + (text.bytes[start..].find_in(line_endings) else text.size - start)
+    body = text[start..stop].trim_end_chars(padding)
+    indent = column_after(0, text[at..start])
+    lines.push(Line { body, start, indent, width: column_after(indent, body) })
+    if stop == text.size { return lines }
+    at = if text[stop] == '\r' and text.get(stop + 1) == '\n' { stop + 2 } else { stop + 1 }
+  }
+}
+
+// The column that is reached by printing a piece of a line from the given column.
+pub fn column_after(start: Int, piece: Str) -> Int {
+  var column = start, is_first = true
+  for part in piece.split('\t') {
+    if not is_first { column += tab_stop - column % tab_stop }
+    column += unicode.display_width(part)
+    is_first = false
+  }
+
+  column
+}
+
+// The byte offset just past the body.
+pub fn Line.end(self) -> Int { @start + @body.size }
+
+pub fn Line.is_blank(self) -> Bool { unicode.trim(@body).is_empty() }
+
+pub fn Line.first_word(self) -> Str { @body.cut_in(padding).0 }
+
+pub fn Line.last_word(self) -> Str {
+  unicode.split_suffix_where(@body, c => c is not ' ' | '\t').1
+}
+
+pub fn Line.is_one_word(self) -> Bool { @first_word().size == @body.size }

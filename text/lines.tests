@@ -1,0 +1,21 @@
+fn bodies(text: Str) -> List<Str> { split(text).map(line => line.body) }
+
+test "lines end at LF, CR LF or CR" {
+  expect bodies("a\nb\r\nc\rd") == ["a", "b", "c", "d"]
+  expect bodies("a\n\r\n") == ["a", "", ""]
+  expect bodies("") == [""]
+}
+
+test "a line's body leaves out the padding around it" {
+  line = split("x\n  one two \t\ny")[1]
+  expect line == Line { body: "one two", start: 4, indent: 2, width: 9 }
+  expect line.first_word() == "one" and line.last_word() == "two"
+}
+
+test "widths are in columns, and not in bytes" {
+  expect split("café\ncafe\u{301}\n日本\n\tab\tc").map(line => line.width) == [4, 4, 4, 17]
+}
+
+test "a line of any kind of space is blank" {
+  expect split(each("", " \t", "\u{a0}", "\u{c}"))[0].is_blank()
+}
