@@ -1,0 +1,45 @@
+// Says what part each line plays on the page.
+
+import unicode
+import /text/lines { Line }
+import ./lists
+
+// A fixed line is never joined to either of its neighbors.
+pub type Role = blank | prose | item | fixed
+
+// Whether a line in the first role could have been wrapped onto a line in the second.
+pub table can_flow(line: Role, next: Role) -> Bool {
+  :prose or :item | :prose => true
+  _               | _      => false
+}
+
+pub fn assign(lines: [Line]) -> List<Role> {
+  var roles = List<Role>()
+  for block in lines.chunks_by(line => line.is_blank()) {
+    // One field by itself is more likely a sentence that has a colon in it.
+    has_fields = block.count(lists.starts_field) > 1
+    for line in block { roles.push(role_of(line, has_fields)) }
+  }
+
+  roles
+}
+
+fn role_of(line: Line, has_fields: Bool) -> Role {
+  if line.is_blank() { return :blank }
+  if has_margin_mark(line) or is_rule(line) or has_page_break(line) { return :fixed }
+  if lists.starts_item(line) or (has_fields and lists.starts_field(line)) { :item } else { :prose }
+}
+
+// Joining a quoted line, a heading or a comment would leave its mark in the middle of a line.
+fn has_margin_mark(line: Line) -> Bool {
+  mark = line.first_word()
+  mark.starts_with(">") or mark is "|" | "//" or mark.bytes.all(byte => byte == '#')
+}
+
+// Such as an underline, the "--" above a signature, or "-----Original Message-----".
+fn is_rule(line: Line) -> Bool {
+  words = unicode.trim_where(line.body, c => not unicode.is_letter(c) and not unicode.is_digit(c))
+  words.is_empty() or ["---", "===", "```"].any(rule => line.body.starts_with(rule))
+}
+
+fn has_page_break(line: Line) -> Bool { line.body.has('\u{c}') }

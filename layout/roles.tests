@@ -1,0 +1,24 @@
+import /text/lines
+
+fn roles_of(text: Str) -> List<Role> { assign(lines.split(text)) }
+
+test "bullets, numbers and letters start items" {
+  marker =
+    each("-", "*", "+", "•", "—", "1.", "12)", "(3)", "[4]", "a.", "(B)", "iv.", "2.1", "2.1.")
+  expect roles_of("{each("", "  ")}{marker}{each(" ", "\t")}Apples") == [:item]
+}
+
+test "prose that starts a little like an item is still prose" {
+  line = each("1984. Then", "-5 degrees", "2.1 million", "*very* good", "e.g. this", "(see below)")
+  expect roles_of(line) == [:prose]
+}
+
+test "quotes, headings, rules and page breaks are fixed" {
+  line =
+    each("> quoted", ">>deeper", "## Title", "=====", "-- ", "* * *", "---Reply---", "\u{c}Page")
+  expect roles_of(line) == [:fixed]
+}
+
+test "fields are items only when there are several together" {
+  expect roles_of("From: Ann\nReply-To: Bob\n\nNote: it rained") == [:item, :item, :blank, :prose]
+}

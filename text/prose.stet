@@ -1,0 +1,29 @@
+// What the capitals and punctuation at the ends of a piece of text suggest about it.
+
+import unicode
+
+pub fn first_char(text: Str) -> Char? {
+  var rest = text
+  rest.next_char()
+}
+
+pub fn last_char(text: Str) -> Char? {
+  var rest = text
+  rest.next_back()
+}
+
+// Quotes, brackets and emphasis, which can stand outside a sentence's capital or its full stop.
+fn is_enclosing(c: Char) -> Bool {
+  c is '"' | '\'' | '‘' | '’' | '“' | '”' | '„' | '«' | '»' | '(' | ')' | '[' | ']' | '*' | '_'
+}
+
+fn opening(text: Str) -> Char? { first_char(unicode.split_prefix_where(text, is_enclosing).1) }
+
+fn closing(text: Str) -> Char? { last_char(unicode.split_suffix_where(text, is_enclosing).0) }
+
+pub fn starts_upper(text: Str) -> Bool { opening(text) is some(c) and unicode.is_upper(c) }
+
+pub fn starts_lower(text: Str) -> Bool { opening(text) is some(c) and unicode.is_lower(c) }
+
+// A colon counts, since a paragraph can end with one.
+pub fn ends_sentence(text: Str) -> Bool { closing(text) is some('.' | '!' | '?' | ':' | '…') }
