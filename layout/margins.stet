@@ -1,0 +1,98 @@
+// Estimates the width that a text was wrapped at, and says what would have fit in it.
+
+import unicode
+import /text/lines { Line }
+import /text/prose
+import ./roles { Role, can_flow }
+
+pub type Width = Int where it >= 1
+
+// Proportional type and edits by hand make full lines differ, by up to this fraction of the width.
+const tolerance_divisor = 6
+
+// Text is seldom wrapped outside these widths, so there it takes a clearer sign.
+const narrowest_usual = 20
+const widest_usual = 132
+
+// A line of this width or more is as good a sign of wrapping as a line can be.
+const convincing_width = 72
+
+// The slack is the room that this text's wrapper tends to leave unused. It's 0 for a mail program,
+// and a few columns for a scanned book.
+pub data Margin { width: Width, slack: Int }
+
+// A break that seems to have been made by wrapping. It's explained by any width from that of its
+// line up to just short of its reach.
+type Sample { width: Int, reach: Int }
+
+// The column where the line would have ended, had the next word been put on it.
+fn reach(line: Line, next: Line) -> Int {
+  line.width + 1 + unicode.display_width(next.first_word())
+}
+
+fn tolerance(width: Int) -> Int { width.ceil_div(tolerance_divisor) }
+
+pub fn Margin.clearly_fits(self, line: Line, next: Line) -> Bool {
+  @width - reach(line, next) >= tolerance(@width)
+}
+
+pub fn Margin.probably_fits(self, line: Line, next: Line) -> Bool {
+  @width - reach(line, next) > @slack
+}
+
+// Whether a wrapper at this width would have broken the line. It can't break one long word.
+pub fn overruns(line: Line, width: Int) -> Bool {
+  line.width - width > tolerance(width) and not line.is_one_word()
+}
+
+// Returns none if no width is given and nothing seems to have been wrapped.
+pub fn measure(lines: [Line], roles: [Role], given: Width?) -> Margin? {
+  found = samples(lines, roles)
+  width = try (given else best_width(found))
+  Margin { width, slack: slack(found, width) }
+}
+
+fn samples(lines: [Line], roles: [Role]) -> List<Sample> {
+  var found = List<Sample>()
+  for index in 1..lines.size {
+    line = lines[index - 1]
+    next = lines[index]
+    if can_flow(roles[index - 1], roles[index]) and seems_wrapped(line, next) {
+      found.push(Sample { width: line.width, reach: reach(line, next) })
+    }
+  }
+
+  found
+}
+
+fn seems_wrapped(line: Line, next: Line) -> Bool {
+  if line.width < narrowest_usual or line.is_one_word() { return false }
+  if prose.ends_sentence(line.body) or overruns(next, reach(line, next)) { return false }
+  line.width <= widest_usual or prose.starts_lower(next.body)
+}
+
+// Each sample votes for the widths that explain it, and against those that it overruns. Short lines
+// count for less, since they're often addresses, titles or unmarked lists. The narrowest wins a
+// tie.
+fn best_width(found: [Sample]) -> Width? {
+  widest = try found.map(sample => sample.width).max()
+  var votes = List.filled(widest + 1, 0)
+  for sample in found {
+    weight = 1 + sample.width.clamp(narrowest_usual, convincing_width) - narrowest_usual
+    for width in 0..min(sample.reach, votes.size) {
+      if width >= sample.width {
+        votes[width] += weight
+      } else if sample.width - width > tolerance(width) {
+        votes[width] -= weight
+      }
+    }
+  }
+
+  Width.of(try votes.find(try votes.max()))
+}
+
+// The room left over at all but the loosest twentieth of the wrapped lines.
+fn slack(found: [Sample], width: Width) -> Int {
+  spares = found.map(sample => width - sample.reach).filter(spare => spare < tolerance(width))
+  if spares.is_empty() { 0 } else { max(spares.sorted()[spares.size * 19 / 20], 0) }
+}

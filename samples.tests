@@ -1,0 +1,25 @@
+// Text and a plain wrapper that the tests share.
+
+pub const harbor = "The harbor master kept a ledger of every boat that came in before dawn, and "
+  + "he wrote in it with a pencil because ink would not dry in the fog. Nobody else could read his "
+  + "hand, so when he fell ill in the spring the whole town had to guess who owed what, and it "
+  + "turned out that most of them guessed a good deal higher than he would ever have asked."
+
+// Fills each line with as many words as fit, as a mail program does.
+pub fn wrap(paragraph: Str, width: Int) -> Text {
+  var wrapped = "", column = 0
+  for word in paragraph.words() {
+    if column > 0 and column + 1 + word.char_count() > width {
+      wrapped.add("\n")
+      column = 0
+    } else if column > 0 {
+      wrapped.add(" ")
+      column += 1
+    }
+
+    wrapped.add(word)
+    column += word.char_count()
+  }
+
+  wrapped
+}
