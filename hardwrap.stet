@@ -1,3 +1,44 @@
-// Rejoins text that was broken at a fixed width into paragraphs.
+// Rejoins text that was broken at a fixed width into paragraphs, and keeps a record that undoes it.
 
 pub module
+
+import ./layout/breaks
+import ./layout/margins
+import ./layout/roles
+import ./text/joins
+import ./text/lines
+
+pub type Join = joins.Join
+pub type JoinKind = joins.JoinKind
+pub type BadJoin = joins.BadJoin
+
+// A number of columns, which is at least 1.
+pub type Width = margins.Width
+
+pub data Unwrapped {
+  text: Text,
+  joins: List<Join>,  // These are in the order of the text.
+  width: Width?,      // This is none if no width was given and the text didn't seem to be wrapped.
+}
+
+// Takes out the line breaks that wrapping put in. The width is estimated unless it's given.
+pub fn unwrap(text: Str, width: Width? = none) -> Unwrapped {
+  page = lines.split(text)
+  parts = roles.assign(page)
+  margin = margins.measure(page, parts, width)
+    else return Unwrapped { text, joins: [], width: none }
+  wraps = breaks.find_wraps(page, parts, margin)
+  plan = wraps.map(is_wrap => if is_wrap { some(JoinKind.spaced) } else { none })
+  (joined, record) = joins.apply(text, page, plan)
+  Unwrapped { text: joined, joins: record, width: margin.width }
+}
+
+// The lines of the unwrapped text that aren't blank, with their indents. So each list item, table
+// row and line of verse is a paragraph of its own.
+pub fn Unwrapped.paragraphs(self) -> List<Str> {
+  @text.split_in(lines.line_endings).filter(line => not line.is_blank())
+}
+
+// Gives back the original of an unwrapped text. The joins hold offsets, so the text has to be just
+// as `unwrap` returned it.
+pub fn restore(text: Str, record: [Join]) -> Text fails BadJoin { joins.undo(text, record) }

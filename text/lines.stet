@@ -4,7 +4,7 @@ import unicode
 
 const tab_stop = 8
 const padding = ascii_set(" \t")
-const line_endings = ascii_set("\r\n")
+pub const line_endings = ascii_set("\r\n")
 
 // The body is the line without its ending, or the spaces and tabs on either side.
 pub data Line {
@@ -44,7 +44,7 @@ pub fn column_after(start: Int, piece: Str) -> Int {
 // The byte offset just past the body.
 pub fn Line.end(self) -> Int { @start + @body.size }
 
-pub fn Line.is_blank(self) -> Bool { unicode.trim(@body).is_empty() }
+pub fn Line.is_blank(self) -> Bool { @body.is_blank() }
 
 pub fn Line.first_word(self) -> Str { @body.cut_in(padding).0 }
 

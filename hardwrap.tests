@@ -1,0 +1,127 @@
+import ./samples { harbor, wrap }
+
+// Puts a passage between two wrapped paragraphs, and returns what unwrapping makes of it.
+fn among_prose(passage: Str, width: Int = 50) -> Text {
+  text = unwrap("{wrap(harbor, width)}\n\n{passage}\n\n{wrap(harbor, width)}").text
+  rest = text.strip_prefix("{harbor}\n\n") else panic("the first paragraph wasn't rejoined")
+  rest.strip_suffix("\n\n{harbor}") else panic("the last paragraph wasn't rejoined")
+}
+
+test "paragraphs come back from any width and any line ending" {
+  wrapped = wrap(harbor, each(22..140))
+  ending = each("\n", "\r\n", "\r")
+  found = unwrap("{wrapped}\n\n{wrapped}\n".replace("\n", ending))
+  expect found.text == "{harbor}{ending}{ending}{harbor}{ending}"
+  expect found.paragraphs() == [harbor, harbor]
+  expect found.joins.size == 2 * wrapped.count("\n")
+}
+
+test "two lines are enough to go on" {
+  expect unwrap("The meeting is next week in\nLondon.").text
+    == "The meeting is next week in London."
+}
+
+test "text that wasn't wrapped is left alone" {
+  text = each("", "\n", "eggs\nmilk\nbread", "{harbor}\n{harbor}\n")
+  expect unwrap(text) == Unwrapped { text, joins: [], width: none }
+}
+
+test "a word clearly fits when a sixth of the width would be left over" {
+  text = "one two three four\nfive six"  // "five" would end at column 23.
+  expect unwrap(text, width: 27).text == "one two three four five six"
+  expect unwrap(text, width: each(28, Int.max_value())).text == text
+}
+
+test "a given width can be narrower than any that is estimated" {
+  expect unwrap("to be or\nnot to be", width: 9).text == "to be or not to be"
+}
+
+test "a greeting, an address and a signature keep their lines" {
+  letter = "Dear Ann,\n{wrap(harbor, 72)}\nYours,\nBob Reed\n12 Quay Street\n-- \nbob"
+  expect unwrap(letter).text == "Dear Ann,\n{harbor}\nYours,\nBob Reed\n12 Quay Street\n-- \nbob"
+}
+
+test "a sentence that ends with a little room to spare ends its paragraph" {
+  passage = "The boats had all come in before the storm.\nA week went by."
+  expect among_prose(passage) == passage
+}
+
+test "an indent starts a paragraph, even after a full line" {
+  passage =
+    "  The boats were all tied up along the quay by\nSunday, and nobody went out again until "
+      + "the thaw.\n  Spring came late."
+  expect among_prose(passage) == passage.replace("by\n", "by ")
+}
+
+test "a line that is far too long keeps the breaks on both sides" {
+  passage = "The boats were all tied up along the quay, and\n{harbor}\nthat was that."
+  expect among_prose(passage) == passage
+}
+
+test "each list item keeps its line, and gets its own wrapped lines back" {
+  list = """
+    Before the boats go out, somebody has to do these:
+    1. Check the nets for holes, and mend any that are
+       larger than a hand.
+    2. Fill the water casks from the pump on the quay
+    - and see that the lamps all have oil enough too
+    Then they may go.
+    """
+
+  expect among_prose(list) == list.replace("are\n   larger", "are larger")
+}
+
+test "a mail's header and quotes are left alone" {
+  mail = """
+    From: Ann Reed, on behalf of the harbor committee
+    Subject: What everybody owes for the winter season
+
+    > The boats were all tied up along the quay, and
+    > nobody went out again until the thaw had come on
+    that is so
+    """
+
+  expect among_prose(mail) == mail
+}
+
+// Pieces that make a generated text look enough like a page for its lines to be joined.
+table Piece | text: Str {
+  phrase    | "the boats came in "
+  word      | "harbor"
+  name      | "Éowyn"
+  wide      | "日本語"
+  stop      | "."
+  hyphen    | "-"
+  soft      | "\u{ad}"
+  dash      | "—"
+  split     | "har-\nbor"
+  space     | " "
+  tab       | "\t"
+  lf        | "\n"
+  crlf      | "\r\n"
+  cr        | "\r"
+  bullet    | "\n- "
+  number    | "\n1. "
+}
+
+type SmallWidth = Int where 1 <= it <= 40
+
+fn ink(text: Str) -> List<Char> {
+  text.char_list().filter(c => not c.is_space() and c is not '-' | '\u{ad}')
+}
+
+test "any page is restored, and keeps its ink, blank lines and items" (
+  pieces: [Piece],
+  width: SmallWidth?,
+) {
+  text = pieces.map(piece => piece.text).join("")
+  found = if width is some(columns) { unwrap(text, width: columns) } else { unwrap(text) }
+  expect restore(found.text, found.joins) == text
+  expect ink(found.text) == ink(text)
+  for kept in ["\n\n", "\n- ", "\n1. "] { expect found.text.count(kept) == text.count(kept) }
+}
+
+test "any text at all is restored" (text: Text, width: Width?) {
+  found = unwrap(text, width: width)
+  expect restore(found.text, found.joins) == text
+}

@@ -1,0 +1,63 @@
+// Decides which line breaks were made by wrapping, and which by the author.
+
+import /text/lines { Line }
+import /text/prose
+import ./margins { Margin, overruns }
+import ./roles { Role, can_flow }
+
+// Where a line stands in its paragraph. A list has several items with no blank line between them.
+// An item by itself is treated as the first line of a numbered paragraph.
+type Place = first_line | later_line | lone_item | item_in_list
+
+// Says for each break whether it was made by wrapping.
+pub fn find_wraps(lines: [Line], roles: [Role], margin: Margin) -> List<Bool> {
+  require roles.size == lines.size, lines.size >= 1
+
+  var wraps = List<Bool>(), items = 0
+  for index in 0..lines.size - 1 {
+    line = lines[index]
+    next = lines[index + 1]
+    if roles[index] is :blank { items = 0 }
+    if roles[index] is :item { items += 1 }
+    place = place_of(roles[index], items > 1, wraps.last() == true)
+    is_wrap = can_flow(roles[index], roles[index + 1])
+      and was_forced(line, next, margin)
+      and indent_continues(line, next, place)
+
+    wraps.push(is_wrap)
+  }
+
+  wraps
+}
+
+table place_of(role: Role, is_in_list: Bool, follows_wrap: Bool) -> Place {
+  :item | true  | _     => :item_in_list
+  :item | false | _     => :lone_item
+  _     | _     | true  => :later_line
+  _     | _     | false => :first_line
+}
+
+fn was_forced(line: Line, next: Line, margin: Margin) -> Bool {
+  if margin.clearly_fits(line, next) { return false }
+  if overruns(line, margin.width) or overruns(next, margin.width) { return false }
+
+  // Between two sentences, it takes less room to suggest that the author ended a paragraph.
+  not (is_between_sentences(line, next) and margin.probably_fits(line, next))
+}
+
+fn is_between_sentences(line: Line, next: Line) -> Bool {
+  prose.ends_sentence(line.body) and not prose.starts_lower(next.body)
+}
+
+// Whether the next line is indented as the rest of this line's paragraph would be.
+fn indent_continues(line: Line, next: Line, place: Place) -> Bool {
+  // A scan's margin wanders, so a sentence that plainly runs on outweighs any indent.
+  if not prose.ends_sentence(line.body) and prose.starts_lower(next.body) { return true }
+
+  match place {
+    :first_line => next.indent <= line.indent
+    :later_line => next.indent == line.indent
+    :lone_item => true
+    :item_in_list => next.indent > line.indent
+  }
+}
