@@ -7,6 +7,9 @@ import ./layout/margins
 import ./layout/roles
 import ./text/joins
 import ./text/lines
+import ./words/seams
+
+pub type Evidence = joins.Evidence
 
 pub type Join = joins.Join
 pub type JoinKind = joins.JoinKind
@@ -28,7 +31,7 @@ pub fn unwrap(text: Str, width: Width? = none) -> Unwrapped {
   margin = margins.measure(page, parts, width)
     else return Unwrapped { text, joins: [], width: none }
   wraps = breaks.find_wraps(page, parts, margin)
-  plan = wraps.map(is_wrap => if is_wrap { some(JoinKind.spaced) } else { none })
+  plan = seams.plan(page, wraps)
   (joined, record) = joins.apply(text, page, plan)
   Unwrapped { text: joined, joins: record, width: margin.width }
 }

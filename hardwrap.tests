@@ -125,3 +125,10 @@ test "any text at all is restored" (text: Text, width: Width?) {
   found = unwrap(text, width: width)
   expect restore(found.text, found.joins) == text
 }
+
+test "a split word is mended, and its hyphen is in the record" {
+  found = unwrap("the har- \r\n  bor wall")
+  expect found.text == "the harbor wall"
+  expect found.joins
+    == [Join { line: 1, at: 7, removed: "- \r\n  ", kind: :hyphen_dropped(:guess) }]
+}

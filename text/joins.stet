@@ -3,7 +3,12 @@
 
 import ./lines { Line }
 
-pub type JoinKind = spaced | closed_up
+// Only :spaced puts anything in the break's place, which is one space.
+pub type JoinKind = spaced | closed_up | hyphen_kept(Evidence) | hyphen_dropped(Evidence)
+
+// What decided whether a hyphen was real. Its :form decides if it's a soft hyphen, or isn't between
+// two letters, or is in an address.
+pub type Evidence = form | document | guess
 
 // One line break that was taken out.
 pub data Join {
@@ -27,7 +32,8 @@ pub fn apply(text: Str, lines: [Line], plan: [JoinKind?]) -> (Text, List<Join>) 
   var joined = "", joins = List<Join>(), copied = 0
   for index, choice in plan {
     kind = choice else continue
-    cut = lines[index].end()
+    line = lines[index]
+    cut = if kind is :hyphen_dropped(_) { line.end() - line.hyphen_size() } else { line.end() }
     resume = lines[index + 1].start
     joined.add(text[copied..cut])
     joins.push(Join { line: index + 1, at: joined.size, removed: text[cut..resume], kind })

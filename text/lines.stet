@@ -5,6 +5,8 @@ import unicode
 const tab_stop = 8
 const padding = ascii_set(" \t")
 pub const line_endings = ascii_set("\r\n")
+pub const soft_hyphen = "\u{ad}"
+pub const typeset_hyphen = "\u{2010}"
 
 // The body is the line without its ending, or the spaces and tabs on either side.
 pub data Line {
@@ -43,6 +45,15 @@ pub fn column_after(start: Int, piece: Str) -> Int {
 
 // The byte offset just past the body.
 pub fn Line.end(self) -> Int { @start + @body.size }
+
+// The size in bytes of the hyphen that ends the body, or 0 if it doesn't end with one.
+pub fn Line.hyphen_size(self) -> Size {
+  if @body.ends_with("-") { return 1 }
+  if @body.ends_with(soft_hyphen) { return soft_hyphen.size }
+  if @body.ends_with(typeset_hyphen) { typeset_hyphen.size } else { 0 }
+}
+
+pub fn Line.without_hyphen(self) -> Str { @body[..@body.size - @hyphen_size()] }
 
 pub fn Line.is_blank(self) -> Bool { @body.is_blank() }
 

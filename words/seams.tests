@@ -1,0 +1,58 @@
+// How the first break of the text is joined.
+fn seam(text: Str) -> JoinKind {
+  page = lines.split(text)
+  plan(page, List.filled(page.size - 1, true))[0] else panic("every break is a wrap")
+}
+
+test "the document's own spelling decides" {
+  expect seam("to co-\noperate\nWe cooperate.") == :hyphen_dropped(:document)
+  expect seam("to co-\noperate\n(Co-Operate!)") == :hyphen_kept(:document)
+  expect seam("old Mc-\nDonald\nMcDonald's farm") == :hyphen_dropped(:document)
+  expect seam("her mother-in-\nlaw\na son-in-law") == :hyphen_kept(:document)
+}
+
+test "the commoner spelling wins, and a tie decides nothing" {
+  solid = each(0..4)
+  hyphenated = each(0..4)
+  found = seam("to-\nday\n" + "today ".repeat(solid) + "to-day ".repeat(hyphenated))
+  expect (found == :hyphen_dropped(:document)) == (solid > hyphenated)
+  expect (found == :hyphen_kept(:document)) == (solid < hyphenated)
+}
+
+test "spellings match whatever their case, accents' encoding, ligatures or kind of hyphen" {
+  expect seam("ré-\nsumé\nRE\u{301}SUME\u{301}") == :hyphen_dropped(:document)
+  expect seam("of-\nfice\no\u{fb03}ce") == :hyphen_dropped(:document)
+  expect seam("re\u{2010}\nform\nre{each("-", "\u{2010}")}form") == :hyphen_kept(:document)
+}
+
+test "split words aren't evidence for themselves or each other" {
+  expect seam("car-\npet and car-\npet") == :hyphen_dropped(:guess)
+}
+
+test "a soft hyphen always goes" {
+  expect seam("co\u{ad}\noperate\nco-operate") == :hyphen_dropped(:form)
+}
+
+test "a hyphen in a number or an address always stays" {
+  split =
+    each("10-\n20", "a 3-\nway", "http://my-\nsite.example", "my-\nsite@example.org", "(a)-\n(c)")
+  expect seam("{split}\n1020 3way mysite") == :hyphen_kept(:form)
+}
+
+test "with no spelling to go by, a hyphen stays only in what looks like a compound" {
+  expect seam(each("inter-\nnational", "INTER-\nNATIONAL", "in-\nto\nin to"))
+    == :hyphen_dropped(:guess)
+  split = each("anti-\nAmerican", "out-of-\ndate", "out-\nof-date", "x-\nray", "NATO-\nled")
+  expect seam(split) == :hyphen_kept(:guess)
+  expect seam("well-\nknown\nIt is known as well.") == :hyphen_kept(:guess)
+}
+
+test "dashes stay, and are spaced alike on both sides" {
+  expect seam(each("wait—\nno", "wait--\nno", "1914–\n1918", "wait\n—no")) == :closed_up
+  expect seam(each("wait —\nno", "wait --\nno", "wait -\nno", "pass\n--help")) == :spaced
+}
+
+test "a suspended hyphen keeps its space" {
+  expect seam(each("pre-\nand post-war", "5-\nto 10-year")) == :spaced
+  expect seam("thous-\nand men") == :hyphen_dropped(:guess)
+}
