@@ -8,6 +8,7 @@ import ./layout/roles
 import ./text/joins
 import ./text/lines
 import ./words/seams
+import ./words/spellings { Spellings }
 
 pub type Evidence = joins.Evidence
 
@@ -18,6 +19,13 @@ pub type BadJoin = joins.BadJoin
 // A number of columns, which is at least 1.
 pub type Width = margins.Width
 
+// Correct spellings, for the split words that a document doesn't spell out anywhere else. One list
+// can serve any number of texts.
+pub type WordList { spellings: Spellings }
+
+// Case doesn't matter, and a word may have hyphens, as "co-op" does.
+pub fn WordList.new(words: [Str]) -> WordList { WordList { spellings: Spellings.of_words(words) } }
+
 pub data Unwrapped {
   text: Text,
   joins: List<Join>,  // These are in the order of the text.
@@ -25,13 +33,13 @@ pub data Unwrapped {
 }
 
 // Takes out the line breaks that wrapping put in. The width is estimated unless it's given.
-pub fn unwrap(text: Str, width: Width? = none) -> Unwrapped {
+pub fn unwrap(text: Str, words: WordList = WordList([]), width: Width? = none) -> Unwrapped {
   page = lines.split(text)
   parts = roles.assign(page)
   margin = margins.measure(page, parts, width)
     else return Unwrapped { text, joins: [], width: none }
   wraps = breaks.find_wraps(page, parts, margin)
-  plan = seams.plan(page, wraps)
+  plan = seams.plan(page, wraps, words.spellings)
   (joined, record) = joins.apply(text, page, plan)
   Unwrapped { text: joined, joins: record, width: margin.width }
 }

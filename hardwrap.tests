@@ -132,3 +132,10 @@ test "a split word is mended, and its hyphen is in the record" {
   expect found.joins
     == [Join { line: 1, at: 7, removed: "- \r\n  ", kind: :hyphen_dropped(:guess) }]
 }
+
+test "a word list can be passed in" {
+  text = "They all bought shares in the co-\nop last spring."
+  expect unwrap(text, WordList(["co-op"])).text
+    == "They all bought shares in the co-op last spring."
+  expect unwrap(text, WordList("cat\nco-op\n".lines())).joins[0].kind == :hyphen_kept(:word_list)
+}

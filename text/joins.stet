@@ -8,7 +8,7 @@ pub type JoinKind = spaced | closed_up | hyphen_kept(Evidence) | hyphen_dropped(
 
 // What decided whether a hyphen was real. Its :form decides if it's a soft hyphen, or isn't between
 // two letters, or is in an address.
-pub type Evidence = form | document | guess
+pub type Evidence = form | document | word_list | guess
 
 // One line break that was taken out.
 pub data Join {

@@ -10,16 +10,20 @@ import ./spellings { Spellings }
 const shortest_compound_part = 3
 
 // Says how to make each join. It's none where a break isn't a wrap.
-pub fn plan(lines: [Line], wraps: [Bool]) -> List<JoinKind?> {
+pub fn plan(lines: [Line], wraps: [Bool], listed: Spellings) -> List<JoinKind?> {
   require wraps.size == lines.size - 1
 
   document = Spellings.of_document(lines)
   List.filled_by(wraps.size, index => {
-    if wraps[index] { some(join_kind(lines[index], lines[index + 1], document)) } else { none }
+    if wraps[index] {
+      some(join_kind(lines[index], lines[index + 1], document, listed))
+    } else {
+      none
+    }
   })
 }
 
-fn join_kind(line: Line, next: Line, document: Spellings) -> JoinKind {
+fn join_kind(line: Line, next: Line, document: Spellings, listed: Spellings) -> JoinKind {
   if line.body.ends_with(soft_hyphen) { return :hyphen_dropped(:form) }
   if is_at_closed_dash(line, next) { return :closed_up }
   if line.hyphen_size() == 0 or is_open_dash(line.last_word()) { return :spaced }
@@ -32,10 +36,14 @@ fn join_kind(line: Line, next: Line, document: Spellings) -> JoinKind {
     return verdict(is_real, :document)
   }
 
+  if is_spelled and listed.prefers_hyphen(head, tail) is some(is_real) {
+    return verdict(is_real, :word_list)
+  }
+
   if is_suspended(next) { return :spaced }
   if not is_spelled { return :hyphen_kept(:form) }
   are_both_words = [head, tail].all(half => {
-    half.char_count() >= shortest_compound_part and document.count(half) > 0
+    half.char_count() >= shortest_compound_part and document.count(half) + listed.count(half) > 0
   })
 
   verdict(are_both_words or looks_like_compound(line, next), :guess)

@@ -1,7 +1,8 @@
 // How the first break of the text is joined.
-fn seam(text: Str) -> JoinKind {
+fn seam(text: Str, listed: [Str] = []) -> JoinKind {
   page = lines.split(text)
-  plan(page, List.filled(page.size - 1, true))[0] else panic("every break is a wrap")
+  plan(page, List.filled(page.size - 1, true), Spellings.of_words(listed))[0]
+    else panic("every break is a wrap")
 }
 
 test "the document's own spelling decides" {
@@ -55,4 +56,22 @@ test "dashes stay, and are spaced alike on both sides" {
 test "a suspended hyphen keeps its space" {
   expect seam(each("pre-\nand post-war", "5-\nto 10-year")) == :spaced
   expect seam("thous-\nand men") == :hyphen_dropped(:guess)
+}
+
+test "the word list decides what the document doesn't" {
+  expect seam("a co-\nop", ["Co-op"]) == :hyphen_kept(:word_list)
+  expect seam("a car-\npet\nfor a car or a pet", ["carpet"]) == :hyphen_dropped(:word_list)
+  expect seam("a co-\nop\nco-op coop", ["coop"]) == :hyphen_dropped(:word_list)
+}
+
+test "the document outranks the word list" {
+  expect seam("to-\nday\nto-day", ["today"]) == :hyphen_kept(:document)
+}
+
+test "a list that has both spellings decides nothing, however often it has them" {
+  expect seam("a co-\nop", ["co-op", "Co-op", "coop"]) == :hyphen_dropped(:guess)
+}
+
+test "two listed words that make no listed word are guessed to be a compound" {
+  expect seam("salt-\nstained", ["salt", "stained"]) == :hyphen_kept(:guess)
 }

@@ -7,6 +7,15 @@ import /text/lines { Line, soft_hyphen, typeset_hyphen }
 // three words, "mother-in" and "in-law", and can settle a break at either hyphen.
 pub type Spellings { counts: Map<Text, Int> }
 
+pub fn Spellings.of_words(words: [Str]) -> Spellings {
+  var spellings = Spellings { counts: Map() }
+  for word in words { spellings.add(word) }
+
+  // A list says which spellings exist, and not how common they are.
+  for _, edit count in spellings.counts { count = 1 }
+  spellings
+}
+
 // The two halves of a word that is split over a break are left out, since they may not be words.
 pub fn Spellings.of_document(lines: [Line]) -> Spellings {
   var spellings = Spellings { counts: Map() }, follows_split = false
