@@ -139,3 +139,15 @@ test "a word list can be passed in" {
     == "They all bought shares in the co-op last spring."
   expect unwrap(text, WordList("cat\nco-op\n".lines())).joins[0].kind == :hyphen_kept(:word_list)
 }
+
+test "a table as wide as the prose is left as it was" {
+  passage = """
+    The ledger for the last week of the year shows all
+    boat      owner          what it brought to market
+    gull      Ann Reed       herring and a few lobster
+    tern      Bob Reed       nothing but some old rope
+    and there the harbor master's pencil had run out.
+    """
+
+  expect among_prose(passage) == passage
+}

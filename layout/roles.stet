@@ -3,6 +3,7 @@
 import unicode
 import /text/lines { Line }
 import ./lists
+import ./tables
 
 // A fixed line is never joined to either of its neighbors.
 pub type Role = blank | prose | item | fixed
@@ -18,7 +19,10 @@ pub fn assign(lines: [Line]) -> List<Role> {
   for block in lines.chunks_by(line => line.is_blank()) {
     // One field by itself is more likely a sentence that has a colon in it.
     has_fields = block.count(lists.starts_field) > 1
-    for line in block { roles.push(role_of(line, has_fields)) }
+    rows = tables.find_rows(block)
+    for at, line in block {
+      roles.push(if rows[at] { :fixed } else { role_of(line, has_fields) })
+    }
   }
 
   roles
@@ -33,7 +37,7 @@ fn role_of(line: Line, has_fields: Bool) -> Role {
 // Joining a quoted line, a heading or a comment would leave its mark in the middle of a line.
 fn has_margin_mark(line: Line) -> Bool {
   mark = line.first_word()
-  mark.starts_with(">") or mark is "|" | "//" or mark.bytes.all(byte => byte == '#')
+  mark.starts_with(">") or mark == "//" or mark.bytes.all(byte => byte == '#')
 }
 
 // Such as an underline, the "--" above a signature, or "-----Original Message-----".

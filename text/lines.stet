@@ -3,7 +3,7 @@
 import unicode
 
 const tab_stop = 8
-const padding = ascii_set(" \t")
+pub const padding = ascii_set(" \t")
 pub const line_endings = ascii_set("\r\n")
 pub const soft_hyphen = "\u{ad}"
 pub const typeset_hyphen = "\u{2010}"

@@ -1,0 +1,113 @@
+// Recognizes the rows of tables.
+
+import unicode
+import /text/lines { Line, column_after, padding }
+import /text/prose
+import ./lists
+
+const narrowest_gutter = 2
+
+// A gap this wide makes a row even if no neighbor lines up with it.
+const wide_gap = 4
+
+// A run of blank columns between two words.
+type Gap { start: Int, end: Int, has_tab: Bool }
+
+// Says for each line of a block whether it's part of a table.
+pub fn find_rows(block: [Line]) -> List<Bool> {
+  gaps = block.map(gaps_in)
+  aligned = List.filled_by(block.size, at => at > 0 and share_gutter(gaps[at - 1], gaps[at]))
+  gaps_are_columns = not is_justified(block, aligned)
+  var rows = List<Bool>(), last_column: Int? = none
+  for at, line in block {
+    is_aligned = aligned[at] or aligned.get(at + 1) == true
+    has_wide_gap = gaps[at].any(gap => gap.end - gap.start >= wide_gap)
+    continues_cell = line.indent == last_column
+    is_row = is_drawn(line)
+      or gaps[at].any(gap => gap.has_tab)
+      or (gaps_are_columns and (is_aligned or has_wide_gap))
+      or continues_cell
+      or is_among_figures(block, at)
+
+    if not continues_cell {
+      last_column = if is_row { gaps[at].last()?.end } else { none }
+    }
+
+    rows.push(is_row)
+  }
+
+  rows
+}
+
+// Leaves out the gap after a list item's marker, and a typist's two spaces after a sentence.
+fn gaps_in(line: Line) -> List<Gap> {
+  var gaps = List<Gap>(), at = 0, column = line.indent
+  while line.body.bytes[at..].find_in(padding) is some(word_size) {
+    word = line.body[at..at + word_size]
+    space = line.body[at + word_size..line.body.bytes.skip(at + word_size, padding)]
+    start = column_after(column, word)
+    column = column_after(start, space)
+    is_usual = space == " "
+      or (space == "  " and prose.ends_sentence(word))
+      or (at == 0 and lists.starts_item(line))
+
+    if not is_usual {
+      gaps.push(Gap { start, end: column, has_tab: space.has('\t') })
+    }
+
+    at += word_size + space.size
+  }
+
+  gaps
+}
+
+fn share_gutter(above: [Gap], below: [Gap]) -> Bool {
+  var upper = 0, lower = 0
+  while above.get(upper) is some(a) and below.get(lower) is some(b) {
+    if min(a.end, b.end) - max(a.start, b.start) >= narrowest_gutter { return true }
+    if a.end < b.end { upper += 1 } else { lower += 1 }
+  }
+
+  false
+}
+
+// Justified prose is padded out to one width, and its gaps line up only here and there.
+fn is_justified(block: [Line], aligned: [Bool]) -> Bool {
+  block.size > 2
+    and block[..block.size - 1].all(line => line.width == block[0].width and is_evenly_spaced(line))
+    and not aligned[block.size - 1]
+    and aligned[1..block.size - 1].has(false)
+}
+
+// Padding makes spaces differ by one, and the end of a sentence by one more.
+fn is_evenly_spaced(line: Line) -> Bool {
+  sizes =
+    line.body.bytes.split_where(byte => byte != ' ').map(run => run.size).filter(size => size > 0)
+  narrowest = sizes.min() else return true
+  sizes.all(size => size <= narrowest + 2)
+}
+
+// Whether the line has bars, box-drawing characters or the dots of a table of contents.
+fn is_drawn(line: Line) -> Bool {
+  for c in line.body.chars {
+    if c is '|' | '\u{2500}'..='\u{257f}' { return true }
+  }
+
+  line.body.contains(".....") or line.body.contains(". . . . .")
+}
+
+// A scan often loses a table's spacing, and leaves only lines that end in figures.
+fn is_among_figures(block: [Line], at: Size) -> Bool {
+  ends_in_figures(block[at])
+    and [at - 1, at + 1].any(near => block.get(near) is some(line) and ends_in_figures(line))
+}
+
+fn ends_in_figures(line: Line) -> Bool {
+  if not is_figure(line.last_word()) { return false }
+  line.body.words().list() is [.., before_last, _] and is_figure(before_last)
+}
+
+// Punctuation after a number, as in "May 5, 1890", makes it part of a sentence.
+fn is_figure(word: Str) -> Bool {
+  prose.last_char(word) is some('0'..='9' | '%') and not word.char_list().any(unicode.is_letter)
+}
