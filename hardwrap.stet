@@ -5,6 +5,7 @@ pub module
 import ./layout/breaks
 import ./layout/margins
 import ./layout/roles
+import ./layout/verse
 import ./text/joins
 import ./text/lines
 import ./words/seams
@@ -35,9 +36,11 @@ pub data Unwrapped {
 // Takes out the line breaks that wrapping put in. The width is estimated unless it's given.
 pub fn unwrap(text: Str, words: WordList = WordList([]), width: Width? = none) -> Unwrapped {
   page = lines.split(text)
-  parts = roles.assign(page)
+  var parts = roles.assign(page)
+  verse.fix_capitalized(page, edit parts)
   margin = margins.measure(page, parts, width)
     else return Unwrapped { text, joins: [], width: none }
+  verse.fix_ragged(page, edit parts, margin)
   wraps = breaks.find_wraps(page, parts, margin)
   plan = seams.plan(page, wraps, words.spellings)
   (joined, record) = joins.apply(text, page, plan)

@@ -151,3 +151,50 @@ test "a table as wide as the prose is left as it was" {
 
   expect among_prose(passage) == passage
 }
+
+const sonnet = """
+  When to the sessions of sweet silent thought
+  I summon up remembrance of things past,
+  I sigh the lack of many a thing I sought,
+  And with old woes new wail my dear time's waste:
+  """
+
+const couplet = """
+  So long as men can breathe or eyes can see,
+  So long lives this, and this gives life to thee.
+  """
+
+const blank_verse = """
+  Of Man's first disobedience, and the fruit
+  Of that forbidden tree whose mortal taste
+  Brought death into the World, and all our woe,
+  """
+
+const free_verse = """
+  the fog comes in
+  over the harbor wall and the boats and the nets
+  and stays
+  like a guest who has forgotten where he lives
+  or why
+  """
+
+test "verse is left as it was, by itself or among prose of about its width" {
+  poem = each(sonnet, couplet, blank_verse, free_verse)
+  expect unwrap(poem).text == poem
+  expect among_prose(poem, each(40..60)) == poem
+}
+
+test "verse needs no blank line to set it off" {
+  text = "{wrap(harbor, 50)}\n{sonnet}\n{wrap(harbor, 50)}"
+  expect unwrap(text).text == "{harbor}\n{sonnet}\n{harbor}"
+}
+
+test "prose in capitals isn't verse" {
+  expect unwrap(wrap(harbor.upper_ascii(), 50)).text == harbor.upper_ascii()
+}
+
+test "a greeting or an unmarked list doesn't make verse of the prose beside it" {
+  sentence = "thanks for the ledger, which came this morning\nalong with these:"
+  passage = each("hi ann,\n{sentence}", "{sentence}\neggs\nmilk\nbread")
+  expect among_prose(passage) == passage.replace("morning\n", "morning ")
+}

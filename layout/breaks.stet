@@ -52,7 +52,7 @@ fn is_between_sentences(line: Line, next: Line) -> Bool {
 // Whether the next line is indented as the rest of this line's paragraph would be.
 fn indent_continues(line: Line, next: Line, place: Place) -> Bool {
   // A scan's margin wanders, so a sentence that plainly runs on outweighs any indent.
-  if not prose.ends_sentence(line.body) and prose.starts_lower(next.body) { return true }
+  if prose.runs_on(line.body, next.body) { return true }
 
   match place {
     :first_line => next.indent <= line.indent

@@ -27,3 +27,10 @@ pub fn starts_lower(text: Str) -> Bool { opening(text) is some(c) and unicode.is
 
 // A colon counts, since a paragraph can end with one.
 pub fn ends_sentence(text: Str) -> Bool { closing(text) is some('.' | '!' | '?' | ':' | '…') }
+
+pub fn ends_clause(text: Str) -> Bool {
+  ends_sentence(text) or closing(text) is some(',' | ';' | '—')
+}
+
+// Whether a sentence plainly continues from one piece of text into the next.
+pub fn runs_on(text: Str, next: Str) -> Bool { not ends_sentence(text) and starts_lower(next) }

@@ -1,0 +1,83 @@
+// Recognizes verse. Its short lines would keep their breaks anyway, so this is for the long ones,
+// and for a poem by itself, whose longest line could pass for a margin.
+
+import unicode
+import /text/lines { Line }
+import /text/prose
+import ./margins { Margin }
+import ./roles { Role }
+
+// Fewer capitalized lines than this often come together in prose by chance.
+const quatrain = 4
+
+// Fixes the verse whose lines all start with capitals. This needs no width, so it can be done
+// first, to keep such lines out of the estimate.
+pub fn fix_capitalized(lines: [Line], edit roles: [Role]) {
+  for (start, stop) in runs(lines.size, at => roles[at] is :prose and is_capitalized(lines[at])) {
+    // The last capital may be the start of the paragraph that follows.
+    leads_on = roles.get(stop) == :prose and prose.runs_on(lines[stop - 1].body, lines[stop].body)
+    end = if leads_on { stop - 1 } else { stop }
+    if end - start < 2 { continue }
+    stands_apart = is_edge(lines, roles, start, start - 1) and is_edge(lines, roles, end - 1, end)
+    if is_stanza(lines[start..end], stands_apart) { roles[start..end].fill(:fixed) }
+  }
+}
+
+// Fixes the verse that shows only by how many of its lines stop short in mid-sentence.
+pub fn fix_ragged(lines: [Line], edit roles: [Role], margin: Margin) {
+  // A line that ends with a colon leads into a poem or a list, and parts it from the prose above.
+  for (start, end) in runs(
+    lines.size,
+    at => roles[at] is :prose and not lines[at].body.ends_with(":"),
+  ) {
+    if is_ragged(lines[start..end], margin) { roles[start..end].fill(:fixed) }
+  }
+}
+
+// The start and end of each longest run of indexes that pass a test.
+fn runs(size: Size, passes: fn(Size) -> Bool) -> List<(Int, Int)> {
+  var found = List<(Int, Int)>(), start = 0
+  for at in 0..=size {
+    if at < size and passes(at) { continue }
+    if start < at { found.push((start, at)) }
+    start = at + 1
+  }
+
+  found
+}
+
+// In text that is all capitals, the first one means nothing.
+fn is_capitalized(line: Line) -> Bool {
+  prose.starts_upper(line.body) and line.body.char_list().any(unicode.is_lower)
+}
+
+fn is_edge(lines: [Line], roles: [Role], inside: Int, outside: Int) -> Bool {
+  roles.get(outside) is not some(:prose) or lines[outside].indent + 2 <= lines[inside].indent
+}
+
+fn is_stanza(stanza: [Line], stands_apart: Bool) -> Bool {
+  last = stanza[stanza.size - 1]
+  others = stanza[..stanza.size - 1]
+  pauses = others.count(line => prose.ends_clause(line.body))
+  if stanza.size >= quatrain { return stands_apart or pauses * 2 > others.size }
+
+  // A paragraph's last line is usually short, and a stanza's isn't. A couplet needs a pause too.
+  is_even = others.all(line => last.width * 3 >= line.width * 2)
+  stands_apart and is_even and (stanza.size > 2 or pauses > 0)
+}
+
+fn is_ragged(stanza: [Line], margin: Margin) -> Bool {
+  var short = 0, full = 0
+  for at in 1..stanza.size {
+    line = stanza[at - 1]
+    next = stanza[at]
+    is_greeting = at == 1 and line.body.ends_with(",")
+    if not margin.clearly_fits(line, next) {
+      full += 1
+    } else if prose.runs_on(line.body, next.body) and not is_greeting {
+      short += 1
+    }
+  }
+
+  short * 2 > full
+}
