@@ -198,3 +198,10 @@ test "a greeting or an unmarked list doesn't make verse of the prose beside it" 
   passage = each("hi ann,\n{sentence}", "{sentence}\neggs\nmilk\nbread")
   expect among_prose(passage) == passage.replace("morning\n", "morning ")
 }
+
+test "Japanese is joined without spaces, and Korean with them" {
+  japanese = "吾輩は猫である。名前はまだ無い。どこ\nで生れたかとんと見当がつかぬ。何でも\n薄暗い所で泣いていた。"
+  expect unwrap("{japanese}\n次の段落。").paragraphs() == [japanese.replace("\n", ""), "次の段落。"]
+  korean = "모든 인간은 태어날 때부터\n자유로우며 동등하다."
+  expect unwrap(korean).text == korean.replace("\n", " ")
+}

@@ -28,7 +28,7 @@ type Sample { width: Int, reach: Int }
 
 // The column where the line would have ended, had the next word been put on it.
 fn reach(line: Line, next: Line) -> Int {
-  line.width + 1 + unicode.display_width(next.first_word())
+  line.width + 1 + unicode.display_width(next.unbreakable_start())
 }
 
 fn tolerance(width: Int) -> Int { width.ceil_div(tolerance_divisor) }

@@ -1,6 +1,7 @@
 // Splits a text into lines, and measures them in columns.
 
 import unicode
+import ./prose
 
 const tab_stop = 8
 pub const padding = ascii_set(" \t")
@@ -63,4 +64,11 @@ pub fn Line.last_word(self) -> Str {
   unicode.split_suffix_where(@body, c => c is not ' ' | '\t').1
 }
 
-pub fn Line.is_one_word(self) -> Bool { @first_word().size == @body.size }
+// The least that a wrapper could have moved up to the line above.
+pub fn Line.unbreakable_start(self) -> Str {
+  word = @first_word()
+  if prose.first_char(word) is some(c) and prose.is_unspaced(c) { return word.first_chars(1) }
+  unicode.split_prefix_where(word, c => not prose.is_unspaced(c)).0
+}
+
+pub fn Line.is_one_word(self) -> Bool { @unbreakable_start().size == @body.size }

@@ -12,6 +12,13 @@ pub fn last_char(text: Str) -> Char? {
   rest.next_back()
 }
 
+// Chinese and Japanese have no spaces between words, and are wrapped between any two characters.
+pub fn is_unspaced(c: Char) -> Bool {
+  c is '\u{3001}'..='\u{30ff}'  // Punctuation and kana
+    | '\u{3400}'..='\u{9fff}' | '\u{20000}'..='\u{3ffff}'  // Ideographs
+    | '\u{ff01}'..='\u{ff60}'                              // Fullwidth forms
+}
+
 // Quotes, brackets and emphasis, which can stand outside a sentence's capital or its full stop.
 fn is_enclosing(c: Char) -> Bool {
   c is '"' | '\'' | '‘' | '’' | '“' | '”' | '„' | '«' | '»' | '(' | ')' | '[' | ']' | '*' | '_'
@@ -26,7 +33,9 @@ pub fn starts_upper(text: Str) -> Bool { opening(text) is some(c) and unicode.is
 pub fn starts_lower(text: Str) -> Bool { opening(text) is some(c) and unicode.is_lower(c) }
 
 // A colon counts, since a paragraph can end with one.
-pub fn ends_sentence(text: Str) -> Bool { closing(text) is some('.' | '!' | '?' | ':' | '…') }
+pub fn ends_sentence(text: Str) -> Bool {
+  closing(text) is some('.' | '!' | '?' | ':' | '…' | '。' | '！' | '？')
+}
 
 pub fn ends_clause(text: Str) -> Bool {
   ends_sentence(text) or closing(text) is some(',' | ';' | '—')

@@ -25,7 +25,7 @@ pub fn plan(lines: [Line], wraps: [Bool], listed: Spellings) -> List<JoinKind?> 
 
 fn join_kind(line: Line, next: Line, document: Spellings, listed: Spellings) -> JoinKind {
   if line.body.ends_with(soft_hyphen) { return :hyphen_dropped(:form) }
-  if is_at_closed_dash(line, next) { return :closed_up }
+  if is_at_closed_dash(line, next) or is_in_unspaced_text(line, next) { return :closed_up }
   if line.hyphen_size() == 0 or is_open_dash(line.last_word()) { return :spaced }
 
   head = spellings.head(line)
@@ -60,6 +60,11 @@ fn is_at_closed_dash(line: Line, next: Line) -> Bool {
   after = next.first_word()
   ["—", "–", "--"].any(dash => before.ends_with(dash) and not before.starts_with(dash))
     or (after.starts_with("—") and after != "—")
+}
+
+fn is_in_unspaced_text(line: Line, next: Line) -> Bool {
+  sides = [prose.last_char(line.body), prose.first_char(next.body)]
+  sides.all(side => side is some(c) and prose.is_unspaced(c))
 }
 
 fn is_open_dash(word: Str) -> Bool { word.char_list().all(is_hyphen) }
