@@ -205,3 +205,8 @@ test "Japanese is joined without spaces, and Korean with them" {
   korean = "모든 인간은 태어날 때부터\n자유로우며 동등하다."
   expect unwrap(korean).text == korean.replace("\n", " ")
 }
+
+test "a list of long links keeps its lines" {
+  links = "https://example.org/harbor/ledger\nhttps://example.org/harbor/boats"
+  expect among_prose(links) == links
+}

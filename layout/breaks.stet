@@ -41,8 +41,15 @@ fn was_forced(line: Line, next: Line, margin: Margin) -> Bool {
   if margin.clearly_fits(line, next) { return false }
   if overruns(line, margin.width) or overruns(next, margin.width) { return false }
 
+  // Long words by themselves, one under another, are a list of links or an encoded attachment.
+  if is_one_long_word(line, margin) and is_one_long_word(next, margin) { return false }
+
   // Between two sentences, it takes less room to suggest that the author ended a paragraph.
   not (is_between_sentences(line, next) and margin.probably_fits(line, next))
+}
+
+fn is_one_long_word(line: Line, margin: Margin) -> Bool {
+  line.is_one_word() and line.hyphen_size() == 0 and line.width - line.indent > margin.width / 2
 }
 
 fn is_between_sentences(line: Line, next: Line) -> Bool {
