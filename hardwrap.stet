@@ -2,6 +2,7 @@
 
 pub module
 
+import json { Json }
 import ./layout/breaks
 import ./layout/margins
 import ./layout/roles
@@ -32,6 +33,8 @@ pub data Unwrapped {
   joins: List<Join>,  // These are in the order of the text.
   width: Width?,      // This is none if no width was given and the text didn't seem to be wrapped.
 }
+
+Unwrapped is Json
 
 // Takes out the line breaks that wrapping put in. The width is estimated unless it's given.
 pub fn unwrap(text: Str, words: WordList = WordList([]), width: Width? = none) -> Unwrapped {

@@ -210,3 +210,9 @@ test "a list of long links keeps its lines" {
   links = "https://example.org/harbor/ledger\nhttps://example.org/harbor/boats"
   expect among_prose(links) == links
 }
+
+test "a result can be saved as JSON and restored later" {
+  text = "the har- \r\n  bor wall\nfell"
+  saved = json.decode<Unwrapped>(json.encode(unwrap(text)))
+  expect saved == unwrap(text) and restore(saved.text, saved.joins) == text
+}
