@@ -29,25 +29,41 @@ BadJoin is Shown {
 pub fn apply(text: Str, lines: [Line], plan: [JoinKind?]) -> (Text, List<Join>) {
   require plan.size == lines.size - 1
 
+  claim matches(result.0, result.1) and restored(result.0, result.1) == text
+
   var joined = "", joins = List<Join>(), copied = 0
   for index, choice in plan {
+    invariant 0 <= copied <= text.size
+    invariant matches(joined, joins) and restored(joined, joins) == text.bytes[..copied]
+
     kind = choice else continue
     line = lines[index]
     cut = if kind is :hyphen_dropped(_) { line.end() - line.hyphen_size() } else { line.end() }
     resume = lines[index + 1].start
-    joined.add(text[copied..cut])
+    piece = text[copied..cut]
+    proof appending(joined, joins, piece)
+    joined.add(piece)
+    prove matches(joined, joins) and restored(joined, joins) == text.bytes[..cut]
     joins.push(Join { line: index + 1, at: joined.size, removed: text[cut..resume], kind })
     if kind is :spaced { joined.push(' ') }
     copied = resume
   }
 
-  joined.add(text[copied..])
+  rest = text[copied..]
+  proof appending(joined, joins, rest)
+  joined.add(rest)
   (joined, joins)
 }
 
 pub fn undo(joined: Str, joins: [Join]) -> Text fails BadJoin {
+  claim if matches(joined, joins) { succeeds and result == restored(joined, joins) }
+
   var original = "", copied = 0
   for index, join in joins {
+    invariant 0 <= copied <= joined.size
+    invariant copied == if index == 0 { 0 } else { joins[index - 1].end() }
+    invariant original == restored(joined.bytes[..copied], joins[..index])
+
     if join.at < copied or not joined.is_boundary(join.at) { fail BadJoin { index } }
     if join.kind is :spaced and joined.get(join.at) != ' ' { fail BadJoin { index } }
     original.add(joined[copied..join.at])
@@ -57,4 +73,33 @@ pub fn undo(joined: Str, joins: [Join]) -> Text fails BadJoin {
 
   original.add(joined[copied..])
   original
+}
+
+// The offset in the unwrapped text just past what the join put there.
+spec fn Join.end(self) -> Int {
+  if @kind is :spaced { @at + 1 } else { @at }
+}
+
+// The joins are in order and between characters, and their spaces are there.
+pub spec fn matches(joined: [u8], joins: [Join]) -> Bool {
+  every index, join in joins {
+    join.end() <= joined.size
+      and joined.is_boundary(join.at)
+      and (join.kind is not :spaced or joined[join.at] == ' ')
+      and (index == 0 or joins[index - 1].end() <= join.at)
+  }
+}
+
+// The text with each join replaced by what it removed.
+pub spec fn restored(joined: [u8], joins: [Join]) -> [u8] {
+  last = joins.last() else return joined
+  if last.end() > joined.size { return joined }
+  restored(joined[..last.at], joins[..joins.size - 1]) + last.removed.bytes + joined[last.end()..]
+}
+
+proof fn appending(joined: Str, joins: [Join], more: Str) {
+  require matches(joined, joins)
+
+  claim matches(joined.bytes + more.bytes, joins)
+  claim restored(joined.bytes + more.bytes, joins) == restored(joined, joins) + more.bytes
 }
