@@ -38,6 +38,11 @@ Unwrapped is Json
 
 // Takes out the line breaks that wrapping put in. The width is estimated unless it's given.
 pub fn unwrap(text: Str, words: WordList = WordList([]), width: Width? = none) -> Unwrapped {
+  claim every join in result.joins { join.removes_only_a_break() }
+
+  // So the joins are the only differences between the two texts.
+  claim joins.restored(result.text, result.joins) == text
+
   page = lines.split(text)
   var parts = roles.assign(page)
   verse.fix_capitalized(page, edit parts)

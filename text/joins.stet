@@ -1,7 +1,7 @@
 // Makes joins and undoes them. This is the only code that changes the text, so whatever the
 // heuristics decide, the worst that they can do is to join the wrong lines.
 
-import ./lines { Line }
+import ./lines { Line, are_lines_of, is_break_at, is_hyphen }
 
 // Only :spaced puts anything in the break's place, which is one space.
 pub type JoinKind = spaced | closed_up | hyphen_kept(Evidence) | hyphen_dropped(Evidence)
@@ -28,13 +28,16 @@ BadJoin is Shown {
 // Joins each line to the next as the plan says. Where it says none, the break is kept.
 pub fn apply(text: Str, lines: [Line], plan: [JoinKind?]) -> (Text, List<Join>) {
   require plan.size == lines.size - 1
+  proved require are_lines_of(text, lines)
 
   claim matches(result.0, result.1) and restored(result.0, result.1) == text
+  claim every join in result.1 { join.removes_only_a_break() }
 
   var joined = "", joins = List<Join>(), copied = 0
   for index, choice in plan {
     invariant 0 <= copied <= text.size
     invariant matches(joined, joins) and restored(joined, joins) == text.bytes[..copied]
+    invariant every made in joins { made.removes_only_a_break() }
 
     kind = choice else continue
     line = lines[index]
@@ -44,7 +47,13 @@ pub fn apply(text: Str, lines: [Line], plan: [JoinKind?]) -> (Text, List<Join>) 
     proof appending(joined, joins, piece)
     joined.add(piece)
     prove matches(joined, joins) and restored(joined, joins) == text.bytes[..cut]
-    joins.push(Join { line: index + 1, at: joined.size, removed: text[cut..resume], kind })
+    join = Join { line: index + 1, at: joined.size, removed: text[cut..resume], kind }
+    spec dropped = line.end() - cut
+    prove is_break_at(text, line.end(), resume)
+    prove is_break_at(join.removed, dropped, join.removed.size)
+    prove join.removed.bytes[..dropped] == line.body.bytes[line.body.size - dropped..]
+    prove join.removes_only_a_break()
+    joins.push(join)
     if kind is :spaced { joined.push(' ') }
     copied = resume
   }
@@ -78,6 +87,15 @@ pub fn undo(joined: Str, joins: [Join]) -> Text fails BadJoin {
 // The offset in the unwrapped text just past what the join put there.
 spec fn Join.end(self) -> Int {
   if @kind is :spaced { @at + 1 } else { @at }
+}
+
+// A join takes out whitespace that has a line ending in it, and before that at most one hyphen,
+// which it reports. The longest hyphen has three bytes.
+pub spec fn Join.removes_only_a_break(self) -> Bool {
+  is_break_at(@removed, 0, @removed.size)
+    or (@kind is :hyphen_dropped(_) and any size in 1..=3 {
+      is_break_at(@removed, size, @removed.size) and is_hyphen(@removed.bytes[..size])
+    })
 }
 
 // The joins are in order and between characters, and their spaces are there.

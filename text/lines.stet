@@ -20,8 +20,15 @@ pub data Line {
 // Lines end at LF, CR LF or a lone CR. What follows the last ending is a line too, even if it's
 // empty, so that each break lies between two lines.
 pub fn split(text: Str) -> List<Line> {
+  claim are_lines_of(text, result)
+
   var lines = List<Line>(), at = 0
   loop {
+    invariant 0 <= at <= text.size
+    invariant are_lines_of(text, lines)
+    invariant if lines.last() is some(last) { is_break_at(text, last.start + last.body.size, at) }
+    decreases text.size - at
+
     start = text.bytes.skip(at, padding)
     stop = start + (text.bytes[start..].find_in(line_endings) else text.size - start)
     body = text[start..stop].trim_end_chars(padding)
@@ -49,6 +56,9 @@ pub fn Line.end(self) -> Int { @start + @body.size }
 
 // The size in bytes of the hyphen that ends the body, or 0 if it doesn't end with one.
 pub fn Line.hyphen_size(self) -> Size {
+  claim result <= @body.size
+  claim result == 0 or is_hyphen(@body.bytes[@body.size - result..])
+
   if @body.ends_with("-") { return 1 }
   if @body.ends_with(soft_hyphen) { return soft_hyphen.size }
   if @body.ends_with(typeset_hyphen) { typeset_hyphen.size } else { 0 }
@@ -72,3 +82,22 @@ pub fn Line.unbreakable_start(self) -> Str {
 }
 
 pub fn Line.is_one_word(self) -> Bool { @unbreakable_start().size == @body.size }
+
+pub spec fn is_hyphen(bytes: [u8]) -> Bool {
+  bytes == "-" or bytes == "\u{ad}" or bytes == "\u{2010}"
+}
+
+// This part of the text is all whitespace, and has a line ending in it.
+pub spec fn is_break_at(text: [u8], start: Int, end: Int) -> Bool {
+  0 <= start < end <= text.size
+    and (every at in start..end { text[at] is ' ' | '\t' | '\r' | '\n' })
+    and any at in start..end { text[at] is '\r' | '\n' }
+}
+
+// Each body is where it says it is, and there's only a break between it and the one before.
+pub spec fn are_lines_of(text: [u8], lines: [Line]) -> Bool {
+  (every line in lines { appears_at(text, line.body, line.start) })
+    and every index in 1..lines.size {
+      is_break_at(text, lines[index - 1].start + lines[index - 1].body.size, lines[index].start)
+    }
+}
