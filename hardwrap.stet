@@ -4,6 +4,7 @@ pub module
 
 import json { Json }
 import ./layout/breaks
+import ./layout/lists
 import ./layout/margins
 import ./layout/roles
 import ./layout/verse
@@ -43,6 +44,16 @@ pub fn unwrap(text: Str, words: WordList = WordList([]), width: Width? = none) -
   // So the joins are the only differences between the two texts.
   claim joins.restored(result.text, result.joins) == text
 
+  claim if lines.split(text) returns all {
+    every join in result.joins {
+      1 <= join.line < all.size
+        and result.width is some(columns)
+        and not must_keep(all[join.line - 1], all[join.line], columns)
+    }
+  }
+
+  claim width is none or result.width == width
+
   page = lines.split(text)
   var parts = roles.assign(page)
   verse.fix_capitalized(page, edit parts)
@@ -53,6 +64,14 @@ pub fn unwrap(text: Str, words: WordList = WordList([]), width: Width? = none) -
   plan = seams.plan(page, wraps, words.spellings)
   (joined, record) = joins.apply(text, page, plan)
   Unwrapped { text: joined, joins: record, width: margin.width }
+}
+
+// A break stays if a blank line or a list item follows, or if the next word would clearly have fit.
+spec fn must_keep(line: lines.Line, next: lines.Line, width: Int) -> Bool {
+  line.is_blank()
+    or next.is_blank()
+    or lists.starts_item(next)
+    or margins.leaves_a_sixth(line, next, width)
 }
 
 // The lines of the unwrapped text that aren't blank, with their indents. So each list item, table

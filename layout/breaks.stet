@@ -2,7 +2,7 @@
 
 import /text/lines { Line }
 import /text/prose
-import ./margins { Margin, overruns }
+import ./margins { Margin, leaves_a_sixth, overruns }
 import ./roles { Role, can_flow }
 
 // Where a line stands in its paragraph. A list has several items with no blank line between them.
@@ -13,8 +13,12 @@ type Place = first_line | later_line | lone_item | item_in_list
 pub fn find_wraps(lines: [Line], roles: [Role], margin: Margin) -> List<Bool> {
   require roles.size == lines.size, lines.size >= 1
 
+  claim result.size == lines.size - 1 and are_possible(result, lines, roles, margin)
+
   var wraps = List<Bool>(), items = 0
   for index in 0..lines.size - 1 {
+    invariant wraps.size == index and are_possible(wraps, lines, roles, margin)
+
     line = lines[index]
     next = lines[index + 1]
     if roles[index] is :blank { items = 0 }
@@ -28,6 +32,16 @@ pub fn find_wraps(lines: [Line], roles: [Role], margin: Margin) -> List<Bool> {
   }
 
   wraps
+}
+
+// Each wrap is between lines that can flow together, where the next word wouldn't clearly have fit.
+pub spec fn are_possible(wraps: [Bool], lines: [Line], roles: [Role], margin: Margin) -> Bool {
+  wraps.size < lines.size and roles.size == lines.size and every at, is_wrap in wraps {
+    if is_wrap {
+      can_flow(roles[at], roles[at + 1])
+        and not leaves_a_sixth(lines[at], lines[at + 1], margin.width)
+    }
+  }
 }
 
 table place_of(role: Role, is_in_list: Bool, follows_wrap: Bool) -> Place {

@@ -34,7 +34,14 @@ fn reach(line: Line, next: Line) -> Int {
 fn tolerance(width: Int) -> Int { width.ceil_div(tolerance_divisor) }
 
 pub fn Margin.clearly_fits(self, line: Line, next: Line) -> Bool {
+  claim result == leaves_a_sixth(line, next, @width)
+
   @width - reach(line, next) >= tolerance(@width)
+}
+
+// A space and the next word would have fit on the line, with a sixth of the width to spare.
+pub spec fn leaves_a_sixth(line: Line, next: Line, width: Int) -> Bool {
+  (width - line.width - 1 - unicode.display_width(next.unbreakable_start())) * 6 >= width
 }
 
 pub fn Margin.probably_fits(self, line: Line, next: Line) -> Bool {
@@ -48,6 +55,8 @@ pub fn overruns(line: Line, width: Int) -> Bool {
 
 // Returns none if no width is given and nothing seems to have been wrapped.
 pub fn measure(lines: [Line], roles: [Role], given: Width?) -> Margin? {
+  claim if given is some(columns) { result is some(margin) and margin.width == columns }
+
   found = samples(lines, roles)
   width = try (given else best_width(found))
   Margin { width, slack: slack(found, width) }

@@ -14,21 +14,40 @@ pub table can_flow(line: Role, next: Role) -> Bool {
   _               | _      => false
 }
 
+// No blank line can be joined, and no list item passes for prose.
+pub spec fn suit(roles: [Role], lines: [Line]) -> Bool {
+  roles.size == lines.size and every at, role in roles { suits(role, lines[at]) }
+}
+
+spec fn suits(role: Role, line: Line) -> Bool {
+  match role {
+    :prose => not line.is_blank() and not lists.starts_item(line)
+    :item => not line.is_blank()
+    :blank | :fixed => true
+  }
+}
+
 pub fn assign(lines: [Line]) -> List<Role> {
-  var roles = List<Role>()
+  claim suit(result, lines)
+
+  var rows = List<Bool>(), has_fields = List<Bool>()
   for block in lines.chunks_by(line => line.is_blank()) {
+    rows.append(tables.find_rows(block))
+
     // One field by itself is more likely a sentence that has a colon in it.
-    has_fields = block.count(lists.starts_field) > 1
-    rows = tables.find_rows(block)
-    for at, line in block {
-      roles.push(if rows[at] { :fixed } else { role_of(line, has_fields) })
-    }
+    has_fields.grow_by(block.size, block.count(lists.starts_field) > 1)
   }
 
-  roles
+  List.filled_by(lines.size, at => if rows[at] {
+    Role.fixed
+  } else {
+    role_of(lines[at], has_fields[at])
+  })
 }
 
 fn role_of(line: Line, has_fields: Bool) -> Role {
+  claim suits(result, line)
+
   if line.is_blank() { return :blank }
   if has_margin_mark(line) or is_rule(line) or has_page_break(line) { return :fixed }
   if lists.starts_item(line) or (has_fields and lists.starts_field(line)) { :item } else { :prose }

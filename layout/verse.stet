@@ -13,6 +13,8 @@ const quatrain = 4
 // Fixes the verse whose lines all start with capitals. This needs no width, so it can be done
 // first, to keep such lines out of the estimate.
 pub fn fix_capitalized(lines: [Line], edit roles: [Role]) {
+  claim only_fixes(old roles, roles)
+
   for (start, stop) in runs(lines.size, at => roles[at] is :prose and is_capitalized(lines[at])) {
     // The last capital may be the start of the paragraph that follows.
     leads_on = roles.get(stop) == :prose and prose.runs_on(lines[stop - 1].body, lines[stop].body)
@@ -25,6 +27,8 @@ pub fn fix_capitalized(lines: [Line], edit roles: [Role]) {
 
 // Fixes the verse that shows only by how many of its lines stop short in mid-sentence.
 pub fn fix_ragged(lines: [Line], edit roles: [Role], margin: Margin) {
+  claim only_fixes(old roles, roles)
+
   // A line that ends with a colon leads into a poem or a list, and parts it from the prose above.
   for (start, end) in runs(
     lines.size,
@@ -32,6 +36,10 @@ pub fn fix_ragged(lines: [Line], edit roles: [Role], margin: Margin) {
   ) {
     if is_ragged(lines[start..end], margin) { roles[start..end].fill(:fixed) }
   }
+}
+
+pub spec fn only_fixes(before: [Role], after: [Role]) -> Bool {
+  after.size == before.size and every at, role in after { role is :fixed or role == before[at] }
 }
 
 // The start and end of each longest run of indexes that pass a test.

@@ -32,12 +32,14 @@ pub fn apply(text: Str, lines: [Line], plan: [JoinKind?]) -> (Text, List<Join>) 
 
   claim matches(result.0, result.1) and restored(result.0, result.1) == text
   claim every join in result.1 { join.removes_only_a_break() }
+  claim every join in result.1 { plan.get(join.line - 1) is some(some(_)) }
 
   var joined = "", joins = List<Join>(), copied = 0
   for index, choice in plan {
     invariant 0 <= copied <= text.size
     invariant matches(joined, joins) and restored(joined, joins) == text.bytes[..copied]
     invariant every made in joins { made.removes_only_a_break() }
+    invariant every made in joins { plan.get(made.line - 1) is some(some(_)) }
 
     kind = choice else continue
     line = lines[index]

@@ -13,6 +13,9 @@ const shortest_compound_part = 3
 pub fn plan(lines: [Line], wraps: [Bool], listed: Spellings) -> List<JoinKind?> {
   require wraps.size == lines.size - 1
 
+  claim result.size == wraps.size
+  claim every index, kind in result { (kind is not none) == wraps[index] }
+
   document = Spellings.of_document(lines)
   List.filled_by(wraps.size, index => {
     if wraps[index] {
