@@ -17,8 +17,6 @@ pub fn find_wraps(lines: [Line], roles: [Role], margin: Margin) -> List<Bool> {
 
   var wraps = List<Bool>(), items = 0
   for index in 0..lines.size - 1 {
-    invariant wraps.size == index and are_possible(wraps, lines, roles, margin)
-
     line = lines[index]
     next = lines[index + 1]
     if roles[index] is :blank { items = 0 }

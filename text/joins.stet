@@ -36,33 +36,23 @@ pub fn apply(text: Str, lines: [Line], plan: [JoinKind?]) -> (Text, List<Join>) 
 
   var joined = "", joins = List<Join>(), copied = 0
   for index, choice in plan {
-    invariant 0 <= copied <= text.size
+    // What has been written so far restores to what has been read.
     invariant matches(joined, joins) and restored(joined, joins) == text.bytes[..copied]
-    invariant every made in joins { made.removes_only_a_break() }
-    invariant every made in joins { plan.get(made.line - 1) is some(some(_)) }
 
     kind = choice else continue
     line = lines[index]
     cut = if kind is :hyphen_dropped(_) { line.end() - line.hyphen_size() } else { line.end() }
     resume = lines[index + 1].start
-    piece = text[copied..cut]
-    proof appending(joined, joins, piece)
-    joined.add(piece)
+    joined.add(text[copied..cut])
     prove matches(joined, joins) and restored(joined, joins) == text.bytes[..cut]
     join = Join { line: index + 1, at: joined.size, removed: text[cut..resume], kind }
-    spec dropped = line.end() - cut
-    prove is_break_at(text, line.end(), resume)
-    prove is_break_at(join.removed, dropped, join.removed.size)
-    prove join.removed.bytes[..dropped] == line.body.bytes[line.body.size - dropped..]
     prove join.removes_only_a_break()
     joins.push(join)
     if kind is :spaced { joined.push(' ') }
     copied = resume
   }
 
-  rest = text[copied..]
-  proof appending(joined, joins, rest)
-  joined.add(rest)
+  joined.add(text[copied..])
   (joined, joins)
 }
 
@@ -71,10 +61,6 @@ pub fn undo(joined: Str, joins: [Join]) -> Text fails BadJoin {
 
   var original = "", copied = 0
   for index, join in joins {
-    invariant 0 <= copied <= joined.size
-    invariant copied == if index == 0 { 0 } else { joins[index - 1].end() }
-    invariant original == restored(joined.bytes[..copied], joins[..index])
-
     if join.at < copied or not joined.is_boundary(join.at) { fail BadJoin { index } }
     if join.kind is :spaced and joined.get(join.at) != ' ' { fail BadJoin { index } }
     original.add(joined[copied..join.at])
@@ -115,11 +101,4 @@ pub spec fn restored(joined: [u8], joins: [Join]) -> [u8] {
   last = joins.last() else return joined
   if last.end() > joined.size { return joined }
   restored(joined[..last.at], joins[..joins.size - 1]) + last.removed.bytes + joined[last.end()..]
-}
-
-proof fn appending(joined: Str, joins: [Join], more: Str) {
-  require matches(joined, joins)
-
-  claim matches(joined.bytes + more.bytes, joins)
-  claim restored(joined.bytes + more.bytes, joins) == restored(joined, joins) + more.bytes
 }

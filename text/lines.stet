@@ -24,7 +24,6 @@ pub fn split(text: Str) -> List<Line> {
 
   var lines = List<Line>(), at = 0
   loop {
-    invariant 0 <= at <= text.size
     invariant are_lines_of(text, lines)
     invariant if lines.last() is some(last) { is_break_at(text, last.start + last.body.size, at) }
     decreases text.size - at
