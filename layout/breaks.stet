@@ -5,9 +5,9 @@ import /text/prose
 import ./margins { Margin, leaves_a_sixth, overruns }
 import ./roles { Role, can_flow }
 
-// Where a line stands in its paragraph. A list has several items with no blank line between them.
-// An item by itself is treated as the first line of a numbered paragraph.
-type Place = first_line | later_line | lone_item | item_in_list
+// Where a line stands in its paragraph. The first item since a blank line may only be the start of
+// a numbered paragraph, but a later one is surely in a list.
+type Place = first_line | later_line | first_item | later_item
 
 // Says for each break whether it was made by wrapping.
 pub fn find_wraps(lines: [Line], roles: [Role], margin: Margin) -> List<Bool> {
@@ -43,8 +43,8 @@ pub spec fn are_possible(wraps: [Bool], lines: [Line], roles: [Role], margin: Ma
 }
 
 table place_of(role: Role, is_in_list: Bool, follows_wrap: Bool) -> Place {
-  :item | true  | _     => :item_in_list
-  :item | false | _     => :lone_item
+  :item | true  | _     => :later_item
+  :item | false | _     => :first_item
   _     | _     | true  => :later_line
   _     | _     | false => :first_line
 }
@@ -76,7 +76,7 @@ fn indent_continues(line: Line, next: Line, place: Place) -> Bool {
   match place {
     :first_line => next.indent <= line.indent
     :later_line => next.indent == line.indent
-    :lone_item => true
-    :item_in_list => next.indent > line.indent
+    :first_item => true
+    :later_item => next.indent > line.indent
   }
 }

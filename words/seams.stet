@@ -17,13 +17,27 @@ pub fn plan(lines: [Line], wraps: [Bool], listed: Spellings) -> List<JoinKind?> 
   claim every index, kind in result { (kind is not none) == wraps[index] }
 
   document = Spellings.of_document(lines)
-  List.filled_by(wraps.size, index => {
+  kinds = List.filled_by(wraps.size, index => {
     if wraps[index] {
       some(join_kind(lines[index], lines[index + 1], document, listed))
     } else {
       none
     }
   })
+
+  if not breaks_only_at_real_hyphens(kinds) { return kinds }
+  kinds.map(kind => if kind == :hyphen_dropped(:guess) {
+    some(verdict(true, :guess))
+  } else {
+    kind
+  })
+}
+
+// A typesetter splits words, but a mail program only breaks at hyphens that were there already. The
+// hyphens that needed no guess show which of them wrapped this text.
+fn breaks_only_at_real_hyphens(kinds: [JoinKind?]) -> Bool {
+  kinds.count(kind => kind is some(:hyphen_kept(:document | :word_list))) > 1
+    and not kinds.any(kind => kind is some(:hyphen_dropped(:document | :word_list)))
 }
 
 fn join_kind(line: Line, next: Line, document: Spellings, listed: Spellings) -> JoinKind {

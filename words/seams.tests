@@ -75,3 +75,9 @@ test "a list that has both spellings decides nothing, however often it has them"
 test "two listed words that make no listed word are guessed to be a compound" {
   expect seam("salt-\nstained", ["salt", "stained"]) == :hyphen_kept(:guess)
 }
+
+test "in a text that only breaks at real hyphens, an unknown one is guessed to be real too" {
+  text = "salt-\nstained co-\nop sea-\nwall\nco-op sea-wall"
+  expect seam(text) == :hyphen_kept(:guess)
+  expect seam("{text} harbor har-\nbor") == :hyphen_dropped(:guess)
+}
