@@ -216,3 +216,43 @@ test "a result can be saved as JSON and restored later" {
   saved = json.decode<Unwrapped>(json.encode(unwrap(text)))
   expect saved == unwrap(text) and restore(saved.text, saved.joins) == text
 }
+
+// Fills each line to the brim, splitting words wherever two letters are left on both sides.
+fn typeset(paragraph: Str, width: Int) -> Text {
+  var page = "", line = ""
+  for word in paragraph.words() {
+    room = width - line.size - 2
+    if line.is_empty() {
+      line = word
+    } else if line.size + 1 + word.size <= width {
+      line.add(" {word}")
+    } else if 2 <= room <= word.size - 3 {
+      page.add("{line} {word[..room]}-\n")
+      line = word[room..]
+    } else {
+      page.add("{line}\n")
+      line = word
+    }
+  }
+
+  page + line
+}
+
+test "a typeset paragraph comes back from any width, given its words" {
+  found = unwrap(typeset(harbor, each(22..100)), WordList(harbor.words().list()))
+  expect found.text == harbor
+}
+
+type WordSize = Int where 1 <= it <= 9
+
+// This measures the lines for itself, since the proofs take the package's measurements as given.
+test "no break is removed where the next word would clearly have fit" (
+  sizes: [List<WordSize>],
+  width: SmallWidth,
+) {
+  rows = sizes.map(row => row.map(size => "é".repeat(size)).join(" "))
+  for join in unwrap(rows.join("\n"), width: width).joins {
+    spare = width - rows[join.line - 1].char_count() - 1 - sizes[join.line][0]
+    expect spare * 6 < width
+  }
+}
