@@ -15,3 +15,19 @@
 4. A break stays if a blank line or a list item follows it.
 5. My tables and verse come out as they went in.
 6. A split word is spelled the way the rest of my document spells it.
+
+## Other rules
+- A text has one width. A passage that was wrapped over a sixth narrower or wider keeps most of its breaks.
+- Widths are in terminal columns, with a tab stop every 8. Lines end at LF, CR LF or CR.
+- A width under 20 is only estimated from lines that end in a split word. A caller may give any width.
+- Between two sentences, a break is kept if there was any more room than this text's wrapped lines
+  usually leave.
+- A change of indent keeps a break, unless it's a first-line or hanging indent, or the sentence runs on
+  in lower case.
+- A line that starts like an item is one, even if it's "J. Smith" or a "(2)" in mid-sentence. A number
+  of four digits or more isn't a marker.
+- Two or more `Name: value` lines with no blank line between them, as in a mail's header, are items.
+- Rules, `#` headings, `//` comments and lines with a form feed are never joined, and nor are two long
+  links, one under the other.
+- The hyphens are U+002D, the soft hyphen U+00AD and U+2010. A dash is never removed.
+- Chinese and Japanese lines are joined with no space.

@@ -1,3 +1,75 @@
 # hardwrap
 
-A Stet package that rejoins text that was broken at a fixed width into paragraphs.
+A Stet package that rejoins text that was broken at a fixed width, such as a scan or an old mail. It
+mends split words, leaves lists, verse and tables on their own lines, and returns a record of every
+join, from which the original can be restored.
+
+Add it to your project with `stet add PATH_TO_THIS_FOLDER text/hardwrap`.
+
+```stet
+import text/hardwrap { WordList }
+
+fn main() {
+  scan = """
+    When he fell ill, the town had to esti-
+    mate what the members of the fishing co-
+    op owed for each of the following:
+    - moorings
+    - ice
+    """
+
+  found = hardwrap.unwrap(scan, WordList(["co-op", "estimate"]))
+  for paragraph in found.paragraphs() { Console.print(paragraph) }
+  Console.print("{hardwrap.restore(found.text, found.joins) == scan}")
+}
+```
+
+    When he fell ill, the town had to estimate what the members of the fishing co-op owed for each of the following:
+    - moorings
+    - ice
+    true
+
+To try it on a file, build the demo. It takes a word list, one word to a line, as a second argument.
+
+    stet build demo/main.stet -o tmp/unwrap
+    tmp/unwrap demo/letter.txt
+
+## Calls
+
+| Call | What it does |
+|-|-|
+| `unwrap(text)` | Returns an `Unwrapped`, which has the new `text`, its `joins` and the `width`. If nothing seems wrapped, the width is none and the text is unchanged. It can be saved as JSON. |
+| `unwrap(text, words, width: 72)` | The same, with a word list, or a width that you know, or both. |
+| `WordList(words)` | Makes a word list, which you can use for many texts. |
+| `found.paragraphs()` | The lines of the new text that aren't blank. A list item, a row or a line of verse is one each. |
+| `restore(text, joins)` | Returns the original. Pass it the unwrapped text unedited. It fails with `BadJoin` if a join can't be placed, but doesn't notice every edit. |
+
+A `Join` has the `line` of the original that it followed (from 1), its byte offset `at` in the new
+text, what it `removed`, and a `kind`:
+
+| Kind | Example, with / for the break |
+|-|-|
+| `:spaced` | `the/boat` becomes `the boat` |
+| `:closed_up` | `wait—/no` becomes `wait—no` |
+| `:hyphen_dropped(evidence)` | `har-/bor` becomes `harbor` |
+| `:hyphen_kept(evidence)` | `co-/op` becomes `co-op` |
+
+The evidence is the first of these that settles it: `:form` (a soft hyphen goes, and one in a number or
+an address stays), `:document` (the commoner spelling elsewhere), `:word_list`, or `:guess`. The guesses
+are the ones to proofread.
+
+## What's proved
+
+These hold for every text, word list and width, whenever the call returns.
+
+- Restoring an unwrapped text gives the original, byte for byte.
+- The joins are the only changes. Each removes whitespace that has a line ending in it, and at most
+  one hyphen just before that, and adds at most one space.
+- A break is kept beside a blank line, before a line that was recognized as a list item, and where the
+  next word would have fit with a sixth of the width to spare. Finding and measuring the lines, and
+  recognizing items, are only tested.
+
+Also only tested: the estimate of the width, that wrapped lines do get joined, which hyphens are kept,
+that tables and verse are recognized, and that no text causes a panic. Most of these are heuristics. For
+example, a paragraph whose last line is full runs into the next unless a blank line or an indent parts
+them, and uncapitalized verse with even lines passes for prose.
