@@ -1,7 +1,7 @@
 // Decides which line breaks were made by wrapping, and which by the author.
 
-import /text/lines { Line }
-import /text/prose
+import ../text/lines { Line }
+import ../text/prose
 import ./margins { Margin, leaves_a_sixth, overruns }
 import ./roles { Role, can_flow }
 

@@ -1,8 +1,8 @@
 // Recognizes the lines that start list items.
 
 import unicode
-import /text/lines { Line }
-import /text/prose
+import ../text/lines { Line }
+import ../text/prose
 
 // A longer number at the start of a line is more likely a year that ends a sentence.
 const max_item_digits = 3

@@ -1,9 +1,9 @@
 // Estimates the width that a text was wrapped at, and says what would have fit in it.
 
 import unicode
-import /text/lines { Line }
-import /text/prose
-import /words/spellings
+import ../text/lines { Line }
+import ../text/prose
+import ../words/spellings
 import ./roles { Role, can_flow }
 
 pub type Width = Int where it >= 1

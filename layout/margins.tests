@@ -1,5 +1,5 @@
-import /samples { harbor, wrap }
-import /text/lines
+import ../samples { harbor, wrap }
+import ../text/lines
 import ./roles
 
 fn margin_of(text: Str, given: Width? = none) -> Margin? {

@@ -1,7 +1,7 @@
 // Says what part each line plays on the page.
 
 import unicode
-import /text/lines { Line }
+import ../text/lines { Line }
 import ./lists
 import ./tables
 

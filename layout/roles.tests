@@ -1,4 +1,4 @@
-import /text/lines
+import ../text/lines
 
 fn roles_of(text: Str) -> List<Role> { assign(lines.split(text)) }
 

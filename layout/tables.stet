@@ -1,8 +1,8 @@
 // Recognizes the rows of tables.
 
 import unicode
-import /text/lines { Line, column_after, padding }
-import /text/prose
+import ../text/lines { Line, column_after, padding }
+import ../text/prose
 import ./lists
 
 const narrowest_gutter = 2

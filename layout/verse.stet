@@ -2,8 +2,8 @@
 // and for a poem by itself, whose longest line could pass for a margin.
 
 import unicode
-import /text/lines { Line }
-import /text/prose
+import ../text/lines { Line }
+import ../text/prose
 import ./margins { Margin }
 import ./roles { Role }
 

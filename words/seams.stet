@@ -1,9 +1,9 @@
 // Decides how the two sides of a wrapped break fit together, and whether a hyphen there is real.
 
 import unicode
-import /text/joins { Evidence, JoinKind }
-import /text/lines { Line, soft_hyphen }
-import /text/prose
+import ../text/joins { Evidence, JoinKind }
+import ../text/lines { Line, soft_hyphen }
+import ../text/prose
 import ./spellings { Spellings }
 
 // Shorter words, such as "in" and "to", are too often just syllables.
@@ -71,12 +71,13 @@ fn verdict(is_real: Bool, evidence: Evidence) -> JoinKind {
 }
 
 // A dash that touches the word on one side of the break touched the word on the other side too.
-// Two hyphens that start a line are more likely a command's option.
+// Two hyphens that start a line are more likely a command's option, and a dash after a full
+// sentence starts a speech or names an author.
 fn is_at_closed_dash(line: Line, next: Line) -> Bool {
   before = line.last_word()
   after = next.first_word()
   ["—", "–", "--"].any(dash => before.ends_with(dash) and not before.starts_with(dash))
-    or (after.starts_with("—") and after != "—")
+    or (after.starts_with("—") and after != "—" and not prose.ends_sentence(before))
 }
 
 fn is_in_unspaced_text(line: Line, next: Line) -> Bool {

@@ -81,3 +81,7 @@ test "in a text that only breaks at real hyphens, an unknown one is guessed to b
   expect seam(text) == :hyphen_kept(:guess)
   expect seam("{text} harbor har-\nbor") == :hyphen_dropped(:guess)
 }
+
+test "a dash that follows a full stop isn't closed up to it" {
+  expect seam(each("It rained.\n—Ann", "1. \n—har-\nbor")) == :spaced
+}

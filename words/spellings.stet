@@ -1,7 +1,7 @@
 // Counts how words are spelled, whatever their case.
 
 import unicode
-import /text/lines { Line, soft_hyphen, typeset_hyphen }
+import ../text/lines { Line, soft_hyphen, typeset_hyphen }
 
 // Holds each word, and each pair of words with a hyphen between them. So "mother-in-law" adds its
 // three words, "mother-in" and "in-law", and can settle a break at either hyphen.
