@@ -60,8 +60,9 @@ are the ones to proofread.
 
 ## What's proved
 
-These hold for every text, word list and width, whenever the call returns.
+These hold for every text, word list and width.
 
+- Every call ends, and none panics, unless memory runs out or a line is over 2^56 columns wide.
 - Restoring an unwrapped text gives the original, byte for byte.
 - The joins are the only changes. Each removes whitespace that has a line ending in it, and at most
   one hyphen just before that, and adds at most one space.
@@ -70,6 +71,6 @@ These hold for every text, word list and width, whenever the call returns.
   recognizing items, are only tested.
 
 Also only tested: the estimate of the width, that wrapped lines do get joined, which hyphens are kept,
-that tables and verse are recognized, and that no text causes a panic. Most of these are heuristics. For
+and that tables and verse are recognized. Most of these are heuristics. For
 example, a paragraph whose last line is full runs into the next unless a blank line or an indent parts
 them, and uncapitalized verse with even lines passes for prose.

@@ -2,6 +2,9 @@
 
 pub module
 
+// Callers pass in text from anywhere, so every index and sum has to be proved safe.
+must only panic explicitly
+
 import json { Json }
 import ./layout/breaks
 import ./layout/lists
@@ -27,7 +30,12 @@ pub type Width = margins.Width
 pub type WordList { spellings: Spellings }
 
 // Case doesn't matter, and a word may have hyphens, as "co-op" does.
-pub fn WordList.new(words: [Str]) -> WordList { WordList { spellings: Spellings.of_words(words) } }
+pub fn WordList.new(words: [Str]) -> WordList {
+  claim terminates
+  claim never panics
+
+  WordList { spellings: Spellings.of_words(words) }
+}
 
 pub data Unwrapped {
   text: Text,
@@ -39,6 +47,9 @@ Unwrapped is Json
 
 // Takes out the line breaks that wrapping put in. The width is estimated unless it's given.
 pub fn unwrap(text: Str, words: WordList = WordList([]), width: Width? = none) -> Unwrapped {
+  claim terminates
+  claim never panics except [lines.too_wide]
+
   claim every join in result.joins { join.removes_only_a_break() }
 
   // So the joins are the only differences between the two texts.
@@ -77,9 +88,17 @@ spec fn must_keep(line: lines.Line, next: lines.Line, width: Int) -> Bool {
 // The lines of the unwrapped text that aren't blank, with their indents. So each list item, table
 // row and line of verse is a paragraph of its own.
 pub fn Unwrapped.paragraphs(self) -> List<Str> {
+  claim terminates
+  claim never panics
+
   @text.split_in(lines.line_endings).filter(line => not line.is_blank())
 }
 
 // Gives back the original of an unwrapped text. The joins hold offsets, so the text has to be just
 // as `unwrap` returned it.
-pub fn restore(text: Str, record: [Join]) -> Text fails BadJoin { joins.undo(text, record) }
+pub fn restore(text: Str, record: [Join]) -> Text fails BadJoin {
+  claim terminates
+  claim never panics
+
+  joins.undo(text, record)
+}

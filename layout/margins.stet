@@ -24,10 +24,13 @@ pub data Margin { width: Width, slack: Int }
 
 // A break that seems to have been made by wrapping. It's explained by any width from that of its
 // line up to just short of its reach.
-type Sample { width: Int, reach: Int }
+type Sample { width: Size, reach: Reach }
+
+// A line, a space and a word.
+type Reach = Int where 1 <= it <= 1 << 57
 
 // The column where the line would have ended, had the next word been put on it.
-fn reach(line: Line, next: Line) -> Int {
+fn reach(line: Line, next: Line) -> Reach {
   line.width + 1 + unicode.display_width(next.unbreakable_start())
 }
 
@@ -49,12 +52,14 @@ pub fn Margin.probably_fits(self, line: Line, next: Line) -> Bool {
 }
 
 // Whether a wrapper at this width would have broken the line. It can't break one long word.
-pub fn overruns(line: Line, width: Int) -> Bool {
+pub fn overruns(line: Line, width: Width) -> Bool {
   line.width - width > tolerance(width) and not line.is_one_word()
 }
 
 // Returns none if no width is given and nothing seems to have been wrapped.
 pub fn measure(lines: [Line], roles: [Role], given: Width?) -> Margin? {
+  require roles.size == lines.size
+
   claim if given is some(columns) { result is some(margin) and margin.width == columns }
 
   found = samples(lines, roles)
@@ -63,6 +68,8 @@ pub fn measure(lines: [Line], roles: [Role], given: Width?) -> Margin? {
 }
 
 fn samples(lines: [Line], roles: [Role]) -> List<Sample> {
+  require roles.size == lines.size
+
   var found = List<Sample>()
   for index in 1..lines.size {
     line = lines[index - 1]

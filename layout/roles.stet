@@ -31,7 +31,11 @@ pub fn assign(lines: [Line]) -> List<Role> {
   claim suit(result, lines)
 
   var rows = List<Bool>(), has_fields = List<Bool>()
-  for block in lines.chunks_by(line => line.is_blank()) {
+  blocks = lines.chunks_by(line => line.is_blank())
+  proof chunks_cover(lines)
+  for index, block in blocks {
+    invariant rows.size == blocks[..index].sum(done => done.size) and has_fields.size == rows.size
+
     rows.append(tables.find_rows(block))
 
     // One field by itself is more likely a sentence that has a colon in it.
@@ -43,6 +47,10 @@ pub fn assign(lines: [Line]) -> List<Role> {
   } else {
     role_of(lines[at], has_fields[at])
   })
+}
+
+proof fn chunks_cover(lines: [Line]) {
+  claim lines.chunks_by(line => line.is_blank()).sum(block => block.size) == lines.size
 }
 
 fn role_of(line: Line, has_fields: Bool) -> Role {

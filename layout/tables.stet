@@ -11,10 +11,12 @@ const narrowest_gutter = 2
 const wide_gap = 4
 
 // A run of blank columns between two words.
-type Gap { start: Int, end: Int, has_tab: Bool }
+type Gap { start: Size, end: Size, has_tab: Bool }
 
 // Says for each line of a block whether it's part of a table.
 pub fn find_rows(block: [Line]) -> List<Bool> {
+  claim result.size == block.size
+
   gaps = block.map(gaps_in)
   aligned = List.filled_by(block.size, at => at > 0 and share_gutter(gaps[at - 1], gaps[at]))
   gaps_are_columns = not is_justified(block, aligned)
@@ -43,6 +45,8 @@ pub fn find_rows(block: [Line]) -> List<Bool> {
 fn gaps_in(line: Line) -> List<Gap> {
   var gaps = List<Gap>(), at = 0, column = line.indent
   while line.body.bytes[at..].find_in(padding) is some(word_size) {
+    decreases line.body.size - at
+
     word = line.body[at..at + word_size]
     space = line.body[at + word_size..line.body.bytes.skip(at + word_size, padding)]
     start = column_after(column, word)
@@ -64,6 +68,8 @@ fn gaps_in(line: Line) -> List<Gap> {
 fn share_gutter(above: [Gap], below: [Gap]) -> Bool {
   var upper = 0, lower = 0
   while above.get(upper) is some(a) and below.get(lower) is some(b) {
+    decreases above.size + below.size - upper - lower
+
     if min(a.end, b.end) - max(a.start, b.start) >= narrowest_gutter { return true }
     if a.end < b.end { upper += 1 } else { lower += 1 }
   }
@@ -73,6 +79,8 @@ fn share_gutter(above: [Gap], below: [Gap]) -> Bool {
 
 // Justified prose is padded out to one width, and its gaps line up only here and there.
 fn is_justified(block: [Line], aligned: [Bool]) -> Bool {
+  require aligned.size == block.size
+
   block.size > 2
     and block[..block.size - 1].all(line => line.width == block[0].width and is_evenly_spaced(line))
     and not aligned[block.size - 1]
@@ -98,6 +106,8 @@ fn is_drawn(line: Line) -> Bool {
 
 // A scan often loses a table's spacing, and leaves only lines that end in figures.
 fn is_among_figures(block: [Line], at: Size) -> Bool {
+  require at < block.size
+
   ends_in_figures(block[at])
     and [at - 1, at + 1].any(near => block.get(near) is some(line) and ends_in_figures(line))
 }

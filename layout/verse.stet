@@ -13,9 +13,12 @@ const quatrain = 4
 // Fixes the verse whose lines all start with capitals. This needs no width, so it can be done
 // first, to keep such lines out of the estimate.
 pub fn fix_capitalized(lines: [Line], edit roles: [Role]) {
+  require roles.size == lines.size
+
   claim only_fixes(old roles, roles)
 
-  for (start, stop) in runs(lines.size, at => roles[at] is :prose and is_capitalized(lines[at])) {
+  candidates = List.filled_by(lines.size, at => roles[at] is :prose and is_capitalized(lines[at]))
+  for (start, stop) in runs(candidates) {
     // The last capital may be the start of the paragraph that follows.
     leads_on = roles.get(stop) == :prose and prose.runs_on(lines[stop - 1].body, lines[stop].body)
     end = if leads_on { stop - 1 } else { stop }
@@ -27,13 +30,14 @@ pub fn fix_capitalized(lines: [Line], edit roles: [Role]) {
 
 // Fixes the verse that shows only by how many of its lines stop short in mid-sentence.
 pub fn fix_ragged(lines: [Line], edit roles: [Role], margin: Margin) {
+  require roles.size == lines.size
+
   claim only_fixes(old roles, roles)
 
   // A line that ends with a colon leads into a poem or a list, and parts it from the prose above.
-  for (start, end) in runs(
-    lines.size,
-    at => roles[at] is :prose and not lines[at].body.ends_with(":"),
-  ) {
+  candidates =
+    List.filled_by(lines.size, at => roles[at] is :prose and not lines[at].body.ends_with(":"))
+  for (start, end) in runs(candidates) {
     if is_ragged(lines[start..end], margin) { roles[start..end].fill(:fixed) }
   }
 }
@@ -42,11 +46,13 @@ pub spec fn only_fixes(before: [Role], after: [Role]) -> Bool {
   after.size == before.size and every at, role in after { role is :fixed or role == before[at] }
 }
 
-// The start and end of each longest run of indexes that pass a test.
-fn runs(size: Size, passes: fn(Size) -> Bool) -> List<(Int, Int)> {
-  var found = List<(Int, Int)>(), start = 0
-  for at in 0..=size {
-    if at < size and passes(at) { continue }
+// The start and end of each longest run of true values.
+fn runs(passes: [Bool]) -> List<(Size, Size)> {
+  claim result.all(run => run.0 < run.1 <= passes.size)
+
+  var found = List<(Size, Size)>(), start = 0
+  for at in 0..=passes.size {
+    if at < passes.size and passes[at] { continue }
     if start < at { found.push((start, at)) }
     start = at + 1
   }
@@ -60,10 +66,14 @@ fn is_capitalized(line: Line) -> Bool {
 }
 
 fn is_edge(lines: [Line], roles: [Role], inside: Int, outside: Int) -> Bool {
+  require roles.size == lines.size, 0 <= inside < lines.size
+
   roles.get(outside) is not some(:prose) or lines[outside].indent + 2 <= lines[inside].indent
 }
 
 fn is_stanza(stanza: [Line], stands_apart: Bool) -> Bool {
+  require stanza.size > 0
+
   last = stanza[stanza.size - 1]
   others = stanza[..stanza.size - 1]
   pauses = others.count(line => prose.ends_clause(line.body))

@@ -28,7 +28,6 @@ BadJoin is Shown {
 // Joins each line to the next as the plan says. Where it says none, the break is kept.
 pub fn apply(text: Str, lines: [Line], plan: [JoinKind?]) -> (Text, List<Join>) {
   require plan.size == lines.size - 1
-  require lines.all(line => text.slice(line.start, line.end()) == line.body)
   proved require are_lines_of(text, lines)
 
   claim matches(result.0, result.1) and restored(result.0, result.1) == text

@@ -12,9 +12,9 @@ pub const typeset_hyphen = "\u{2010}"
 // The body is the line without its ending, or the spaces and tabs on either side.
 pub data Line {
   body: Str,
-  start: Size,  // The byte offset of the body in the text.
-  indent: Int,  // The column where the body starts.
-  width: Int,   // The column where the body ends.
+  start: Size,   // The byte offset of the body in the text.
+  indent: Size,  // The column where the body starts.
+  width: Size,   // The column where the body ends.
 }
 
 // Lines end at LF, CR LF or a lone CR. What follows the last ending is a line too, even if it's
@@ -39,16 +39,19 @@ pub fn split(text: Str) -> List<Line> {
 }
 
 // The column that is reached by printing a piece of a line from the given column.
-pub fn column_after(start: Int, piece: Str) -> Int {
+pub fn column_after(start: Size, piece: Str) -> Size {
   var column = start, is_first = true
   for part in piece.split('\t') {
-    if not is_first { column += tab_stop - column % tab_stop }
-    column += unicode.display_width(part)
+    tab = if is_first { 0 } else { tab_stop - column % tab_stop }
+    column = Size.of(column + tab + unicode.display_width(part)) else too_wide()
     is_first = false
   }
 
   column
 }
+
+// A byte takes at most 8 columns, so such a line would have to fill petabytes.
+pub fn too_wide() -> never { panic("no line is over 2^56 columns wide") }
 
 // The byte offset just past the body.
 pub fn Line.end(self) -> Int { @start + @body.size }

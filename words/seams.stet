@@ -60,7 +60,7 @@ fn join_kind(line: Line, next: Line, document: Spellings, listed: Spellings) -> 
   if is_suspended(next) { return :spaced }
   if not is_spelled { return :hyphen_kept(:form) }
   are_both_words = [head, tail].all(half => {
-    half.char_count() >= shortest_compound_part and document.count(half) + listed.count(half) > 0
+    half.char_count() >= shortest_compound_part and (document.has(half) or listed.has(half))
   })
 
   verdict(are_both_words or looks_like_compound(line, next), :guess)

@@ -45,7 +45,9 @@ fn Spellings.add(edit self, text: Str) {
   }
 }
 
-pub fn Spellings.count(self, spelling: Str) -> Int { @counts.get(fold(spelling)) else 0 }
+pub fn Spellings.has(self, spelling: Str) -> Bool { @count(spelling) > 0 }
+
+fn Spellings.count(self, spelling: Str) -> Int { @counts.get(fold(spelling)) else 0 }
 
 // Whether the halves are more often written with a hyphen than without. It's none for a tie.
 pub fn Spellings.prefers_hyphen(self, first: Str, second: Str) -> Bool? {
