@@ -55,6 +55,8 @@ pub fn unwrap(text: Str, words: WordList = WordList([]), width: Width? = none) -
   // So the joins are the only differences between the two texts.
   claim joins.restored(result.text, result.joins) == text
 
+  claim if lines.split(text) returns all { joins.are_where_they_say(result.joins, all) }
+
   claim if lines.split(text) returns all {
     every join in result.joins {
       1 <= join.line < all.size
@@ -79,8 +81,8 @@ pub fn unwrap(text: Str, words: WordList = WordList([]), width: Width? = none) -
 
 // A break stays if a blank line or a list item follows, or if the next word would clearly have fit.
 spec fn must_keep(line: lines.Line, next: lines.Line, width: Int) -> Bool {
-  line.is_blank()
-    or next.is_blank()
+  line.body.is_blank()
+    or next.body.is_blank()
     or lists.starts_item(next)
     or margins.leaves_a_sixth(line, next, width)
 }

@@ -32,12 +32,22 @@ pub fn apply(text: Str, lines: [Line], plan: [JoinKind?]) -> (Text, List<Join>) 
 
   claim matches(result.0, result.1) and restored(result.0, result.1) == text
   claim every join in result.1 { join.removes_only_a_break() }
-  claim every join in result.1 { plan.get(join.line - 1) is some(some(_)) }
+  claim every join in result.1 {
+    plan.get(join.line - 1) is some(some(kind)) and kind == join.kind
+  }
+
+  claim are_where_they_say(result.1, lines)
 
   var joined = "", joins = List<Join>(), copied = 0
   for index, choice in plan {
     // What has been written so far restores to what has been read.
     invariant matches(joined, joins) and restored(joined, joins) == text.bytes[..copied]
+    invariant are_where_they_say(joins, lines)
+    invariant if joins.last() is some(last) {
+      joined.size == last.end() and copied == lines[last.line].start
+    } else {
+      joined.size == 0 and copied == 0
+    }
 
     kind = choice else continue
     line = lines[index]
@@ -84,6 +94,20 @@ pub spec fn Join.removes_only_a_break(self) -> Bool {
     or (@kind is :hyphen_dropped(_) and any size in 1..=3 {
       is_break_at(@removed, size, @removed.size) and is_hyphen(@removed.bytes[..size])
     })
+}
+
+// Each join replaced the break after the line that it names, and that line's hyphen just if it says
+// so. Without this, a claim about a join's `line` would say nothing about the text.
+pub spec fn are_where_they_say(joins: [Join], lines: [Line]) -> Bool {
+  (every join in joins { 1 <= join.line < lines.size }) and every index, join in joins {
+    line = lines[join.line - 1]
+    dropped = if join.kind is :hyphen_dropped(_) { line.hyphen_size() } else { 0 }
+    cut = line.start + line.body.size - dropped
+
+    // This is how far the joins before this one have moved the text.
+    shift = if index == 0 { 0 } else { lines[joins[index - 1].line].start - joins[index - 1].end() }
+    join.at == cut - shift and join.removed.size == lines[join.line].start - cut
+  }
 }
 
 // The joins are in order and between characters, and their spaces are there.

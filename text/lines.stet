@@ -20,12 +20,17 @@ pub data Line {
 // Lines end at LF, CR LF or a lone CR. What follows the last ending is a line too, even if it's
 // empty, so that each break lies between two lines.
 pub fn split(text: Str) -> List<Line> {
-  claim are_lines_of(text, result)
+  claim are_lines_of(text, result) and are_single_lines(text, result)
 
   var lines = List<Line>(), at = 0
   loop {
     invariant are_lines_of(text, lines)
     invariant if lines.last() is some(last) { is_break_at(text, last.start + last.body.size, at) }
+    invariant are_single_lines(text, lines)
+    invariant if lines.last() is some(last) {
+      has_one_ending(text, last.start + last.body.size, at)
+    }
+
     decreases text.size - at
 
     start = text.bytes.skip(at, padding)
@@ -60,6 +65,7 @@ pub fn Line.end(self) -> Int { @start + @body.size }
 pub fn Line.hyphen_size(self) -> Size {
   claim result <= @body.size
   claim result == 0 or is_hyphen(@body.bytes[@body.size - result..])
+  claim (result > 0) == ends_in_hyphen(@body)
 
   if @body.ends_with("-") { return 1 }
   if @body.ends_with(soft_hyphen) { return soft_hyphen.size }
@@ -89,6 +95,10 @@ pub spec fn is_hyphen(bytes: [u8]) -> Bool {
   bytes == "-" or bytes == "\u{ad}" or bytes == "\u{2010}"
 }
 
+pub spec fn ends_in_hyphen(bytes: [u8]) -> Bool {
+  bytes.ends_with("-") or bytes.ends_with("\u{ad}") or bytes.ends_with("\u{2010}")
+}
+
 // This part of the text is all whitespace, and has a line ending in it.
 pub spec fn is_break_at(text: [u8], start: Int, end: Int) -> Bool {
   0 <= start < end <= text.size
@@ -102,4 +112,25 @@ pub spec fn are_lines_of(text: [u8], lines: [Line]) -> Bool {
     and every index in 1..lines.size {
       is_break_at(text, lines[index - 1].start + lines[index - 1].body.size, lines[index].start)
     }
+}
+
+// No line ending is hidden in a body, and no blank line in a break.
+pub spec fn are_single_lines(text: [u8], lines: [Line]) -> Bool {
+  (every line in lines {
+    every byte in line.body.bytes { byte is not '\r' | '\n' }
+  })
+    and every index in 1..lines.size {
+      has_one_ending(text, lines[index - 1].start + lines[index - 1].body.size, lines[index].start)
+    }
+}
+
+// This part of the text has at most one LF, CR or CR LF.
+spec fn has_one_ending(text: [u8], start: Int, end: Int) -> Bool {
+  0 <= start and end <= text.size and every first in start..end {
+    every second in first + 1..end {
+      if text[first] is '\r' | '\n' and text[second] is '\r' | '\n' {
+        second == first + 1 and text[first] == '\r' and text[second] == '\n'
+      }
+    }
+  }
 }
