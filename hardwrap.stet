@@ -9,8 +9,8 @@ import json { Json }
 import ./layout/breaks
 import ./layout/lists
 import ./layout/margins
-import ./layout/roles
-import ./layout/verse
+import ./layout/survey { Survey }
+import ./layout/tables
 import ./text/joins
 import ./text/lines
 import ./words/seams
@@ -65,15 +65,23 @@ pub fn unwrap(text: Str, words: WordList = WordList([]), width: Width? = none) -
     }
   }
 
+  // A line that was found to be a row or verse is joined on neither side, so it's left as it was.
+  claim if lines.split(text) returns all and tables.find_rows(all) returns rows {
+    every join in result.joins { not rows[join.line - 1] and not rows[join.line] }
+  }
+
+  claim if lines.split(text) returns all and Survey.of(all, width) returns some(found) {
+    every join in result.joins {
+      found.roles[join.line - 1] is not :fixed and found.roles[join.line] is not :fixed
+    }
+  }
+
   claim width is none or result.width == width
 
   page = lines.split(text)
-  var parts = roles.assign(page)
-  verse.fix_capitalized(page, edit parts)
-  margin = margins.measure(page, parts, width)
+  Survey { roles, margin } = Survey.of(page, width)
     else return Unwrapped { text, joins: [], width: none }
-  verse.fix_ragged(page, edit parts, margin)
-  wraps = breaks.find_wraps(page, parts, margin)
+  wraps = breaks.find_wraps(page, roles, margin)
   plan = seams.plan(page, wraps, words.spellings)
   (joined, record) = joins.apply(text, page, plan)
   Unwrapped { text: joined, joins: record, width: margin.width }

@@ -1,7 +1,7 @@
 // Says what part each line plays on the page.
 
 import unicode
-import ../text/lines { Line }
+import ../text/lines { Line, blocks }
 import ./lists
 import ./tables
 
@@ -27,16 +27,22 @@ spec fn suits(role: Role, line: Line) -> Bool {
   }
 }
 
+// Every line that's marked has the fixed role.
+pub spec fn are_fixed(roles: [Role], marks: [Bool]) -> Bool {
+  roles.size == marks.size and every at, is_marked in marks {
+    if is_marked { roles[at] is :fixed }
+  }
+}
+
 pub fn assign(lines: [Line]) -> List<Role> {
   claim suit(result, lines)
+  claim if tables.find_rows(lines) returns rows { are_fixed(result, rows) }
 
-  var rows = List<Bool>(), has_fields = List<Bool>()
-  blocks = lines.chunks_by(line => line.is_blank())
-  proof chunks_cover(lines)
-  for index, block in blocks {
-    invariant rows.size == blocks[..index].sum(done => done.size) and has_fields.size == rows.size
-
-    rows.append(tables.find_rows(block))
+  rows = tables.find_rows(lines)
+  var has_fields = List<Bool>()
+  all = blocks(lines)
+  for index, block in all {
+    invariant has_fields.size == all[..index].sum(done => done.size)
 
     // One field by itself is more likely a sentence that has a colon in it.
     has_fields.grow_by(block.size, block.count(lists.starts_field) > 1)
@@ -47,10 +53,6 @@ pub fn assign(lines: [Line]) -> List<Role> {
   } else {
     role_of(lines[at], has_fields[at])
   })
-}
-
-proof fn chunks_cover(lines: [Line]) {
-  claim lines.chunks_by(line => line.is_blank()).sum(block => block.size) == lines.size
 }
 
 fn role_of(line: Line, has_fields: Bool) -> Role {

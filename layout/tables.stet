@@ -1,7 +1,7 @@
 // Recognizes the rows of tables.
 
 import unicode
-import ../text/lines { Line, column_after, padding }
+import ../text/lines { Line, blocks, column_after, padding }
 import ../text/prose
 import ./lists
 
@@ -13,8 +13,22 @@ const wide_gap = 4
 // A run of blank columns between two words.
 type Gap { start: Size, end: Size, has_tab: Bool }
 
-// Says for each line of a block whether it's part of a table.
-pub fn find_rows(block: [Line]) -> List<Bool> {
+// Says for each line whether it's part of a table.
+pub fn find_rows(page: [Line]) -> List<Bool> {
+  claim result.size == page.size
+
+  var rows = List<Bool>()
+  all = blocks(page)
+  for index, block in all {
+    invariant rows.size == all[..index].sum(done => done.size)
+
+    rows.append(rows_in_block(block))
+  }
+
+  rows
+}
+
+fn rows_in_block(block: [Line]) -> List<Bool> {
   claim result.size == block.size
 
   gaps = block.map(gaps_in)

@@ -43,6 +43,18 @@ pub fn split(text: Str) -> List<Line> {
   }
 }
 
+// The runs of lines that are all blank, or that have no blank line among them.
+pub fn blocks(page: [Line]) -> List<[Line]> {
+  claim result.sum(block => block.size) == page.size
+
+  proof blocks_cover(page)
+  page.chunks_by(line => line.is_blank())
+}
+
+proof fn blocks_cover(page: [Line]) {
+  claim page.chunks_by(line => line.is_blank()).sum(block => block.size) == page.size
+}
+
 // The column that is reached by printing a piece of a line from the given column.
 pub fn column_after(start: Size, piece: Str) -> Size {
   var column = start, is_first = true
