@@ -10,8 +10,12 @@ const narrowest_gutter = 2
 // A gap this wide makes a row even if no neighbor lines up with it.
 const wide_gap = 4
 
-// A run of blank columns between two words.
-type Gap { start: Size, end: Size, has_tab: Bool }
+// A run of blank columns between two words. Prose has its usual gaps too: the one after a list
+// item's marker, and a typist's two spaces after a sentence.
+type Gap { start: Size, end: Size, has_tab: Bool, is_usual: Bool }
+
+// How a line's gaps line up with those of the line above. It's faint if only usual gaps do.
+type Gutter = absent | faint | clear
 
 // Says for each line whether it's part of a table.
 pub fn find_rows(page: [Line]) -> List<Bool> {
@@ -32,21 +36,21 @@ fn rows_in_block(block: [Line]) -> List<Bool> {
   claim result.size == block.size
 
   gaps = block.map(gaps_in)
-  aligned = List.filled_by(block.size, at => at > 0 and share_gutter(gaps[at - 1], gaps[at]))
+  aligned = find_aligned(gaps)
   gaps_are_columns = not is_justified(block, aligned)
   var rows = List<Bool>(), last_column: Int? = none
   for at, line in block {
     is_aligned = aligned[at] or aligned.get(at + 1) == true
-    has_wide_gap = gaps[at].any(gap => gap.end - gap.start >= wide_gap)
+    has_wide_gap = gaps[at].any(gap => not gap.is_usual and gap.end - gap.start >= wide_gap)
     continues_cell = line.indent == last_column
     is_row = is_drawn(line)
-      or gaps[at].any(gap => gap.has_tab)
+      or gaps[at].any(gap => not gap.is_usual and gap.has_tab)
       or (gaps_are_columns and (is_aligned or has_wide_gap))
       or continues_cell
       or is_among_figures(block, at)
 
     if not continues_cell {
-      last_column = if is_row { gaps[at].last()?.end } else { none }
+      last_column = if is_row { gaps[at].last_where(gap => not gap.is_usual)?.end } else { none }
     }
 
     rows.push(is_row)
@@ -55,7 +59,7 @@ fn rows_in_block(block: [Line]) -> List<Bool> {
   rows
 }
 
-// Leaves out the gap after a list item's marker, and a typist's two spaces after a sentence.
+// Leaves out single spaces.
 fn gaps_in(line: Line) -> List<Gap> {
   var gaps = List<Gap>(), at = 0, column = line.indent
   while line.body.bytes[at..].find_in(padding) is some(word_size) {
@@ -65,12 +69,10 @@ fn gaps_in(line: Line) -> List<Gap> {
     space = line.body[at + word_size..line.body.bytes.skip(at + word_size, padding)]
     start = column_after(column, word)
     column = column_after(start, space)
-    is_usual = space == " "
-      or (space == "  " and prose.ends_sentence(word))
-      or (at == 0 and lists.starts_item(line))
-
-    if not is_usual {
-      gaps.push(Gap { start, end: column, has_tab: space.has('\t') })
+    if space != " " {
+      is_usual =
+        (space == "  " and prose.ends_sentence(word)) or (at == 0 and lists.starts_item(line))
+      gaps.push(Gap { start, end: column, has_tab: space.has('\t'), is_usual })
     }
 
     at += word_size + space.size
@@ -79,16 +81,39 @@ fn gaps_in(line: Line) -> List<Gap> {
   gaps
 }
 
-fn share_gutter(above: [Gap], below: [Gap]) -> Bool {
-  var upper = 0, lower = 0
+// Says for each line whether it's in columns with the line above. A faint gutter counts if it leads
+// up or down to a clear one, since a cell can look like a marker or the end of a sentence.
+fn find_aligned(gaps: [List<Gap>]) -> List<Bool> {
+  claim result.size == gaps.size
+
+  var gutters = List.filled(gaps.size, Gutter.absent)
+  for at in 1..gaps.size { gutters[at] = gutter_between(gaps[at - 1], gaps[at]) }
+  for at in 1..gaps.size {
+    if gutters[at] is :faint and gutters[at - 1] is :clear { gutters[at] = :clear }
+  }
+
+  for at in reverse 1..gaps.size {
+    if gutters[at - 1] is :faint and gutters[at] is :clear { gutters[at - 1] = :clear }
+  }
+
+  gutters.map(gutter => gutter is :clear)
+}
+
+fn gutter_between(above: [Gap], below: [Gap]) -> Gutter {
+  var upper = 0, lower = 0, found = Gutter.absent
   while above.get(upper) is some(a) and below.get(lower) is some(b) {
     decreases above.size + below.size - upper - lower
 
-    if min(a.end, b.end) - max(a.start, b.start) >= narrowest_gutter { return true }
+    // Tabs part columns whether or not they line up.
+    if (a.has_tab and b.has_tab) or min(a.end, b.end) - max(a.start, b.start) >= narrowest_gutter {
+      if not (a.is_usual and b.is_usual) { return :clear }
+      found = :faint
+    }
+
     if a.end < b.end { upper += 1 } else { lower += 1 }
   }
 
-  false
+  found
 }
 
 // Justified prose is padded out to one width, and its gaps line up only here and there.

@@ -13,6 +13,7 @@ test "bars, boxes, tabs, leaders and wide gaps make a row by themselves" {
 test "a cell that runs over several lines is part of its table" {
   expect rows("Gull    a small boat\n        with a red\n        sail\nThe end")
     == [true, true, true, false]
+  expect rows("Gull    A boat.  It has\n        a red sail") == [true, true]
 }
 
 test "lines that end in figures are rows, even with single spaces" {
@@ -23,6 +24,12 @@ test "lines that end in figures are rows, even with single spaces" {
 test "spaces after sentences and list markers aren't gutters" {
   expect rows(each("It sank.  We swam\nto land.  It was", "1.    one\n2.    two", "-\ta\n-\tb"))
     == [false, false]
+}
+
+test "a cell may look like a list marker or the end of a sentence" {
+  expect rows("日本語  Lost.\n-       café") == [true, true]
+  expect rows("   gull\thar-\n   -\tnothing but old rope") == [true, true]
+  expect rows("Jan.  ice\nFeb.  fog\nMay   sun\nOct.  rain\nNov.  gales") == List.filled(5, true)
 }
 
 test "justified prose isn't a table, even where its gaps line up" {

@@ -26,8 +26,10 @@ BadJoin is Shown {
 }
 
 // Joins each line to the next as the plan says. Where it says none, the break is kept.
+// allow(slow-guard): this goes through the lines anyway.
 pub fn apply(text: Str, lines: [Line], plan: [JoinKind?]) -> (Text, List<Join>) {
   require plan.size == lines.size - 1
+  require lines.all(line => text.slice(line.start, line.end()) == line.body)
   proved require are_lines_of(text, lines)
 
   claim matches(result.0, result.1) and restored(result.0, result.1) == text

@@ -1,0 +1,113 @@
+// The proofs say that a row or a line of verse is left alone once it's recognized. These tests draw
+// tables and poems, and set them in prose of about their own width, to see that they are.
+
+import hardwrap
+import unicode
+import ../samples { harbor, wrap }
+
+// Unwraps a passage between two paragraphs, and expects that it's still there on lines of its own.
+fn expect_untouched(passage: Str, parting: Str) {
+  widest = passage.lines().map(unicode.display_width).max() else panic("the passage has lines")
+  prose = wrap(harbor, max(widest, 24))
+  text = "{prose}{parting}{passage}{parting}{prose}"
+  for found in [hardwrap.unwrap(text), hardwrap.unwrap(text, width: widest)] {
+    expect found.text.contains("{parting}{passage}{parting}")
+  }
+
+  expect hardwrap.unwrap(passage).text == passage
+}
+
+table Cell | text: Str {
+  word     | "gull"
+  name     | "Ann Reed"
+  phrase   | "nothing but old rope"
+  sentence | "Lost."
+  figure   | "1200"
+  nil      | "-"
+  split    | "har-"
+  accented | "cafe\u{301}"
+  wide     | "日本語"
+}
+
+type Rows = List<(Cell, Cell, Cell)> where 2 <= it.size <= 6
+type Indent = Int where 0 <= it <= 8
+
+table Ruling | between: Str {
+  narrow     | "  "
+  roomy      | "   "
+  bars       | " | "
+  boxes      | "│"
+  tabs       | "\t"
+}
+
+fn lay_out(rows: [List<Str>], ruling: Ruling, is_flush_right: Bool, indent: Indent) -> Text {
+  widths = List.filled_by(rows[0].size, column => {
+    rows.map(row => unicode.display_width(row[column])).max() else 0
+  })
+
+  rows
+    .map(row => {
+      cells = List.filled_by(row.size, column => {
+        padding = " ".repeat(widths[column] - unicode.display_width(row[column]))
+        if is_flush_right and column > 0 { padding + row[column] } else { row[column] + padding }
+      })
+
+      " ".repeat(indent) + cells.join(ruling.between)
+    })
+    .join("\n")
+}
+
+test "a table comes out as it went in" (
+  drawn: Rows,
+  plain_row: Size,
+  has_three_columns: Bool,
+  ruling: Ruling,
+  is_flush_right: Bool,
+  indent: Indent,
+  is_set_apart: Bool,
+) {
+  // One row is plain. Were every row to start with "-" or "Lost.", it would be a list or prose.
+  var all = copy drawn
+  all[plain_row % all.size].0 = :word
+  rows = all.map(((first, second, third)) => {
+    var cells: List<Str> = [first.text, second.text]
+    if has_three_columns { cells.push(third.text) }
+    cells
+  })
+
+  expect_untouched(
+    lay_out(rows, ruling, is_flush_right, indent),
+    if is_set_apart { "\n\n" } else { "\n" },
+  )
+}
+
+table Opening | text: Str {
+  plain       | "When to the"
+  pronoun     | "I summon"
+  quoted      | "“Then can"
+  elided      | "'Tis all"
+  accented    | "Éowyn sang"
+  cyrillic    | "Я помню"
+}
+
+table Ending | text: Str {
+  run_on     | ""
+  comma      | ","
+  stop       | "."
+  colon      | ":"
+  dash       | "—"
+  hyphen     | "-"
+}
+
+type Feet = Int where 0 <= it <= 5
+type Verse { opening: Opening, feet: Feet, ending: Ending, is_indented: Bool }
+type Stanza = List<Verse> where 4 <= it.size <= 8
+
+test "a stanza of capitalized lines comes out as it went in" (stanza: Stanza) {
+  poem = stanza.map(line => {
+    indent = if line.is_indented { "  " } else { "" }
+    "{indent}{line.opening.text}{" the sea".repeat(line.feet)}{line.ending.text}"
+  })
+
+  expect_untouched(poem.join("\n"), "\n\n")
+}
