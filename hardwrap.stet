@@ -76,6 +76,13 @@ pub fn unwrap(text: Str, words: WordList = WordList([]), width: Width? = none) -
     }
   }
 
+  // Two whole words are never run together.
+  claim if lines.split(text) returns all {
+    every join in result.joins {
+      seams.is_allowed(join.kind, all[join.line - 1], all[join.line])
+    }
+  }
+
   claim width is none or result.width == width
 
   page = lines.split(text)

@@ -121,6 +121,28 @@ test "any page is restored, and keeps its ink, blank lines and items" (
   for kept in ["\n\n", "\n- ", "\n1. "] { expect found.text.count(kept) == text.count(kept) }
 }
 
+table Word | text: Str {
+  plain    | "harbor"
+  short    | "a"
+  comma    | "boats,"
+  stop     | "in."
+  compound | "co-op"
+  negative | "-5"
+  option   | "--help"
+  name     | "Éowyn"
+  cyrillic | "море"
+  korean   | "바다"
+  emoji    | "🐟"
+  dash     | "–"
+  glued    | "so\u{a0}—"
+}
+
+test "whole words are never run together" (words: [Word], width: SmallWidth, is_given: Bool) {
+  paragraph = words.map(word => word.text).join(" ")
+  found = unwrap(wrap(paragraph, width), width: if is_given { some(width) } else { none })
+  expect found.text.replace("\n", " ") == paragraph
+}
+
 test "any text at all is restored" (text: Text, width: Width?) {
   found = unwrap(text, width: width)
   expect restore(found.text, found.joins) == text

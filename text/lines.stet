@@ -90,9 +90,7 @@ pub fn Line.is_blank(self) -> Bool { @body.is_blank() }
 
 pub fn Line.first_word(self) -> Str { @body.cut_in(padding).0 }
 
-pub fn Line.last_word(self) -> Str {
-  unicode.split_suffix_where(@body, c => c is not ' ' | '\t').1
-}
+pub fn Line.last_word(self) -> Str { unicode.split_suffix_where(@body, c => not c.is_space()).1 }
 
 // The least that a wrapper could have moved up to the line above.
 pub fn Line.unbreakable_start(self) -> Str {

@@ -2,7 +2,7 @@
 
 import unicode
 import ../text/joins { Evidence, JoinKind }
-import ../text/lines { Line, soft_hyphen }
+import ../text/lines { Line, ends_in_hyphen, soft_hyphen }
 import ../text/prose
 import ./spellings { Spellings }
 
@@ -15,6 +15,9 @@ pub fn plan(lines: [Line], wraps: [Bool], listed: Spellings) -> List<JoinKind?> 
 
   claim result.size == wraps.size
   claim every index, kind in result { (kind is not none) == wraps[index] }
+  claim every index, choice in result {
+    if choice is some(kind) { is_allowed(kind, lines[index], lines[index + 1]) }
+  }
 
   document = Spellings.of_document(lines)
   kinds = List.filled_by(wraps.size, index => {
@@ -33,6 +36,22 @@ pub fn plan(lines: [Line], wraps: [Bool], listed: Spellings) -> List<JoinKind?> 
   })
 }
 
+// A join leaves out the space only at a hyphen or a dash, or in Chinese or Japanese. It drops a
+// hyphen only if that's soft, or has part of a word on both sides.
+pub spec fn is_allowed(kind: JoinKind, line: Line, next: Line) -> Bool {
+  match kind {
+    :spaced => true
+    :hyphen_kept(_) => ends_in_hyphen(line.body)
+    :hyphen_dropped(_) =>
+      ends_in_hyphen(line.body) and (line.body.ends_with("\u{ad}") or splits_word(line, next))
+    :closed_up => line.body.ends_with("—")
+      or line.body.ends_with("–")
+      or line.body.ends_with("--")
+      or next.body.starts_with("—")
+      or is_in_unspaced_text(line, next)
+  }
+}
+
 // A typesetter splits words, but a mail program only breaks at hyphens that were there already. The
 // hyphens that needed no guess show which of them wrapped this text.
 fn breaks_only_at_real_hyphens(kinds: [JoinKind?]) -> Bool {
@@ -41,24 +60,32 @@ fn breaks_only_at_real_hyphens(kinds: [JoinKind?]) -> Bool {
 }
 
 fn join_kind(line: Line, next: Line, document: Spellings, listed: Spellings) -> JoinKind {
+  claim is_allowed(result, line, next)
+
   if line.body.ends_with(soft_hyphen) { return :hyphen_dropped(:form) }
+  if splits_word(line, next) { return mend_word(line, next, document, listed) }
   if is_at_closed_dash(line, next) or is_in_unspaced_text(line, next) { return :closed_up }
   if line.hyphen_size() == 0 or is_open_dash(line.last_word()) { return :spaced }
+  if is_suspended(next) { :spaced } else { :hyphen_kept(:form) }
+}
 
+// Whether the line ends in a hyphen that's inside a word, and not in a number or an address.
+pub fn splits_word(line: Line, next: Line) -> Bool {
+  claim terminates
+  claim never panics
+
+  line.hyphen_size() > 0
+    and is_word(spellings.head(line))
+    and is_word(spellings.tail(next))
+    and not is_address(line.last_word() + next.first_word())
+}
+
+fn mend_word(line: Line, next: Line, document: Spellings, listed: Spellings) -> JoinKind {
   head = spellings.head(line)
   tail = spellings.tail(next)
-  is_spelled =
-    is_word(head) and is_word(tail) and not is_address(line.last_word() + next.first_word())
-  if is_spelled and document.prefers_hyphen(head, tail) is some(is_real) {
-    return verdict(is_real, :document)
-  }
-
-  if is_spelled and listed.prefers_hyphen(head, tail) is some(is_real) {
-    return verdict(is_real, :word_list)
-  }
-
+  if document.prefers_hyphen(head, tail) is some(is_real) { return verdict(is_real, :document) }
+  if listed.prefers_hyphen(head, tail) is some(is_real) { return verdict(is_real, :word_list) }
   if is_suspended(next) { return :spaced }
-  if not is_spelled { return :hyphen_kept(:form) }
   are_both_words = [head, tail].all(half => {
     half.char_count() >= shortest_compound_part and (document.has(half) or listed.has(half))
   })
@@ -76,8 +103,8 @@ fn verdict(is_real: Bool, evidence: Evidence) -> JoinKind {
 fn is_at_closed_dash(line: Line, next: Line) -> Bool {
   before = line.last_word()
   after = next.first_word()
-  ["—", "–", "--"].any(dash => before.ends_with(dash) and not before.starts_with(dash))
-    or (after.starts_with("—") and after != "—" and not prose.ends_sentence(before))
+  ["—", "–", "--"].any(dash => line.body.ends_with(dash) and not before.starts_with(dash))
+    or (next.body.starts_with("—") and after != "—" and not prose.ends_sentence(before))
 }
 
 fn is_in_unspaced_text(line: Line, next: Line) -> Bool {

@@ -53,6 +53,10 @@ test "dashes stay, and are spaced alike on both sides" {
   expect seam(each("wait —\nno", "wait --\nno", "wait -\nno", "pass\n--help")) == :spaced
 }
 
+test "a dash after a no-break space stands apart too" {
+  expect seam("wait\u{a0}{each("—", "–", "--", "-")}\nno") == :spaced
+}
+
 test "a suspended hyphen keeps its space" {
   expect seam(each("pre-\nand post-war", "5-\nto 10-year")) == :spaced
   expect seam("thous-\nand men") == :hyphen_dropped(:guess)
