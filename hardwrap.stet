@@ -83,6 +83,19 @@ pub fn unwrap(text: Str, words: WordList = WordList([]), width: Width? = none) -
     }
   }
 
+  // A split word is spelled as the rest of the document spells it.
+  claim if lines.split(text) returns all and Spellings.of_document(all) returns document {
+    every join in result.joins {
+      seams.follows_spelling(
+        join.kind,
+        all[join.line - 1],
+        all[join.line],
+        document,
+        words.spellings,
+      )
+    }
+  }
+
   claim width is none or result.width == width
 
   page = lines.split(text)

@@ -19,6 +19,14 @@ pub fn plan(lines: [Line], wraps: [Bool], listed: Spellings) -> List<JoinKind?> 
     if choice is some(kind) { is_allowed(kind, lines[index], lines[index + 1]) }
   }
 
+  claim if Spellings.of_document(lines) returns counted {
+    every index, choice in result {
+      if choice is some(kind) {
+        follows_spelling(kind, lines[index], lines[index + 1], counted, listed)
+      }
+    }
+  }
+
   document = Spellings.of_document(lines)
   kinds = List.filled_by(wraps.size, index => {
     if wraps[index] {
@@ -52,6 +60,30 @@ pub spec fn is_allowed(kind: JoinKind, line: Line, next: Line) -> Bool {
   }
 }
 
+// A split word gets the spelling that the document has more often, or if that's a tie, the one that
+// the word list has. A soft hyphen always goes, since keeping it wouldn't show.
+pub spec fn follows_spelling(
+  kind: JoinKind,
+  line: Line,
+  next: Line,
+  document: Spellings,
+  listed: Spellings,
+) -> Bool {
+  if line.body.ends_with("\u{ad}") { return kind == :hyphen_dropped(:form) }
+  if not splits_word(line, next) { return true }
+  head = spellings.head(line)
+  tail = spellings.tail(next)
+  in_document = document.count_hyphenated(head, tail) - document.count_solid(head, tail)
+  in_list = listed.count_hyphenated(head, tail) - listed.count_solid(head, tail)
+  match kind {
+    :hyphen_kept(:document) => in_document > 0
+    :hyphen_dropped(:document) => in_document < 0
+    :hyphen_kept(:word_list) => in_document == 0 and in_list > 0
+    :hyphen_dropped(:word_list) => in_document == 0 and in_list < 0
+    else => in_document == 0 and in_list == 0
+  }
+}
+
 // A typesetter splits words, but a mail program only breaks at hyphens that were there already. The
 // hyphens that needed no guess show which of them wrapped this text.
 fn breaks_only_at_real_hyphens(kinds: [JoinKind?]) -> Bool {
@@ -60,7 +92,7 @@ fn breaks_only_at_real_hyphens(kinds: [JoinKind?]) -> Bool {
 }
 
 fn join_kind(line: Line, next: Line, document: Spellings, listed: Spellings) -> JoinKind {
-  claim is_allowed(result, line, next)
+  claim is_allowed(result, line, next) and follows_spelling(result, line, next, document, listed)
 
   if line.body.ends_with(soft_hyphen) { return :hyphen_dropped(:form) }
   if splits_word(line, next) { return mend_word(line, next, document, listed) }
@@ -117,7 +149,8 @@ fn is_open_dash(word: Str) -> Bool { word.char_list().all(is_hyphen) }
 fn is_hyphen(c: Char) -> Bool { c is '-' | '\u{2010}' }
 
 fn is_word(half: Str) -> Bool {
-  not half.is_empty() and not half.char_list().any(unicode.is_digit)
+  chars = half.char_list()
+  chars.any(unicode.is_letter) and not chars.any(unicode.is_digit)
 }
 
 fn is_address(word: Str) -> Bool {

@@ -26,6 +26,12 @@ test "spellings match whatever their case, accents' encoding, ligatures or kind 
   expect seam("re\u{2010}\nform\nre{each("-", "\u{2010}")}form") == :hyphen_kept(:document)
 }
 
+test "a non-breaking hyphen is a hyphen, and an unused soft hyphen is nothing" {
+  expect seam("co-\nop\nco\u{2011}op") == :hyphen_kept(:document)
+  expect seam("har\u{ad}bor-\nmas\u{ad}ter\nharbor-master") == :hyphen_kept(:document)
+  expect seam("a-\n\u{ad}(b)") == :hyphen_kept(:form)
+}
+
 test "split words aren't evidence for themselves or each other" {
   expect seam("car-\npet and car-\npet") == :hyphen_dropped(:guess)
 }

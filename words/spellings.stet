@@ -3,6 +3,9 @@
 import unicode
 import ../text/lines { Line, soft_hyphen, typeset_hyphen }
 
+// No line is broken at this hyphen, but it shows how a word is spelled.
+const non_breaking_hyphen = "\u{2011}"
+
 // Holds each word, and each pair of words with a hyphen between them. So "mother-in-law" adds its
 // three words, "mother-in" and "in-law", and can settle a break at either hyphen.
 pub type Spellings { counts: Map<Text, Int> }
@@ -49,20 +52,30 @@ pub fn Spellings.has(self, spelling: Str) -> Bool { @count(spelling) > 0 }
 
 fn Spellings.count(self, spelling: Str) -> Int { @counts.get(fold(spelling)) else 0 }
 
+pub fn Spellings.count_hyphenated(self, first: Str, second: Str) -> Int {
+  @count("{first}-{second}")
+}
+
+pub fn Spellings.count_solid(self, first: Str, second: Str) -> Int { @count("{first}{second}") }
+
 // Whether the halves are more often written with a hyphen than without. It's none for a tie.
 pub fn Spellings.prefers_hyphen(self, first: Str, second: Str) -> Bool? {
-  hyphenated = @count("{first}-{second}")
-  solid = @count("{first}{second}")
+  hyphenated = @count_hyphenated(first, second)
+  solid = @count_solid(first, second)
   if hyphenated == solid { none } else { hyphenated > solid }
 }
 
 fn fold(text: Str) -> Text {
   if text.bytes.is_ascii() { return text.lower_ascii() }
-  unicode.name_key(text.replace(soft_hyphen, "").replace(typeset_hyphen, "-"))
+  visible = text.replace(soft_hyphen, "")
+  unicode.name_key(visible.replace(typeset_hyphen, "-").replace(non_breaking_hyphen, "-"))
 }
 
+// A soft hyphen that wasn't used for a break is still inside its word.
 fn is_word_char(c: Char) -> Bool {
-  unicode.is_letter(c) or unicode.category(c) is :decimal_number | :nonspacing_mark | :spacing_mark
+  unicode.is_letter(c)
+    or c == '\u{ad}'
+    or unicode.category(c) is :decimal_number | :nonspacing_mark | :spacing_mark
 }
 
 // The part of a word that stands before a line's final hyphen. It's empty if there's none.

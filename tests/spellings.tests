@@ -1,0 +1,98 @@
+// The proofs take the counting of spellings as given. This draws a document, and counts what it put
+// there, so it shares nothing with the code.
+
+import hardwrap { JoinKind, WordList }
+import unicode
+
+table Halves | head: Str      | tail: Str {
+  plain      | "co"           | "op"
+  two_words  | "sea"          | "wall"
+  accented   | "ré"           | "sumé"
+  decomposed | "re\u{301}"    | "sume\u{301}"
+  greek      | "θάλασ"        | "σας"
+  suspended  | "thous"        | "and"
+  soft_head  | "har\u{ad}bor" | "side"
+  soft_tail  | "pre"          | "ar\u{ad}range"
+}
+
+// These two are the same word, in two encodings.
+fn Halves.word(self) -> Halves {
+  if self is :decomposed { :accented } else { self }
+}
+
+table Joint    | text: Str  | is_hyphenated: Bool {
+  solid        | ""         | false
+  soft         | "\u{ad}"   | false
+  hyphen       | "-"        | true
+  typeset      | "\u{2010}" | true
+  non_breaking | "\u{2011}" | true
+}
+
+table Setting | before: Str | after: Str {
+  bare        | ""          | ""
+  quoted      | "“"         | ",”"
+  possessive  | "("         | "'s)"
+  dashes      | "so—"       | "--so"
+  compound    | "ex-"       | "-like"
+}
+
+table Place | start: Str {
+  sentence  | "we saw "
+  item      | "- "
+  row       | "12 | "
+  quote     | "> "
+}
+
+// One time that the document writes a word out in full.
+type Mention {
+  halves: Halves,
+  joint: Joint,
+  setting: Setting,
+  place: Place,
+  is_upper: Bool,
+  is_above: Bool,
+}
+
+fn Mention.line(self) -> Text {
+  word = "{@halves.head}{@joint.text}{@halves.tail}"
+  "{@place.start}{@setting.before}{if @is_upper { unicode.upper(word) } else { word }}{@setting.after}\n\n"
+}
+
+test "a split word is spelled as the document spells it, or else as the word list does" (
+  split: Halves,
+  setting: Setting,
+  is_typeset: Bool,
+  mentions: [Mention],
+  listed: [(Halves, Joint)],
+) {
+  opening = "the town knew of the {setting.before}{split.head}"
+  closing = "{split.tail}{setting.after} well-to-do"
+  hyphen = if is_typeset { "\u{2010}" } else { "-" }
+  above = mentions.filter(mention => mention.is_above).map(mention => mention.line()).join("")
+  below = mentions.filter(mention => not mention.is_above).map(mention => mention.line()).join("")
+  words = listed.map(((halves, joint)) => "{halves.head}{joint.text}{halves.tail}")
+  found = hardwrap.unwrap(
+    "{above}{opening}{hyphen}\n{closing}\n\n{below}",
+    WordList(words.join("\n").lines()),
+    width: unicode.display_width(opening) + 1,
+  )
+
+  written = mentions.filter(mention => mention.halves.word() == split.word())
+  hyphenated = written.count(mention => mention.joint.is_hyphenated)
+  solid = written.size - hyphenated
+  entries = listed.filter(entry => entry.0.word() == split.word()).map(entry => entry.1)
+  lists_hyphenated = entries.any(joint => joint.is_hyphenated)
+  lists_solid = entries.any(joint => not joint.is_hyphenated)
+
+  [join] = found.joins else panic("only the split word is joined")
+  if hyphenated == solid and lists_hyphenated == lists_solid {
+    expect join.kind is :hyphen_kept(:guess) | :hyphen_dropped(:guess) | :spaced
+    return
+  }
+
+  is_real = if hyphenated != solid { hyphenated > solid } else { lists_hyphenated }
+  evidence: hardwrap.Evidence = if hyphenated != solid { :document } else { :word_list }
+  expect join.kind
+    == if is_real { JoinKind.hyphen_kept(evidence) } else { :hyphen_dropped(evidence) }
+  expect found.text == "{above}{opening}{if is_real { hyphen } else { "" }}{closing}\n\n{below}"
+}
