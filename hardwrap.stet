@@ -111,6 +111,7 @@ pub fn unwrap(text: Str, words: WordList = WordList([]), width: Width? = none) -
 spec fn must_keep(line: lines.Line, next: lines.Line, width: Int) -> Bool {
   line.body.is_blank()
     or next.body.is_blank()
+    or lists.plainly_starts_item(next.body)
     or lists.starts_item(next)
     or margins.leaves_a_sixth(line, next, width)
 }

@@ -88,13 +88,21 @@ pub fn Line.without_hyphen(self) -> Str { @body[..@body.size - @hyphen_size()] }
 
 pub fn Line.is_blank(self) -> Bool { @body.is_blank() }
 
-pub fn Line.first_word(self) -> Str { @body.cut_in(padding).0 }
+// The first word, and the rest. Mail that was once HTML has no-break spaces around its list
+// markers, so any kind of space counts here.
+pub fn Line.split_first_word(self) -> (Str, Str) {
+  word = @body.cut_in(padding).0
+  if word.bytes.is_ascii() { return (word, @body[word.size..]) }
+  unicode.split_prefix_where(unicode.trim(@body), c => not c.is_space())
+}
+
+pub fn Line.first_word(self) -> Str { @split_first_word().0 }
 
 pub fn Line.last_word(self) -> Str { unicode.split_suffix_where(@body, c => not c.is_space()).1 }
 
 // The least that a wrapper could have moved up to the line above.
 pub fn Line.unbreakable_start(self) -> Str {
-  word = @first_word()
+  word = @body.cut_in(padding).0
   if prose.first_char(word) is some(c) and prose.is_unspaced(c) { return word.first_chars(1) }
   unicode.split_prefix_where(word, c => not prose.is_unspaced(c)).0
 }

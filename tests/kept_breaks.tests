@@ -1,0 +1,161 @@
+// The claim on kept breaks measures lines and recognizes most items with the package's own code.
+// These tests do both for themselves.
+
+import hardwrap
+
+const full_line = "the boats were all tied up along the quay by"
+
+table Indent | text: Str {
+  space      | " "
+  tab        | "\t"
+  no_break   | "\u{a0}"
+  wide       | "\u{3000}"
+}
+
+type Indents = List<Indent> where it.size <= 3
+
+fn spell(indents: [Indent]) -> Text { indents.map(indent => indent.text).join("") }
+
+// Whether the break after a full line is kept. Without a reason to keep it, it's taken out.
+fn is_kept_before(next: Str, ending: Str = "\n") -> Bool {
+  found = hardwrap.unwrap("{full_line}{ending}{next}", width: full_line.size + 2)
+  not found.joins.any(join => join.line == 1)
+}
+
+test "a full line is joined to prose, even if that starts a little like an item" {
+  next = each("noon", "1984. Then", "-5 degrees", "2.1 million", "e.g. this", "Note: it rained")
+  expect not is_kept_before(next, each("\n", "\r\n", "\r"))
+}
+
+test "a break is kept before each field of a header" {
+  expect is_kept_before("From: Ann\nReply-To: Bob")
+}
+
+type Number = Int where 0 <= it <= 999
+type Letter = Int where 0 <= it < 26
+
+table Roman {
+  ii
+  iv
+  ix
+  xiv
+  xxxviii
+}
+
+type Label = number(Number) | outline(Number, Number) | letter(Letter) | roman(Roman)
+type Marker = bullet(Bullet) | labeled(Label, Brackets, Bool) | section(Number, Number)
+
+table Bullet | text: Str {
+  hyphen     | "-"
+  star       | "*"
+  plus       | "+"
+  en_dash    | "–"
+  em_dash    | "—"
+  disc       | "•"
+  ring       | "◦"
+  triangle   | "‣"
+  bar        | "⁃"
+  square     | "▪"
+  big_disc   | "●"
+  big_ring   | "○"
+  block      | "■"
+  dot        | "·"
+}
+
+table Brackets | open: Str | close: Str {
+  stop         | ""        | "."
+  half         | ""        | ")"
+  round        | "("       | ")"
+  square       | "["       | "]"
+}
+
+fn Label.text(self) -> Text {
+  match self {
+    :number(number) => "{number}"
+    :outline(major, minor) => "{major}.{minor}"
+    :letter(letter) => "abcdefghijklmnopqrstuvwxyz"[letter..letter + 1]
+    :roman(numeral) => numeral.name
+  }
+}
+
+fn Marker.text(self) -> Text {
+  match self {
+    :bullet(bullet) => bullet.text
+    :labeled(label, brackets, is_upper) => {
+      text = "{brackets.open}{label.text()}{brackets.close}"
+      if is_upper { text.upper_ascii() } else { text }
+    }
+    :section(major, minor) => "{major}.{minor}"
+  }
+}
+
+test "a break is kept before any list item" (indents: Indents, marker: Marker, gap: Indent) {
+  // An indent by itself would keep the break, so the line above is an item that this could hang
+  // from.
+  item = "{spell(indents)}{marker.text()}{gap.text}Nets"
+  expect hardwrap.unwrap("- {full_line}\n{item}", width: full_line.size + 2).joins.is_empty()
+}
+
+test "a break is kept before an item that has no-break spaces around its marker" {
+  expect is_kept_before(each("\u{a0}\u{a0}- nets", "-\u{a0}nets", "1.\u{a0}nets", "\u{3000}• nets"))
+}
+
+test "a break is kept on both sides of any blank line" (blank: Indents) {
+  ending = each("\n", "\r\n", "\r")
+  text = "{full_line}{ending}{spell(blank)}{ending}noon"
+  expect hardwrap.unwrap(text, width: each(1, full_line.size)).text == text
+}
+
+// The start is the width of as much as a wrapper could have moved up.
+table Word  | text: Str       | columns: Int | start: Int {
+  short     | "a"             | 1            | 1
+  long      | "committee"     | 9            | 9
+  accented  | "café"          | 4            | 4
+  combining | "cafe\u{301}"   | 4            | 4
+  glued     | "page\u{a0}one" | 8            | 8
+  korean    | "바다"          | 4            | 4
+  emoji     | "a🐟"           | 3            | 3
+  japanese  | "日本語"        | 6            | 2
+  mixed     | "abc日本"       | 7            | 3
+}
+
+fn next_tab_stop(column: Int) -> Int { (column / 8 + 1) * 8 }
+
+test "a break is kept just when the next word would leave a sixth of the width" (
+  indents: Indents,
+  has_marker: Bool,
+  words: [Word],
+  next: Word,
+  trailing: Bool,
+) {
+  var line = spell(indents), column = 0
+  for indent in indents {
+    column = match indent {
+      :space | :no_break => column + 1
+      :wide => column + 2
+      :tab => next_tab_stop(column)
+    }
+  }
+
+  // Only spaces and tabs make an indent, so a tab after any other blank parts the cells of a row.
+  odd_blank = indents.find_where(indent => indent is :no_break | :wide)
+  is_row = odd_blank is some(at) and indents[at..].has(:tab)
+  if has_marker and odd_blank is none {
+    line.add("-\t")
+    column = next_tab_stop(column + 1)
+  }
+
+  line.add(full_line)
+  column += full_line.size
+  for word in words {
+    line.add(" {word.text}")
+    column += 1 + word.columns
+  }
+
+  text = "{line}{if trailing { " \t " } else { "" }}\n{next.text} and so on"
+  needed = column + 1 + next.start
+  for width in column..=needed * 6 / 5 + 2 {
+    clearly_fits = (width - needed) * 6 >= width
+    expect hardwrap.unwrap(text, width: width).joins.is_empty() == (clearly_fits or is_row)
+  }
+}
