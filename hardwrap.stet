@@ -122,7 +122,11 @@ pub fn Unwrapped.paragraphs(self) -> List<Str> {
   claim terminates
   claim never panics
 
-  @text.split_in(lines.line_endings).filter(line => not line.is_blank())
+  // No text is lost, repeated or moved.
+  claim result.flat_map(paragraph => lines.visible(paragraph)) == lines.visible(@text)
+  claim every paragraph in result { not paragraph.is_blank() and lines.has_no_ending(paragraph) }
+
+  lines.non_blank(@text)
 }
 
 // Gives back the original of an unwrapped text. The joins hold offsets, so the text has to be just

@@ -121,6 +121,17 @@ test "any page is restored, and keeps its ink, blank lines and items" (
   for kept in ["\n\n", "\n- ", "\n1. "] { expect found.text.count(kept) == text.count(kept) }
 }
 
+test "the paragraphs are the lines that aren't blank, whole and in order" (
+  pieces: [Piece],
+  width: SmallWidth,
+) {
+  text = pieces.map(piece => piece.text).join("")
+  found = unwrap(text, width: width)
+  with_lf = found.text.replace("\r", "\n")
+  expect found.paragraphs() == with_lf.lines().filter(line => not line.trim().is_empty())
+  expect ink(found.paragraphs().join("")) == ink(text)
+}
+
 table Word | text: Str {
   plain    | "harbor"
   short    | "a"

@@ -5,7 +5,7 @@ import ./prose
 
 const tab_stop = 8
 pub const padding = ascii_set(" \t")
-pub const line_endings = ascii_set("\r\n")
+const line_endings = ascii_set("\r\n")
 pub const soft_hyphen = "\u{ad}"
 pub const typeset_hyphen = "\u{2010}"
 
@@ -41,6 +41,37 @@ pub fn split(text: Str) -> List<Line> {
     if stop == text.size { return lines }
     at = if text[stop] == '\r' and text.get(stop + 1) == '\n' { stop + 2 } else { stop + 1 }
   }
+}
+
+// The lines that aren't blank, with their padding.
+pub fn non_blank(text: Str) -> List<Str> {
+  claim result.flat_map(line => visible(line)) == visible(text)
+  claim every line in result { not line.is_blank() and has_no_ending(line) }
+
+  var found = List<Str>(), rest = text
+  loop {
+    invariant found.flat_map(line => visible(line)) + visible(rest) == visible(text)
+    decreases rest.size
+
+    (line, after) = rest.cut_in(line_endings)
+    prove if line.is_blank() { visible(line).size == 0 }
+    if not line.is_blank() { found.push(line) }
+    next = after else return found
+    proof ending_is_invisible(line, rest[line.size], next)
+    rest = next
+  }
+}
+
+proof fn ending_is_invisible(before: Str, ending: u8, after: Str) {
+  require ending is '\r' | '\n'
+
+  claim visible(before.bytes + [ending] + after.bytes) == visible(before) + visible(after)
+
+  utf8_ascii([ending])
+  prove utf8_chars([ending]) == [Int(ending)]
+  utf8_join(before, [ending])
+  utf8_chars_join(before, [ending])
+  utf8_chars_join(before.bytes + [ending], after)
 }
 
 // The runs of lines that are all blank, or that have no blank line among them.
@@ -134,12 +165,18 @@ pub spec fn are_lines_of(text: [u8], lines: [Line]) -> Bool {
 
 // No line ending is hidden in a body, and no blank line in a break.
 pub spec fn are_single_lines(text: [u8], lines: [Line]) -> Bool {
-  (every line in lines {
-    every byte in line.body.bytes { byte is not '\r' | '\n' }
-  })
-    and every index in 1..lines.size {
-      has_one_ending(text, lines[index - 1].start + lines[index - 1].body.size, lines[index].start)
-    }
+  (every line in lines { has_no_ending(line.body) }) and every index in 1..lines.size {
+    has_one_ending(text, lines[index - 1].start + lines[index - 1].body.size, lines[index].start)
+  }
+}
+
+// The characters that aren't whitespace, as code points.
+pub spec fn visible(text: [u8]) -> [Int] {
+  utf8_chars(text).filter(code => not is_blank_char(code))
+}
+
+pub spec fn has_no_ending(text: [u8]) -> Bool {
+  every byte in text { byte is not '\r' | '\n' }
 }
 
 // This part of the text has at most one LF, CR or CR LF.
