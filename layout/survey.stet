@@ -15,6 +15,10 @@ pub fn Survey.of(page: [Line], width: Width?) -> Survey? {
     roles.are_fixed(survey.roles, rows)
   }
 
+  claim if result is some(survey) and roles.assign(page) returns first_roles {
+    verse.fixes_stanzas(page, first_roles, survey.roles)
+  }
+
   claim if width is some(columns) { result is some(survey) and survey.margin.width == columns }
 
   var parts = roles.assign(page)

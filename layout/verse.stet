@@ -16,9 +16,25 @@ pub fn fix_capitalized(lines: [Line], edit roles: [Role]) {
   require roles.size == lines.size
 
   claim only_fixes(old roles, roles)
+  claim fixes_stanzas(lines, old roles, roles)
 
+  spec before = roles
   candidates = List.filled_by(lines.size, at => roles[at] is :prose and is_capitalized(lines[at]))
-  for (start, stop) in runs(candidates) {
+  found = runs(candidates)
+  prove every first in 0..lines.size {
+    every past in first + 4..=lines.size {
+      if is_capitalized_block(lines, before, first, past) { is_run(candidates, first, past) }
+    }
+  }
+
+  for index, (start, stop) in found {
+    invariant only_fixes(before, roles)
+    invariant every run in found[..index] {
+      if run.1 - run.0 >= 4 and is_capitalized_block(lines, before, run.0, run.1) {
+        are_fixed_in(roles, run.0, run.1)
+      }
+    }
+
     // The last capital may be the start of the paragraph that follows.
     leads_on = roles.get(stop) == :prose and prose.runs_on(lines[stop - 1].body, lines[stop].body)
     end = if leads_on { stop - 1 } else { stop }
@@ -46,12 +62,58 @@ pub spec fn only_fixes(before: [Role], after: [Role]) -> Bool {
   after.size == before.size and every at, role in after { role is :fixed or role == before[at] }
 }
 
+// Four or more capitalized lines that stand by themselves are always taken for verse.
+pub spec fn fixes_stanzas(lines: [Line], before: [Role], after: [Role]) -> Bool {
+  every start in 0..lines.size {
+    every end in start + 4..=lines.size {
+      if is_capitalized_block(lines, before, start, end) { are_fixed_in(after, start, end) }
+    }
+  }
+}
+
+// These lines all start with capitals and have no other role yet, and no prose touches them.
+spec fn is_capitalized_block(lines: [Line], roles: [Role], start: Int, end: Int) -> Bool {
+  0 <= start < end <= lines.size
+    and roles.size == lines.size
+    and (start == 0 or roles[start - 1] is not :prose)
+    and (end == roles.size or roles[end] is not :prose)
+    and every at in start..end { roles[at] is :prose and is_capitalized(lines[at]) }
+}
+
+spec fn are_fixed_in(roles: [Role], start: Int, end: Int) -> Bool {
+  0 <= start and end <= roles.size and every at in start..end { roles[at] is :fixed }
+}
+
+spec fn is_run(passes: [Bool], start: Int, end: Int) -> Bool {
+  0 <= start < end <= passes.size
+    and (start == 0 or not passes[start - 1])
+    and (end == passes.size or not passes[end])
+    and every at in start..end { passes[at] }
+}
+
 // The start and end of each longest run of true values.
 fn runs(passes: [Bool]) -> List<(Size, Size)> {
   claim result.all(run => run.0 < run.1 <= passes.size)
+  claim every first in 0..passes.size {
+    every past in 0..=passes.size {
+      if is_run(passes, first, past) {
+        any run in result { run.0 == first and run.1 == past }
+      }
+    }
+  }
 
   var found = List<(Size, Size)>(), start = 0
-  for at in 0..=passes.size {
+  for at in 0..passes.size + 1 {
+    invariant start <= at and (start == 0 or start > passes.size or not passes[start - 1])
+    invariant every between in start..at { between < passes.size and passes[between] }
+    invariant every first in 0..passes.size {
+      every past in 0..at {
+        if is_run(passes, first, past) {
+          any run in found { run.0 == first and run.1 == past }
+        }
+      }
+    }
+
     if at < passes.size and passes[at] { continue }
     if start < at { found.push((start, at)) }
     start = at + 1

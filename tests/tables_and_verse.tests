@@ -111,3 +111,13 @@ test "a stanza of capitalized lines comes out as it went in" (stanza: Stanza) {
 
   expect_untouched(poem.join("\n"), "\n\n")
 }
+
+type Couplets = List<Feet> where 2 <= it.size <= 6
+
+test "uncapitalized verse whose lines keep stopping short comes out as it went in" (
+  couplets: Couplets,
+) {
+  long = "over the harbor wall and the boats and the nets"
+  poem = couplets.map(feet => "the fog{" so".repeat(feet)}\n{long}").join("\n")
+  expect_untouched(poem, "\n\n")
+}
