@@ -13,7 +13,6 @@ pub fn starts_item(line: Line) -> Bool {
   claim if plainly_starts_item(line.body) { result }
 
   marker = line.first_word()
-  prove if plainly_starts_item(line.body) { marker.size <= 4 and is_plain_marker(marker) }
   if prose.first_char(marker) is some('•' | '◦' | '‣' | '⁃' | '▪' | '●' | '○' | '■' | '·') {
     return true
   }

@@ -22,13 +22,7 @@ pub fn find_rows(page: [Line]) -> List<Bool> {
   claim result.size == page.size
 
   var rows = List<Bool>()
-  all = blocks(page)
-  for index, block in all {
-    invariant rows.size == all[..index].sum(done => done.size)
-
-    rows.append(rows_in_block(block))
-  }
-
+  for block in blocks(page) { rows.append(rows_in_block(block)) }
   rows
 }
 

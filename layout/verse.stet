@@ -106,6 +106,8 @@ fn runs(passes: [Bool]) -> List<(Size, Size)> {
   for at in 0..passes.size + 1 {
     invariant start <= at and (start == 0 or start > passes.size or not passes[start - 1])
     invariant every between in start..at { between < passes.size and passes[between] }
+
+    // Every run that has ended so far has been found.
     invariant every first in 0..passes.size {
       every past in 0..at {
         if is_run(passes, first, past) {

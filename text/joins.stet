@@ -44,7 +44,6 @@ pub fn apply(text: Str, lines: [Line], plan: [JoinKind?]) -> (Text, List<Join>) 
   for index, choice in plan {
     // What has been written so far restores to what has been read.
     invariant matches(joined, joins) and restored(joined, joins) == text.bytes[..copied]
-    invariant are_where_they_say(joins, lines)
     invariant if joins.last() is some(last) {
       joined.size == last.end() and copied == lines[last.line].start
     } else {

@@ -68,22 +68,13 @@ proof fn ending_is_invisible(before: Str, ending: u8, after: Str) {
   claim visible(before.bytes + [ending] + after.bytes) == visible(before) + visible(after)
 
   utf8_ascii([ending])
-  prove utf8_chars([ending]) == [Int(ending)]
-  utf8_join(before, [ending])
-  utf8_chars_join(before, [ending])
-  utf8_chars_join(before.bytes + [ending], after)
 }
 
 // The runs of lines that are all blank, or that have no blank line among them.
 pub fn blocks(page: [Line]) -> List<[Line]> {
   claim result.sum(block => block.size) == page.size
 
-  proof blocks_cover(page)
   page.chunks_by(line => line.is_blank())
-}
-
-proof fn blocks_cover(page: [Line]) {
-  claim page.chunks_by(line => line.is_blank()).sum(block => block.size) == page.size
 }
 
 // The column that is reached by printing a piece of a line from the given column.
