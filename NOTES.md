@@ -6,6 +6,9 @@
   and indent, and its wrapped lines are joined to it.
 - **Should quoted mail be rejoined?** That would mean removing `>` marks, which are neither whitespace
   nor hyphens, so quoted lines are left alone.
+- **Does rule 6 hold for a soft hyphen, or a word with a digit in it?** We let the form decide first, as
+  README.md says. So "co/op" split at a soft hyphen becomes "coop" even if the document has "co-op",
+  since rule 2 lets no hyphen be added, and "3-/way" keeps its hyphen even if the document has "3way".
 
 ## Rules that must always hold
 1. The record of joins gives me back my original text, byte for byte.
@@ -15,6 +18,8 @@
 4. A break stays if a blank line or a list item follows it.
 5. My tables and verse come out as they went in.
 6. A split word is spelled the way the rest of my document spells it.
+7. Two words are never run together, except at a hyphen or a dash, or in Chinese or Japanese.
+8. The paragraphs hold all of my text but whitespace, in order.
 
 ## Other rules
 - A text has one width. A passage that was wrapped over a sixth narrower or wider keeps most of its breaks.
@@ -25,9 +30,14 @@
 - A change of indent keeps a break, unless it's a first-line or hanging indent, or the sentence runs on
   in lower case.
 - A line that starts like an item is one, even if it's "J. Smith" or a "(2)" in mid-sentence. A number
-  of four digits or more isn't a marker.
+  of four digits or more isn't a marker. Any kind of space may stand before and after a marker.
+- The gap after a list marker, or two spaces after a sentence, parts a table's columns only if it lines
+  up with a gap that's neither, in a row next to it or further along the same gutter.
 - Two or more `Name: value` lines with no blank line between them, as in a mail's header, are items.
 - Rules, `#` headings, `//` comments and lines with a form feed are never joined, and nor are two long
   links, one under the other.
-- The hyphens are U+002D, the soft hyphen U+00AD and U+2010. A dash is never removed.
+- The hyphens are U+002D, the soft hyphen U+00AD and U+2010. A dash is never removed. The
+  non-breaking U+2011 counts as a hyphen in a spelling, but a line that ends in one is joined with a space.
+- The words on both sides of a line-end hyphen don't count as spellings, even if that break is kept.
+- Each hyphen is judged by the two pieces beside it, so a word that's split twice is guessed at.
 - Chinese and Japanese lines are joined with no space.

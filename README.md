@@ -62,15 +62,25 @@ are the ones to proofread.
 
 These hold for every text, word list and width.
 
-- Every call ends, and none panics, unless memory runs out or a line is over 2^56 columns wide.
-- Restoring an unwrapped text gives the original, byte for byte.
-- The joins are the only changes. Each removes whitespace that has a line ending in it, and at most
-  one hyphen just before that, and adds at most one space.
-- A break is kept beside a blank line, before a line that was recognized as a list item, and where the
-  next word would have fit with a sixth of the width to spare. Finding and measuring the lines, and
-  recognizing items, are only tested.
+| Proved | Where the proof stops |
+|-|-|
+| `unwrap`, `paragraphs`, `restore` and `WordList` always end, and never panic. | Memory may run out, and a line over 2^56 columns wide would panic. |
+| Restoring an unwrapped text gives the original, byte for byte. | |
+| The joins are the only changes, and each is at the line that it names. It removes whitespace that has one line ending in it, and at most one hyphen just before that, and adds at most one space. | |
+| A break is kept beside a blank line, and before a list item. | Recognizing an item is proved for `-`, `*`, `+`, and up to three digits with `.` or `)`, followed by a space or a tab. Other markers are only tested. |
+| A break is kept where the next word would have fit with a sixth of the width to spare. | Measuring the line and the word is only tested. |
+| A line that was recognized as a table's row or as verse is never joined on either side. | Recognizing rows is only tested. So is recognizing verse, except for a block of four or more capitalized lines that would otherwise be prose. |
+| A join leaves out its space only after a hyphen or a dash, before an em dash, or between Chinese or Japanese characters. A hyphen is dropped only if it's soft, or inside a word. | Telling those characters, and a hyphen inside a word, is only tested. So is keeping the space at a dash that stands apart. |
+| When a split word is joined, it gets the spelling that was counted more often in the document, or else the one in the word list. A soft hyphen always goes. | Finding the word's halves and counting the spellings are only tested. |
+| `paragraphs()` has every character of the unwrapped text but whitespace, in order. No paragraph is blank or holds a line ending. | That each is a whole line, with its spaces, is only tested. |
 
-Also only tested: the estimate of the width, that wrapped lines do get joined, which hyphens are kept,
-and that tables and verse are recognized. Most of these are heuristics. For
-example, a paragraph whose last line is full runs into the next unless a blank line or an indent parts
-them, and uncapitalized verse with even lines passes for prose.
+Also only tested: the estimate of the width, that wrapped lines do get joined, the guesses at hyphens,
+saving as JSON, and that the example above runs in a project that adds the package. The tests in
+tests/ draw tables, poems, list items and spellings, and work out the right answers for themselves.
+
+Much of what's only tested is a heuristic, and can be wrong:
+
+- A paragraph whose last line is full runs into the next, unless a blank line or an indent parts them.
+- Uncapitalized verse with even lines passes for prose.
+- A table isn't recognized if its only gaps could all follow a list marker or end a sentence.
+- A guess can close up two words, as when `pre-/and postwar` becomes `preand postwar`.

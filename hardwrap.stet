@@ -55,6 +55,7 @@ pub fn unwrap(text: Str, words: WordList = WordList([]), width: Width? = none) -
   // So the joins are the only differences between the two texts.
   claim joins.restored(result.text, result.joins) == text
 
+  // The claims below go by each join's `line`, so that has to be where the text was changed.
   claim if lines.split(text) returns all { joins.are_where_they_say(result.joins, all) }
 
   claim if lines.split(text) returns all {
@@ -76,7 +77,7 @@ pub fn unwrap(text: Str, words: WordList = WordList([]), width: Width? = none) -
     }
   }
 
-  // Two whole words are never run together.
+  // Words are only run together at a hyphen or a dash, or in Chinese or Japanese.
   claim if lines.split(text) returns all {
     every join in result.joins {
       seams.is_allowed(join.kind, all[join.line - 1], all[join.line])

@@ -20,8 +20,8 @@ pub fn starts_item(line: Line) -> Bool {
   marker is "-" | "*" | "+" | "–" | "—" or is_numbering(marker) or starts_section(line)
 }
 
-// The commonest markers, in terms that share nothing with the code: a bullet, or up to three digits
-// and a stop or a bracket, and then a space or a tab.
+// The commonest markers, in terms that share nothing with the code: "-", "*", "+", or up to three
+// digits with "." or ")". A space or a tab follows.
 pub spec fn plainly_starts_item(body: [u8]) -> Bool {
   any size in 1..=4 {
     size < body.size and body[size] is ' ' | '\t' and is_plain_marker(body[..size])

@@ -60,7 +60,7 @@ fn gaps_in(line: Line) -> List<Gap> {
     decreases line.body.size - at
 
     word = line.body[at..at + word_size]
-    space = line.body[at + word_size..line.body.bytes.skip(at + word_size, padding)]
+    space = line.body[at + word_size..line.body.bytes.skip(at + word_size + 1, padding)]
     start = column_after(column, word)
     column = column_after(start, space)
     if space != " " {
