@@ -289,3 +289,28 @@ test "no break is removed where the next word would clearly have fit" (
     expect spare * 6 < width
   }
 }
+
+test "verse that is indented with no-break spaces is left as it was" {
+  poem = sonnet.replace("\nI s", "\n\u{a0}\u{a0}I s")
+  expect unwrap(poem).text == poem
+}
+
+test "verse that follows a byte order mark is left as it was" {
+  expect unwrap("\u{feff}{sonnet}").text == "\u{feff}{sonnet}"
+}
+
+test "a table that is spaced with ideographic spaces is left as it was" {
+  rows =
+    "品名~~~~産地~~~~値段\nにしん~~~北海道~~~百円\nたら~~~~青森県~~~千円".replace("~", "\u{3000}")
+  expect unwrap(rows).text == rows
+}
+
+test "an ideographic space starts a paragraph, even after a full line" {
+  first = "\u{3000}吾輩は猫である。名前はまだ無い。ど\nこで生れたかとんと見当がつかぬのだ。"
+  expect unwrap("{first}\n\u{3000}何でも薄暗い所で。").joins.map(join => join.line) == [1]
+}
+
+test "a split word is mended across no-break spaces" {
+  expect unwrap(each("the har-\u{a0}\nbor wall", "the har-\n\u{a0}\u{a0}bor wall")).text
+    == "the harbor wall"
+}
