@@ -1,0 +1,55 @@
+// A reader can't see which kind of space a page was laid out with, so that mustn't decide anything.
+
+import hardwrap
+
+// Each ~ is a blank of two columns.
+table Passage | text: Str {
+  indented    | "~The boats were all tied up at the quay by\nSunday, and none went out until the thaw.\n~Spring came."
+  hanging     | "-~Count the boats that were in the old har-\n~ bor, and check them against the harbor's\n~ ledger."
+  trailing    | "They all bought shares in the fishing co-~\nop, which was the only co-op in the town~\nthat year."
+  typed       | "It sank off the point in a gale.~We swam\nto the shore and lit a fire there.~It was\ncold."
+  rows        | "boat~~owner~~~ what it brought to market\ngull~~Ann Reed~ herring and a few lobster"
+  figures     | "Salt herring and other small fish 12~4.50\nDried cod that came from the banks 7~1.25 "
+  stanza      | "When to the sessions of sweet silent thought\n~I summon up remembrance of things past,\nI sigh the lack of many a thing I sought,\n~And with old woes new wail my time's waste:"
+  quote       | "> The boats were all tied up along the quay\nthat is so"
+  japanese    | "~吾輩は猫である。名前はまだ無い。どこで生\nれたかとんと見当がつかぬと思うのであった。\n~何でも薄暗い。"
+}
+
+table Blank   | text: Str {
+  plain       | "  "
+  no_break    | "\u{a0}\u{a0}"
+  from_html   | "\u{a0} "
+  em          | "\u{2003}\u{2003}"
+  figure      | "\u{2007}\u{2007}"
+  ideographic | "\u{3000}"
+}
+
+type Blanks = List<Blank> where it.size >= 1
+
+fn fill_in(page: Str, blanks: Blanks) -> Text {
+  var text = ""
+  for index, piece in page.split('~').list() {
+    if index > 0 { text.add(blanks[index % blanks.size].text) }
+    text.add(piece)
+  }
+
+  text
+}
+
+fn decisions(found: hardwrap.Unwrapped) -> List<(Int, hardwrap.JoinKind)> {
+  found.joins.map(join => (join.line, join.kind))
+}
+
+test "a page gets the same joins, whichever spaces it's laid out with" (
+  passages: [Passage],
+  blanks: Blanks,
+  has_byte_order_mark: Bool,
+) {
+  page = passages.map(passage => passage.text).join("\n\n")
+  text = "{if has_byte_order_mark { "\u{feff}" } else { "" }}{fill_in(page, blanks)}"
+  found = hardwrap.unwrap(text)
+  plain = hardwrap.unwrap(fill_in(page, [:plain]))
+  expect found.width == plain.width
+  expect decisions(found) == decisions(plain)
+  expect hardwrap.restore(found.text, found.joins) == text
+}
