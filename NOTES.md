@@ -24,13 +24,15 @@
 ## Other rules
 - A text has one width. A passage that was wrapped over a sixth narrower or wider keeps most of its breaks.
 - Widths are in terminal columns, with a tab stop every 8. Lines end at LF, CR LF or CR.
+- Any kind of space, such as a no-break or an ideographic one, makes an indent or a gap, and goes with
+  the break that it's beside. A byte order mark at the start of the text stays, and is ignored.
 - A width under 20 is only estimated from lines that end in a split word. A caller may give any width.
 - Between two sentences, a break is kept if there was any more room than this text's wrapped lines
   usually leave.
 - A change of indent keeps a break, unless it's a first-line or hanging indent, or the sentence runs on
   in lower case.
 - A line that starts like an item is one, even if it's "J. Smith" or a "(2)" in mid-sentence. A number
-  of four digits or more isn't a marker. Any kind of space may stand before and after a marker.
+  of four digits or more isn't a marker.
 - The gap after a list marker, or two spaces after a sentence, parts a table's columns only if it lines
   up with a gap that's neither, in a row next to it or further along the same gutter.
 - Two or more `Name: value` lines with no blank line between them, as in a mail's header, are items.

@@ -1,7 +1,7 @@
 // Recognizes the rows of tables.
 
 import unicode
-import ../text/lines { Line, blocks, column_after, padding }
+import ../text/lines { Line, blocks, column_after, is_padding }
 import ../text/prose
 import ./lists
 
@@ -55,21 +55,22 @@ fn rows_in_block(block: [Line]) -> List<Bool> {
 
 // Leaves out single spaces.
 fn gaps_in(line: Line) -> List<Gap> {
-  var gaps = List<Gap>(), at = 0, column = line.indent
-  while line.body.bytes[at..].find_in(padding) is some(word_size) {
-    decreases line.body.size - at
+  var gaps = List<Gap>(), rest = line.body, column = line.indent
+  while not rest.is_empty() {
+    decreases rest.size
 
-    word = line.body[at..at + word_size]
-    space = line.body[at + word_size..line.body.bytes.skip(at + word_size + 1, padding)]
+    (word, after_word) = unicode.split_prefix_where(rest, c => not is_padding(c))
+    (space, after_space) = unicode.split_prefix_where(after_word, is_padding)
     start = column_after(column, word)
     column = column_after(start, space)
-    if space != " " {
-      is_usual =
-        (space == "  " and prose.ends_sentence(word)) or (at == 0 and lists.starts_item(line))
-      gaps.push(Gap { start, end: column, has_tab: space.has('\t'), is_usual })
+    has_tab = space.has('\t')
+    if has_tab or column - start > 1 {
+      follows_marker = rest.size == line.body.size and lists.starts_item(line)
+      follows_sentence = column - start == 2 and not has_tab and prose.ends_sentence(word)
+      gaps.push(Gap { start, end: column, has_tab, is_usual: follows_marker or follows_sentence })
     }
 
-    at += word_size + space.size
+    rest = after_space
   }
 
   gaps
@@ -122,8 +123,8 @@ fn is_justified(block: [Line], aligned: [Bool]) -> Bool {
 
 // Padding makes spaces differ by one, and the end of a sentence by one more.
 fn is_evenly_spaced(line: Line) -> Bool {
-  sizes =
-    line.body.bytes.split_where(byte => byte != ' ').map(run => run.size).filter(size => size > 0)
+  spaces = unicode.split_where(line.body, c => not is_padding(c)).filter(run => not run.is_empty())
+  sizes = spaces.map(unicode.display_width)
   narrowest = sizes.min() else return true
   sizes.all(size => size <= narrowest + 2)
 }
@@ -147,7 +148,7 @@ fn is_among_figures(block: [Line], at: Size) -> Bool {
 
 fn ends_in_figures(line: Line) -> Bool {
   if not is_figure(line.last_word()) { return false }
-  line.body.words().list() is [.., before_last, _] and is_figure(before_last)
+  unicode.words(line.body) is [.., before_last, _] and is_figure(before_last)
 }
 
 // Punctuation after a number, as in "May 5, 1890", makes it part of a sentence.

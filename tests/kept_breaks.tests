@@ -137,10 +137,7 @@ test "a break is kept just when the next word would leave a sixth of the width" 
     }
   }
 
-  // Only spaces and tabs make an indent, so a tab after any other blank parts the cells of a row.
-  odd_blank = indents.find_where(indent => indent is :no_break | :wide)
-  is_row = odd_blank is some(at) and indents[at..].has(:tab)
-  if has_marker and odd_blank is none {
+  if has_marker {
     line.add("-\t")
     column = next_tab_stop(column + 1)
   }
@@ -156,6 +153,6 @@ test "a break is kept just when the next word would leave a sixth of the width" 
   needed = column + 1 + next.start
   for width in column..=needed * 6 / 5 + 2 {
     clearly_fits = (width - needed) * 6 >= width
-    expect hardwrap.unwrap(text, width: width).joins.is_empty() == (clearly_fits or is_row)
+    expect hardwrap.unwrap(text, width: width).joins.is_empty() == clearly_fits
   }
 }

@@ -4,12 +4,13 @@ import unicode
 import ./prose
 
 const tab_stop = 8
-pub const padding = ascii_set(" \t")
+const byte_order_mark = "\u{feff}"
+const ascii_padding = ascii_set(" \t")
 const line_endings = ascii_set("\r\n")
 pub const soft_hyphen = "\u{ad}"
 pub const typeset_hyphen = "\u{2010}"
 
-// The body is the line without its ending, or the spaces and tabs on either side.
+// The body is the line without its ending, or the padding on either side.
 pub data Line {
   body: Str,
   start: Size,   // The byte offset of the body in the text.
@@ -17,12 +18,24 @@ pub data Line {
   width: Size,   // The column where the body ends.
 }
 
+// A tab or any kind of space. Mail that was once HTML is laid out with no-break spaces, and Chinese
+// and Japanese with ideographic ones.
+pub fn is_padding(c: Char) -> Bool {
+  c is ' ' | '\t' | '\u{a0}' | '\u{1680}' | '\u{2000}'..='\u{200a}' | '\u{202f}' | '\u{205f}'
+    | '\u{3000}'
+}
+
+fn is_breaking_space(c: Char) -> Bool {
+  is_padding(c) and c is not '\u{a0}' | '\u{2007}' | '\u{202f}'
+}
+
 // Lines end at LF, CR LF or a lone CR. What follows the last ending is a line too, even if it's
 // empty, so that each break lies between two lines.
 pub fn split(text: Str) -> List<Line> {
   claim are_lines_of(text, result) and are_single_lines(text, result)
 
-  var lines = List<Line>(), at = 0
+  var lines = List<Line>()
+  var at = text.size - text.trim_prefix(byte_order_mark).size
   loop {
     invariant are_lines_of(text, lines)
     invariant if lines.last() is some(last) { is_break_at(text, last.start + last.body.size, at) }
@@ -33,14 +46,80 @@ pub fn split(text: Str) -> List<Line> {
 
     decreases text.size - at
 
-    start = text.bytes.skip(at, padding)
-    stop = start + (text.bytes[start..].find_in(line_endings) else text.size - start)
-    body = text[start..stop].trim_end_chars(padding)
+    stop = at + (text.bytes[at..].find_in(line_endings) else text.size - at)
+    start = at + leading_padding(text[at..stop])
+    body = text[start..stop - trailing_padding(text[start..stop])]
     indent = column_after(0, text[at..start])
+    prove is_whitespace(text.bytes[at..start])
+    proof if lines.last() is some(last) {
+      whitespace_joins(text, last.start + last.body.size, at, start)
+    }
+
+    prove if lines.last() is some(last) { is_break_at(text, last.start + last.body.size, start) }
+    prove is_whitespace(text.bytes[start + body.size..stop])
     lines.push(Line { body, start, indent, width: column_after(indent, body) })
     if stop == text.size { return lines }
     at = if text[stop] == '\r' and text.get(stop + 1) == '\n' { stop + 2 } else { stop + 1 }
+    proof utf8_ascii(text.bytes[stop..at])
+    prove is_whitespace(text.bytes[stop..at]) by { unfold utf8_chars(text.bytes[stop..at]) 3 }
+    proof whitespace_joins(text, start + body.size, stop, at)
   }
+}
+
+// The size in bytes of the padding that a piece of a line starts with.
+fn leading_padding(piece: Str) -> Size {
+  claim piece.is_boundary(result) and is_whitespace(piece.bytes[..result])
+
+  var size = 0
+  loop {
+    invariant piece.is_boundary(size) and is_whitespace(piece.bytes[..size])
+    decreases piece.size - size
+
+    var rest = piece[size..]
+    c = rest.next_char() else return size
+    if not is_padding(c) { return size }
+    end = piece.size - rest.size
+    proof one_space(piece[size..end])
+    proof whitespace_joins(piece, 0, size, end)
+    size = end
+  }
+}
+
+fn trailing_padding(piece: Str) -> Size {
+  claim piece.is_boundary(piece.size - result) and is_whitespace(piece.bytes[piece.size - result..])
+
+  var start = piece.size
+  loop {
+    invariant piece.is_boundary(start) and is_whitespace(piece.bytes[start..])
+    decreases start
+
+    var rest = piece[..start]
+    c = rest.next_back() else return piece.size - start
+    if not is_padding(c) { return piece.size - start }
+    proof one_space(piece[rest.size..start])
+    proof whitespace_joins(piece, rest.size, start, piece.size)
+    start = rest.size
+  }
+}
+
+proof fn one_space(char: Str) {
+  require utf8_whole(char, 0), utf8_width(char[0]) == char.size, is_space_code(utf8_point(char, 0))
+
+  claim is_whitespace(char)
+
+  prove utf8_chars(char) == [utf8_point(char, 0)] by { unfold utf8_chars(char) 2 }
+}
+
+proof fn whitespace_joins(text: [u8], start: Int, middle: Int, end: Int) {
+  require 0 <= start <= middle <= end <= text.size
+  require is_whitespace(text[start..middle]), is_whitespace(text[middle..end])
+
+  claim is_whitespace(text[start..end])
+
+  prove text[start..end] == text[start..middle] + text[middle..end]
+
+  utf8_join(text[start..middle], text[middle..end])
+  utf8_chars_join(text[start..middle], text[middle..end])
 }
 
 // The lines that aren't blank, with their padding.
@@ -110,12 +189,11 @@ pub fn Line.without_hyphen(self) -> Str { @body[..@body.size - @hyphen_size()] }
 
 pub fn Line.is_blank(self) -> Bool { @body.is_blank() }
 
-// The first word, and the rest. Mail that was once HTML has no-break spaces around its list
-// markers, so any kind of space counts here.
+// The first word, and the rest.
 pub fn Line.split_first_word(self) -> (Str, Str) {
-  word = @body.cut_in(padding).0
+  word = @body.cut_in(ascii_padding).0
   if word.bytes.is_ascii() { return (word, @body[word.size..]) }
-  unicode.split_prefix_where(unicode.trim(@body), c => not c.is_space())
+  unicode.split_prefix_where(@body, c => not c.is_space())
 }
 
 pub fn Line.first_word(self) -> Str { @split_first_word().0 }
@@ -124,9 +202,8 @@ pub fn Line.last_word(self) -> Str { unicode.split_suffix_where(@body, c => not 
 
 // The least that a wrapper could have moved up to the line above.
 pub fn Line.unbreakable_start(self) -> Str {
-  word = @body.cut_in(padding).0
-  if prose.first_char(word) is some(c) and prose.is_unspaced(c) { return word.first_chars(1) }
-  unicode.split_prefix_where(word, c => not prose.is_unspaced(c)).0
+  if prose.first_char(@body) is some(c) and prose.is_unspaced(c) { return @body.first_chars(1) }
+  unicode.split_prefix_where(@body, c => not is_breaking_space(c) and not prose.is_unspaced(c)).0
 }
 
 pub fn Line.is_one_word(self) -> Bool { @unbreakable_start().size == @body.size }
@@ -139,10 +216,19 @@ pub spec fn ends_in_hyphen(bytes: [u8]) -> Bool {
   bytes.ends_with("-") or bytes.ends_with("\u{ad}") or bytes.ends_with("\u{2010}")
 }
 
+spec fn is_whitespace(text: [u8]) -> Bool {
+  is_utf8(text) and every code in utf8_chars(text) { is_space_code(code) }
+}
+
+// Tabs, line endings and Unicode's space separators.
+spec fn is_space_code(code: Int) -> Bool {
+  code is 9 | 10 | 13 | 32 | 0xa0 | 0x1680 | 0x2000..=0x200a | 0x202f | 0x205f | 0x3000
+}
+
 // This part of the text is all whitespace, and has a line ending in it.
 pub spec fn is_break_at(text: [u8], start: Int, end: Int) -> Bool {
   0 <= start < end <= text.size
-    and (every at in start..end { text[at] is ' ' | '\t' | '\r' | '\n' })
+    and is_whitespace(text[start..end])
     and any at in start..end { text[at] is '\r' | '\n' }
 }
 

@@ -159,7 +159,7 @@ fn is_address(word: Str) -> Bool {
 
 // Such as the first hyphen of "pre- and post-war".
 fn is_suspended(next: Line) -> Bool {
-  [conjunction, word, ..] = next.body.words_n(3) else return false
+  [conjunction, word, ..] = unicode.words(next.body) else return false
   conjunction is "and" | "or" | "to" and word.char_list().any(is_hyphen)
 }
 
