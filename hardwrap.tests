@@ -314,3 +314,10 @@ test "a split word is mended across no-break spaces" {
   expect unwrap(each("the har-\u{a0}\nbor wall", "the har-\n\u{a0}\u{a0}bor wall")).text
     == "the harbor wall"
 }
+
+test "a table whose rows are all of one width isn't taken for justified prose" {
+  rule = "=".repeat(29)
+  rows = "herring                    12\ncod                         7"
+  ledger = each("{rule}\n{rows}\n{rule}", "{rows}\nsmoked haddock and kippers 12\nTable 1")
+  expect unwrap(ledger).text.contains("{rows}\n")
+}
