@@ -37,6 +37,7 @@ table Ruling | between: Str {
   roomy      | "   "
   bars       | " | "
   boxes      | "│"
+  fullwidth  | "｜"
   tabs       | "\t"
 }
 
@@ -57,6 +58,19 @@ fn lay_out(rows: [List<Str>], ruling: Ruling, is_flush_right: Bool, indent: Inde
     .join("\n")
 }
 
+// Puts a rule above each of the chosen rows, and under the last if the choices go that far.
+fn with_rules(rows: Str, choices: [Bool]) -> Text {
+  widest = rows.lines().map(unicode.display_width).max() else panic("the table has rows")
+  var ruled = List<Text>()
+  for at, row in rows.lines() {
+    if choices.get(at) == true { ruled.push("-".repeat(widest)) }
+    ruled.push(row)
+  }
+
+  if choices.size > rows.lines().size { ruled.push("=".repeat(widest)) }
+  ruled.join("\n")
+}
+
 test "a table comes out as it went in" (
   drawn: Rows,
   plain_row: Size,
@@ -65,6 +79,7 @@ test "a table comes out as it went in" (
   is_flush_right: Bool,
   indent: Indent,
   is_set_apart: Bool,
+  rules: [Bool],
 ) {
   // One row is plain. Were every row to start with "-" or "Lost.", it would be a list or prose.
   var all = copy drawn
@@ -75,10 +90,38 @@ test "a table comes out as it went in" (
     cells
   })
 
-  expect_untouched(
-    lay_out(rows, ruling, is_flush_right, indent),
-    if is_set_apart { "\n\n" } else { "\n" },
-  )
+  laid_out = lay_out(rows, ruling, is_flush_right, indent)
+  parting = if is_set_apart { "\n\n" } else { "\n" }
+  expect_untouched(laid_out, parting)
+  expect_untouched(with_rules(laid_out, rules), parting)
+}
+
+table Fish | text: Str {
+  cod      | "cod"
+  herring  | "herring"
+  salted   | "salt ling"
+}
+
+type LedgerWidth = Int where 44 <= it <= 72
+type Entries = List<(Fish, Cell)> where 2 <= it.size <= 6
+
+test "a ledger comes out as it went in, with any rules, caption or row that leaves no gap" (
+  entries: Entries,
+  width: LedgerWidth,
+  full_row: Size?,
+  rules: [Bool],
+  has_caption: Bool,
+) {
+  var rows = entries.map(((label, amount)) => {
+    unicode.pad_end(label.text, width - unicode.display_width(amount.text)) + amount.text
+  })
+
+  if full_row is some(at) {
+    rows.insert(at % rows.size, unicode.pad_end("a long entry", width, 's'))
+  }
+
+  ledger = with_rules(rows.join("\n"), rules)
+  expect_untouched(if has_caption { "{ledger}\nTable 1" } else { ledger }, "\n\n")
 }
 
 table Opening | text: Str {
