@@ -1,6 +1,5 @@
 // Says what part each line plays on the page.
 
-import unicode
 import ../text/lines { Line, blocks }
 import ./lists
 import ./tables
@@ -59,7 +58,7 @@ fn role_of(line: Line, has_fields: Bool) -> Role {
   claim suits(result, line)
 
   if line.is_blank() { return :blank }
-  if has_margin_mark(line) or is_rule(line) or has_page_break(line) { return :fixed }
+  if has_margin_mark(line) or tables.is_rule(line) or has_page_break(line) { return :fixed }
   if lists.starts_item(line) or (has_fields and lists.starts_field(line)) { :item } else { :prose }
 }
 
@@ -67,12 +66,6 @@ fn role_of(line: Line, has_fields: Bool) -> Role {
 fn has_margin_mark(line: Line) -> Bool {
   mark = line.first_word()
   mark.starts_with(">") or mark == "//" or mark.bytes.all(byte => byte == '#')
-}
-
-// Such as an underline, the "--" above a signature, or "-----Original Message-----".
-fn is_rule(line: Line) -> Bool {
-  words = unicode.trim_where(line.body, c => not unicode.is_letter(c) and not unicode.is_digit(c))
-  words.is_empty() or ["---", "===", "```"].any(rule => line.body.starts_with(rule))
 }
 
 fn has_page_break(line: Line) -> Bool { line.body.has('\u{c}') }

@@ -30,7 +30,7 @@ fn rows_in_block(block: [Line]) -> List<Bool> {
   claim result.size == block.size
 
   gaps = block.map(gaps_in)
-  aligned = find_aligned(gaps)
+  aligned = find_aligned(block, gaps)
   gaps_are_columns = not is_justified(block, aligned)
   var rows = List<Bool>(), last_column: Int? = none
   for at, line in block {
@@ -78,11 +78,20 @@ fn gaps_in(line: Line) -> List<Gap> {
 
 // Says for each line whether it's in columns with the line above. A faint gutter counts if it leads
 // up or down to a clear one, since a cell can look like a marker or the end of a sentence.
-fn find_aligned(gaps: [List<Gap>]) -> List<Bool> {
+fn find_aligned(block: [Line], gaps: [List<Gap>]) -> List<Bool> {
+  require gaps.size == block.size
+
   claim result.size == gaps.size
 
+  // A gutter carries on past an unbroken rule.
+  is_crossed = List.filled_by(gaps.size, at => gaps[at].is_empty() and is_rule(block[at]))
   var gutters = List.filled(gaps.size, Gutter.absent)
-  for at in 1..gaps.size { gutters[at] = gutter_between(gaps[at - 1], gaps[at]) }
+  for at in 1..gaps.size {
+    above = if at > 1 and is_crossed[at - 1] { at - 2 } else { at - 1 }
+    below = if at + 1 < gaps.size and is_crossed[at] { at + 1 } else { at }
+    gutters[at] = gutter_between(gaps[above], gaps[below])
+  }
+
   for at in 1..gaps.size {
     if gutters[at] is :faint and gutters[at - 1] is :clear { gutters[at] = :clear }
   }
@@ -117,6 +126,7 @@ fn is_justified(block: [Line], aligned: [Bool]) -> Bool {
 
   block.size > 2
     and block[..block.size - 1].all(line => line.width == block[0].width and is_evenly_spaced(line))
+    and not any at in 1..block.size { is_padded_too_far(block[at - 1], block[at]) }
     and not aligned[block.size - 1]
     and aligned[1..block.size - 1].has(false)
 }
@@ -125,14 +135,26 @@ fn is_justified(block: [Line], aligned: [Bool]) -> Bool {
 fn is_evenly_spaced(line: Line) -> Bool {
   spaces = unicode.split_where(line.body, c => not is_padding(c)).filter(run => not run.is_empty())
   sizes = spaces.map(unicode.display_width)
-  narrowest = sizes.min() else return true
+  narrowest = sizes.min() else return not is_rule(line)
   sizes.all(size => size <= narrowest + 2)
+}
+
+// Whether the line's extra spaces take up so much room that the next word would clearly have fit.
+fn is_padded_too_far(line: Line, next: Line) -> Bool {
+  words = unicode.words(line.body) + [next.first_word()]
+  (line.width - line.indent - unicode.display_width(words.join(" "))) * 6 >= line.width
+}
+
+// Such as an underline, the "--" above a signature, or "-----Original Message-----".
+pub fn is_rule(line: Line) -> Bool {
+  words = unicode.trim_where(line.body, c => not unicode.is_letter(c) and not unicode.is_digit(c))
+  words.is_empty() or ["---", "===", "```"].any(rule => line.body.starts_with(rule))
 }
 
 // Whether the line has bars, box-drawing characters or the dots of a table of contents.
 fn is_drawn(line: Line) -> Bool {
   for c in line.body.chars {
-    if c is '|' | '\u{2500}'..='\u{257f}' { return true }
+    if c is '|' | '｜' | '\u{2500}'..='\u{257f}' { return true }
   }
 
   line.body.contains(".....") or line.body.contains(". . . . .")
