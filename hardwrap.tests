@@ -321,3 +321,15 @@ test "a table whose rows are all of one width isn't taken for justified prose" {
   ledger = each("{rule}\n{rows}\n{rule}", "{rows}\nsmoked haddock and kippers 12\nTable 1")
   expect unwrap(ledger).text.contains("{rows}\n")
 }
+
+test "a list keeps its lines with a word processor's bullets, or in another script" {
+  marker = each("o ", "\u{f0b7} ", "➢ ", "[ ] ", "б) ", "1.) ", "1.")
+  list = "{marker}Check the nets for holes and mend them all\n{marker}Fill the water casks"
+  expect unwrap(list, width: 46).text == list
+}
+
+test "a Japanese list keeps its lines" {
+  marker = each("・", "１．", "（１）", "①", "一、")
+  list = "{marker}網に穴がないか調べて繕うこと\n{marker}樽に港の井戸の水を満たすこと"
+  expect unwrap(list).text == list
+}
