@@ -2,6 +2,7 @@
 // These tests do both for themselves.
 
 import hardwrap
+import unicode
 
 const full_line = "the boats were all tied up along the quay by"
 
@@ -27,12 +28,52 @@ test "a full line is joined to prose, even if that starts a little like an item"
   expect not is_kept_before(next, each("\n", "\r\n", "\r"))
 }
 
+test "a word or a figure isn't a marker, in any script" {
+  expect not is_kept_before(
+    each(
+      "o barco",
+      "-- and so",
+      "1.5km off",
+      "U.S. ships",
+      "да. Потом",
+      "一人で",
+      "3.5倍に",
+      "船、網",
+    )
+  )
+}
+
 test "a break is kept before each field of a header" {
   expect is_kept_before("From: Ann\nReply-To: Bob")
 }
 
 type Number = Int where 0 <= it <= 999
-type Letter = Int where 0 <= it < 26
+type Letter = Int where 0 <= it < 17
+
+// Each of these is followed in Unicode by the rest of its digits or letters.
+table Digits | zero: Char {
+  ascii      | '0'
+  arabic     | '٠'
+  devanagari | '०'
+  fullwidth  | '０'
+}
+
+table Alphabet | first: Char {
+  latin        | 'a'
+  late_latin   | 'j'
+  greek        | 'α'
+  cyrillic     | 'а'
+  hebrew       | 'א'
+  kana         | 'ア'
+}
+
+fn char_after(first: Char, steps: Int) -> Char {
+  Char.of(u32(Int(first) + steps)) else panic("no surrogate is drawn")
+}
+
+fn Digits.spell(self, number: Number) -> Text {
+  "{number}".char_list().map(digit => "{char_after(@zero, Int(digit) - Int('0'))}").join("")
+}
 
 table Roman {
   ii
@@ -42,24 +83,37 @@ table Roman {
   xxxviii
 }
 
-type Label = number(Number) | outline(Number, Number) | letter(Letter) | roman(Roman)
+type Label =
+  | number(Digits, Number)
+  | outline(Number, Number)
+  | inserted(Number, Letter)
+  | letter(Alphabet, Letter)
+  | roman(Roman)
+
 type Marker = bullet(Bullet) | labeled(Label, Brackets, Bool) | section(Number, Number)
 
-table Bullet | text: Str {
-  hyphen     | "-"
-  star       | "*"
-  plus       | "+"
-  en_dash    | "–"
-  em_dash    | "—"
-  disc       | "•"
-  ring       | "◦"
-  triangle   | "‣"
-  bar        | "⁃"
-  square     | "▪"
-  big_disc   | "●"
-  big_ring   | "○"
-  block      | "■"
-  dot        | "·"
+table Bullet  | text: Str {
+  hyphen      | "-"
+  star        | "*"
+  plus        | "+"
+  en_dash     | "–"
+  em_dash     | "—"
+  disc        | "•"
+  ring        | "◦"
+  triangle    | "‣"
+  bar         | "⁃"
+  square      | "▪"
+  big_disc    | "●"
+  big_ring    | "○"
+  block       | "■"
+  dot         | "·"
+  minus       | "−"
+  typeset     | "\u{2010}"
+  operator    | "∙"
+  letter_o    | "o"
+  two_hyphens | "--"
+  typed_arrow | "->"
+  typed_box   | "[ ]"
 }
 
 table Brackets | open: Str | close: Str {
@@ -67,13 +121,17 @@ table Brackets | open: Str | close: Str {
   half         | ""        | ")"
   round        | "("       | ")"
   square       | "["       | "]"
+  both         | ""        | ".)"
+  wide_stop    | ""        | "．"
+  wide_round   | "（"      | "）"
 }
 
 fn Label.text(self) -> Text {
   match self {
-    :number(number) => "{number}"
+    :number(digits, number) => digits.spell(number)
+    :inserted(number, letter) => "{number}{char_after('a', letter)}"
     :outline(major, minor) => "{major}.{minor}"
-    :letter(letter) => "abcdefghijklmnopqrstuvwxyz"[letter..letter + 1]
+    :letter(alphabet, letter) => "{char_after(alphabet.first, letter)}"
     :roman(numeral) => numeral.name
   }
 }
@@ -83,17 +141,46 @@ fn Marker.text(self) -> Text {
     :bullet(bullet) => bullet.text
     :labeled(label, brackets, is_upper) => {
       text = "{brackets.open}{label.text()}{brackets.close}"
-      if is_upper { text.upper_ascii() } else { text }
+      if is_upper { unicode.upper(text) } else { text }
     }
     :section(major, minor) => "{major}.{minor}"
   }
 }
 
+// An indent by itself would keep the break, so the line above is an item that this could hang from.
+fn is_taken_for_item(line: Str) -> Bool {
+  hardwrap.unwrap("- {full_line}\n{line}", width: full_line.size + 2).joins.is_empty()
+}
+
 test "a break is kept before any list item" (indents: Indents, marker: Marker, gap: Indent) {
-  // An indent by itself would keep the break, so the line above is an item that this could hang
-  // from.
-  item = "{spell(indents)}{marker.text()}{gap.text}Nets"
-  expect hardwrap.unwrap("- {full_line}\n{item}", width: full_line.size + 2).joins.is_empty()
+  expect is_taken_for_item("{spell(indents)}{marker.text()}{gap.text}Nets")
+}
+
+// These are Unicode's arrows, circled numbers, shapes, symbols and dingbats, and the private codes
+// that a word processor gives to the bullets in its symbol fonts.
+test "any picture can be a bullet" {
+  (first, last) =
+    each((0x2190, 0x21ff), (0x2460, 0x24ff), (0x25a0, 0x27bf), (0x2b00, 0x2bff), (0xf020, 0xf0ff))
+  for code in first..=last { expect is_taken_for_item("{char_after('\u{0}', code)} nets") }
+}
+
+test "a number needs no space before a capital, or before Chinese or Japanese" (
+  digits: Digits,
+  number: Number,
+  brackets: Brackets,
+) {
+  expect is_taken_for_item(
+    "{brackets.open}{digits.spell(number)}{brackets.close}{each("Nets", "網を繕う")}"
+  )
+}
+
+test "hyphens need no space before a capital" {
+  expect is_taken_for_item(each("-Nets", "--Nets"))
+}
+
+test "the markers of Chinese and Japanese need no space" {
+  marker = each("・", "※", "●", "②", "1、", "一、", "十二、", "（三）", "(四)")
+  expect is_taken_for_item("{marker}網を繕う")
 }
 
 test "a break is kept before an item that has no-break spaces around its marker" {
