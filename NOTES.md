@@ -32,7 +32,9 @@
 - A change of indent keeps a break, unless it's a first-line or hanging indent, or the sentence runs on
   in lower case.
 - A line that starts like an item is one, even if it's "J. Smith" or a "(2)" in mid-sentence. A number
-  of four digits or more isn't a marker.
+  of four digits or more isn't a marker. An arrow, a shape or a dingbat is one. "o", "--", "2.1", and
+  a hyphen or a number with no space after it, are markers only before a capital, or for a number,
+  before Chinese or Japanese.
 - The gap after a list marker, or two spaces after a sentence, parts a table's columns only if it lines
   up with a gap that's neither, in a row next to it or further along the same gutter.
 - Two or more `Name: value` lines with no blank line between them, as in a mail's header, are items.

@@ -13,11 +13,21 @@ pub fn starts_item(line: Line) -> Bool {
   claim if plainly_starts_item(line.body) { result }
 
   marker = line.first_word()
-  if prose.first_char(marker) is some('•' | '◦' | '‣' | '⁃' | '▪' | '●' | '○' | '■' | '·') {
-    return true
-  }
+  (prose.first_char(marker) is some(c) and is_bullet(c))
+    or marker is "-" | "*" | "+" | "–" | "—" | "−" | "\u{2010}" | "->"
+    or line.body.starts_with("[ ]")
+    or is_numbering(marker)
+    or has_marker_before_capital(line)
+    or has_number_without_space(line)
+}
 
-  marker is "-" | "*" | "+" | "–" | "—" or is_numbering(marker) or starts_section(line)
+// These need no space after them.
+fn is_bullet(c: Char) -> Bool {
+  c is '•' | '‣' | '⁃' | '·' | '∙' | '・' | '※'  // Dots and the reference mark
+    | '\u{2190}'..='\u{21ff}'                            // Arrows
+    | '\u{2460}'..='\u{24ff}'                            // Circled numbers and letters
+    | '\u{25a0}'..='\u{27bf}' | '\u{2b00}'..='\u{2bff}'  // Shapes, symbols and dingbats
+    | '\u{f020}'..='\u{f0ff}'                            // A word processor's symbol fonts
 }
 
 // The commonest markers, in terms that share nothing with the code: "-", "*", "+", or up to three
@@ -42,13 +52,20 @@ fn is_numbering(word: Str) -> Bool {
   claim if 1 < word.size <= 4 and is_plain_marker(word) { result }
 
   if word.strip_suffix(".") is some(label) { return is_ordinal(label) }
+  if word.strip_suffix(".)") is some(label) { return is_ordinal(label) }
   if word.strip_suffix(")") is some(label) { return is_ordinal(label.trim_prefix("(")) }
+  if word.strip_suffix("．") is some(label) { return is_ordinal(label) }
+  if word.strip_suffix("）") is some(label) { return is_ordinal(label.trim_prefix("（")) }
   word.strip_prefix("[")?.strip_suffix("]") is some(label) and is_ordinal(label)
 }
 
+// Such as "7", "b", "7b" or "iv", with the digits and letters of any script.
 fn is_ordinal(label: Str) -> Bool {
+  (digits, rest) = unicode.split_prefix_where(label, unicode.is_digit)
+  is_letter = rest.char_list() is [c] and unicode.is_letter(c)
   is_outline_number(label)
-    or (label.size == 1 and label[0].is_letter())
+    or (digits.char_count() <= max_item_digits
+      and (is_letter or (rest.is_empty() and not digits.is_empty())))
     or (label.size > 1 and label.bytes.all(byte => roman_digits.has(byte)))
 }
 
@@ -59,10 +76,28 @@ fn is_outline_number(label: Str) -> Bool {
   label.split('.').all(part => part.size <= max_item_digits and part.to_u64() is not none)
 }
 
-// Only the capital tells "2.1 Scope" from "2.1 million".
-fn starts_section(line: Line) -> Bool {
-  (number, title) = line.split_first_word()
-  number.has('.') and is_outline_number(number) and prose.starts_upper(unicode.trim(title))
+// Only the capital tells "2.1 Scope" from "2.1 million", a bullet "o" from the word, or "-Nets"
+// from a command's option.
+fn has_marker_before_capital(line: Line) -> Bool {
+  (hyphens, after_hyphens) = unicode.split_prefix_where(line.body, c => c == '-')
+  if not hyphens.is_empty() { return prose.starts_upper(unicode.trim(after_hyphens)) }
+  (marker, item) = line.split_first_word()
+  (marker == "o" or (marker.has('.') and is_outline_number(marker)))
+    and prose.starts_upper(unicode.trim(item))
+}
+
+// Such as "1.Nets", or the "一、" and "（１）" of Chinese and Japanese.
+fn has_number_without_space(line: Line) -> Bool {
+  inside = unicode.split_prefix_where(line.body, c => c is '(' | '[' | '（').1
+  (number, rest) = unicode.split_prefix_where(inside, is_numeral)
+  (closing, item) = unicode.split_prefix_where(rest, c => c is '.' | ')' | ']' | '．' | '）' | '、')
+  if not 1 <= number.char_count() <= max_item_digits or closing.is_empty() { return false }
+  prose.first_char(item) is some(c)
+    and (unicode.is_upper(c) or (prose.is_unspaced(c) and not unicode.is_digit(c)))
+}
+
+fn is_numeral(c: Char) -> Bool {
+  unicode.is_digit(c) or c is '一' | '二' | '三' | '四' | '五' | '六' | '七' | '八' | '九' | '十'
 }
 
 // Such as "Reply-To: Ann" in a mail's header, or "Q: Why?".

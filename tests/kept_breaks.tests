@@ -174,9 +174,7 @@ test "a number needs no space before a capital, or before Chinese or Japanese" (
   )
 }
 
-test "hyphens need no space before a capital" {
-  expect is_taken_for_item(each("-Nets", "--Nets"))
-}
+test "hyphens need no space before a capital" { expect is_taken_for_item(each("-Nets", "--Nets")) }
 
 test "the markers of Chinese and Japanese need no space" {
   marker = each("・", "※", "●", "②", "1、", "一、", "十二、", "（三）", "(四)")
