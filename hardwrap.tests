@@ -333,3 +333,20 @@ test "a Japanese list keeps its lines" {
   list = "{marker}網に穴がないか調べて繕うこと\n{marker}樽に港の井戸の水を満たすこと"
   expect unwrap(list).text == list
 }
+
+test "verse is left as it was under a speaker's name, or above its author's" {
+  poem = "{blank_verse}\nWith loss of Eden, till one greater Man"
+  passage = each("ADAM\n{poem}", "as the poet says:\n{poem}", "{poem}\nMILTON")
+  expect unwrap(passage).text == passage
+}
+
+test "verse is left as it was if a line starts with a number or punctuation" {
+  poem = each(
+    "¿Qué es la vida? Un frenesí.\n¿Qué es la vida? Una ilusión,\nUna sombra, una ficción,\nY el mayor bien es pequeño;",
+    "1. O God, our help in ages past,\nOur hope for years to come,\nOur shelter from the stormy blast,\nAnd our eternal home.",
+    sonnet.replace("I sigh", "—I sigh"),
+  )
+
+  expect unwrap(poem).text == poem
+  expect among_prose(poem, 36) == poem
+}
