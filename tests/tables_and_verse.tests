@@ -143,15 +143,57 @@ table Ending | text: Str {
 }
 
 type Feet = Int where 0 <= it <= 5
-type Verse { opening: Opening, feet: Feet, ending: Ending, is_indented: Bool }
+type Verse { mark: Mark, opening: Opening, feet: Feet, ending: Ending, is_indented: Bool }
 type Stanza = List<Verse> where 4 <= it.size <= 8
 
-test "a stanza of capitalized lines comes out as it went in" (stanza: Stanza) {
-  poem = stanza.map(line => {
-    indent = if line.is_indented { "  " } else { "" }
-    "{indent}{line.opening.text}{" the sea".repeat(line.feet)}{line.ending.text}"
-  })
+// Any line may start with punctuation.
+table Mark     | text: Str {
+  bare         | ""
+  question     | "¿"
+  cry          | "¡"
+  trailing_off | "…"
+  dots         | "..."
+  aside        | "—"
+  single_angle | "‹"
+}
 
+// One line may start as a list item does.
+table Marker   | text: Str {
+  verse_number | "1. "
+  speech       | "— "
+  typed_speech | "--"
+}
+
+table Label | text: Str {
+  title     | "Sonnet 30"
+  speaker   | "HAMLET"
+  numeral   | "XXX"
+  year      | "(1667)"
+  credit    | "--Milton"
+}
+
+test "a stanza of capitalized lines comes out as it went in" (
+  stanza: Stanza,
+  marker: (Size, Marker)?,
+  has_lead_in: Bool,
+  above: Label?,
+  below: Label?,
+) {
+  var poem = List<Text>()
+  if has_lead_in { poem.push("as the poet says:") }
+  if above is some(label) { poem.push(label.text) }
+  for at, line in stanza {
+    indent = if line.is_indented { "  " } else { "" }
+    start = if marker is some((marked, kind)) and marked % stanza.size == at {
+      kind.text
+    } else {
+      line.mark.text
+    }
+
+    poem.push("{indent}{start}{line.opening.text}{" the sea".repeat(line.feet)}{line.ending.text}")
+  }
+
+  if below is some(label) { poem.push(label.text) }
   expect_untouched(poem.join("\n"), "\n\n")
 }
 
