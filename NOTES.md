@@ -37,6 +37,8 @@
   before Chinese or Japanese.
 - The gap after a list marker, or two spaces after a sentence, parts a table's columns only if it lines
   up with a gap that's neither, in a row next to it or further along the same gutter.
+- A line is capitalized if its first letter is a capital. A stanza of such lines may follow a colon, stand
+  beside a line with no lower case, or have a line that starts like an item, if three others don't.
 - Two or more `Name: value` lines with no blank line between them, as in a mail's header, are items.
 - Rules, `#` headings, `//` comments and lines with a form feed are never joined, and nor are two long
   links, one under the other.

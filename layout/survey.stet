@@ -23,6 +23,7 @@ pub fn Survey.of(page: [Line], width: Width?) -> Survey? {
 
   var parts = roles.assign(page)
   verse.fix_capitalized(page, edit parts)
+  verse.fix_marked(page, edit parts)
   margin = try margins.measure(page, parts, width)
   verse.fix_ragged(page, edit parts, margin)
   Survey { roles: parts, margin }

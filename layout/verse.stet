@@ -39,8 +39,27 @@ pub fn fix_capitalized(lines: [Line], edit roles: [Role]) {
     leads_on = roles.get(stop) == :prose and prose.runs_on(lines[stop - 1].body, lines[stop].body)
     end = if leads_on { stop - 1 } else { stop }
     if end - start < 2 { continue }
-    stands_apart = is_edge(lines, roles, start, start - 1) and is_edge(lines, roles, end - 1, end)
-    if is_stanza(lines[start..end], stands_apart) { roles[start..end].fill(:fixed) }
+    if is_stanza(lines[start..end], stands_apart(lines, roles, start, end)) {
+      roles[start..end].fill(:fixed)
+    }
+  }
+}
+
+// Fixes the stanzas in which a line looks like a list item, since it starts with the verse's number
+// or a speaker's dash.
+pub fn fix_marked(lines: [Line], edit roles: [Role]) {
+  require roles.size == lines.size
+
+  claim only_fixes(old roles, roles)
+
+  candidates = List.filled_by(lines.size, at => is_capitalized(lines[at]))
+  for (start, end) in runs(candidates) {
+    items = roles[start..end].count(role => role is :item)
+    if items > 0
+        and end - start - items >= quatrain - 1
+        and stands_apart(lines, roles, start, end) {
+      roles[start..end].fill(:fixed)
+    }
   }
 }
 
@@ -124,28 +143,42 @@ fn runs(passes: [Bool]) -> List<(Size, Size)> {
   found
 }
 
-// In text that is all capitals, the first one means nothing.
+// Whether the first letter is a capital. In text that is all capitals, that means nothing.
 fn is_capitalized(line: Line) -> Bool {
-  prose.starts_upper(line.body) and line.body.char_list().any(unicode.is_lower)
+  from_first_letter = unicode.split_prefix_where(line.body, c => not unicode.is_letter(c)).1
+  prose.starts_upper(from_first_letter) and has_lower_case(line)
 }
 
+fn has_lower_case(line: Line) -> Bool { line.body.char_list().any(unicode.is_lower) }
+
+// Whether these lines are no part of a paragraph above or below them.
+fn stands_apart(lines: [Line], roles: [Role], start: Int, end: Int) -> Bool {
+  require roles.size == lines.size, 0 <= start < end <= lines.size
+
+  has_lead_in = lines.get(start - 1) is some(above) and above.body.ends_with(":")
+  (has_lead_in or is_edge(lines, roles, start, start - 1)) and is_edge(lines, roles, end - 1, end)
+}
+
+// A line with no lower case is a label, such as a speaker's name, a number or a year.
 fn is_edge(lines: [Line], roles: [Role], inside: Int, outside: Int) -> Bool {
   require roles.size == lines.size, 0 <= inside < lines.size
 
-  roles.get(outside) is not some(:prose) or lines[outside].indent + 2 <= lines[inside].indent
+  roles.get(outside) is not some(:prose)
+    or not has_lower_case(lines[outside])
+    or lines[outside].indent + 2 <= lines[inside].indent
 }
 
-fn is_stanza(stanza: [Line], stands_apart: Bool) -> Bool {
+fn is_stanza(stanza: [Line], is_apart: Bool) -> Bool {
   require stanza.size > 0
 
   last = stanza[stanza.size - 1]
   others = stanza[..stanza.size - 1]
   pauses = others.count(line => prose.ends_clause(line.body))
-  if stanza.size >= quatrain { return stands_apart or pauses * 2 > others.size }
+  if stanza.size >= quatrain { return is_apart or pauses * 2 > others.size }
 
   // A paragraph's last line is usually short, and a stanza's isn't. A couplet needs a pause too.
   is_even = others.all(line => last.width * 3 >= line.width * 2)
-  stands_apart and is_even and (stanza.size > 2 or pauses > 0)
+  is_apart and is_even and (stanza.size > 2 or pauses > 0)
 }
 
 fn is_ragged(stanza: [Line], margin: Margin) -> Bool {

@@ -6,15 +6,21 @@ import unicode
 import ../samples { harbor, wrap }
 
 // Unwraps a passage between two paragraphs, and expects that it's still there on lines of its own.
-fn expect_untouched(passage: Str, parting: Str) {
+// Any lines above and below it go between it and the partings.
+fn expect_untouched(passage: Str, parting: Str, above: Str = "", below: Str = "") {
   widest = passage.lines().map(unicode.display_width).max() else panic("the passage has lines")
   prose = wrap(harbor, max(widest, 24))
-  text = "{prose}{parting}{passage}{parting}{prose}"
+  framed = "{above}{passage}{below}"
+  text = "{prose}{parting}{framed}{parting}{prose}"
+  before = if above.is_empty() { parting } else { "\n" }
+  after = if below.is_empty() { parting } else { "\n" }
+  kept = "{before}{passage}{after}"
   for found in [hardwrap.unwrap(text), hardwrap.unwrap(text, width: widest)] {
-    expect found.text.contains("{parting}{passage}{parting}")
+    expect found.text.contains(kept)
   }
 
   expect hardwrap.unwrap(passage).text == passage
+  expect "{parting}{hardwrap.unwrap(framed).text}{parting}".contains(kept)
 }
 
 table Cell | text: Str {
@@ -180,8 +186,6 @@ test "a stanza of capitalized lines comes out as it went in" (
   below: Label?,
 ) {
   var poem = List<Text>()
-  if has_lead_in { poem.push("as the poet says:") }
-  if above is some(label) { poem.push(label.text) }
   for at, line in stanza {
     indent = if line.is_indented { "  " } else { "" }
     start = if marker is some((marked, kind)) and marked % stanza.size == at {
@@ -193,8 +197,10 @@ test "a stanza of capitalized lines comes out as it went in" (
     poem.push("{indent}{start}{line.opening.text}{" the sea".repeat(line.feet)}{line.ending.text}")
   }
 
-  if below is some(label) { poem.push(label.text) }
-  expect_untouched(poem.join("\n"), "\n\n")
+  lead_in = if has_lead_in { "as the poet says:\n" } else { "" }
+  heading = above.map(label => "{label.text}\n") else ""
+  credit = below.map(label => "\n{label.text}") else ""
+  expect_untouched(poem.join("\n"), "\n\n", lead_in + heading, credit)
 }
 
 type Couplets = List<Feet> where 2 <= it.size <= 6
