@@ -95,3 +95,11 @@ test "in a text that only breaks at real hyphens, an unknown one is guessed to b
 test "a dash that follows a full stop isn't closed up to it" {
   expect seam(each("It rained.\n—Ann", "1. \n—har-\nbor")) == :spaced
 }
+
+test "a hyphen between Chinese, Japanese or Korean words is never a split word's" {
+  expect seam(each("就是北京-\n上海高速\n北京-上海", "서울-\n부산")) == :hyphen_kept(:form)
+}
+
+test "a split word is found among Japanese, which has no spaces to set it off" {
+  expect seam("送るにはon-\nlineで申し込む\nそのon-lineは速い") == :hyphen_kept(:document)
+}
