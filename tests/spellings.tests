@@ -34,6 +34,9 @@ table Setting | before: Str | after: Str {
   possessive  | "("         | "'s)"
   dashes      | "so—"       | "--so"
   compound    | "ex-"       | "-like"
+  japanese    | "その"      | "です"
+  chinese     | "使用"      | "服务"
+  korean      | ""          | "으로"
 }
 
 table Place | start: Str {
@@ -95,4 +98,12 @@ test "a split word is spelled as the document spells it, or else as the word lis
   expect join.kind
     == if is_real { JoinKind.hyphen_kept(evidence) } else { :hyphen_dropped(evidence) }
   expect found.text == "{above}{opening}{if is_real { hyphen } else { "" }}{closing}\n\n{below}"
+}
+
+// No typesetter splits a word of these scripts with a hyphen.
+test "a hyphen beside a Chinese, Japanese or Korean letter is never dropped" {
+  letter = each("京", "𠮷", "ん", "ン", "ー", "울")
+  (head, tail) = each((letter, letter), (letter, "net"), ("net", letter))
+  text = "the town knew of the {head}-\n{tail} line\n\n{head}{tail}"
+  expect hardwrap.unwrap(text, width: 24).text == text.replace("-\n", "-")
 }
