@@ -45,5 +45,6 @@
 - The hyphens are U+002D, the soft hyphen U+00AD and U+2010. A dash is never removed. The
   non-breaking U+2011 counts as a hyphen in a spelling, but a line that ends in one is joined with a space.
 - The words on both sides of a line-end hyphen don't count as spellings, even if that break is kept.
+- A hyphen beside a Chinese, Japanese or Korean letter always stays, unless it's soft.
 - Each hyphen is judged by the two pieces beside it, so a word that's split twice is guessed at.
 - Chinese and Japanese lines are joined with no space.

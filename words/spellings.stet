@@ -2,6 +2,7 @@
 
 import unicode
 import ../text/lines { Line, soft_hyphen, typeset_hyphen }
+import ../text/prose
 
 // No line is broken at this hyphen, but it shows how a word is spelled.
 const non_breaking_hyphen = "\u{2011}"
@@ -71,8 +72,11 @@ fn fold(text: Str) -> Text {
   unicode.name_key(visible.replace(typeset_hyphen, "-").replace(non_breaking_hyphen, "-"))
 }
 
-// A soft hyphen that wasn't used for a break is still inside its word.
+// A soft hyphen that wasn't used for a break is still inside its word. Chinese, Japanese and Korean
+// are never hyphenated, and touch the foreign words among them, so their letters are no part of
+// one.
 fn is_word_char(c: Char) -> Bool {
+  if prose.is_unspaced(c) or c is '가'..='힣' { return false }
   unicode.is_letter(c)
     or c == '\u{ad}'
     or unicode.category(c) is :decimal_number | :nonspacing_mark | :spacing_mark
