@@ -350,3 +350,8 @@ test "verse is left as it was if a line starts with a number or punctuation" {
   expect unwrap(poem).text == poem
   expect among_prose(poem, 36) == poem
 }
+
+test "Chinese is joined without spaces at its quotes, ellipses and stops" {
+  text = "他站在港口看着远处的渔船然后说：\n“今天的风浪太大我们不能出海了”\n于是大家都回到了村子里等待天晴，\n1945年的春天就这样过去了。"
+  expect unwrap(text).text == text.replace("\n", "")
+}
