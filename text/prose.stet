@@ -15,8 +15,8 @@ pub fn last_char(text: Str) -> Char? {
 // Chinese and Japanese have no spaces between words, and are wrapped between any two characters.
 pub fn is_unspaced(c: Char) -> Bool {
   c is '\u{3001}'..='\u{30ff}'  // Punctuation and kana
-    | '\u{3400}'..='\u{9fff}' | '\u{20000}'..='\u{3ffff}'  // Ideographs
-    | '\u{ff01}'..='\u{ff60}'                              // Fullwidth forms
+    | '\u{3400}'..='\u{9fff}' | '\u{f900}'..='\u{faff}' | '\u{20000}'..='\u{3ffff}'  // Ideographs
+    | '\u{ff01}'..='\u{ff9f}'  // Fullwidth forms and halfwidth kana
 }
 
 // Quotes, brackets and emphasis, which can stand outside a sentence's capital or its full stop.

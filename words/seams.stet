@@ -139,10 +139,19 @@ fn is_at_closed_dash(line: Line, next: Line) -> Bool {
     or (next.body.starts_with("—") and after != "—" and not prose.ends_sentence(before))
 }
 
+// Quotes, ellipses and dashes belong to the script that's beyond them. A fullwidth stop has its own
+// space built in, so it needs none whatever it's beside.
 fn is_in_unspaced_text(line: Line, next: Line) -> Bool {
-  sides = [prose.last_char(line.body), prose.first_char(next.body)]
+  sides = [
+    prose.last_char(unicode.split_suffix_where(line.body, is_shared_punctuation).0),
+    prose.first_char(unicode.split_prefix_where(next.body, is_shared_punctuation).1),
+  ]
+
   sides.all(side => side is some(c) and prose.is_unspaced(c))
+    or sides.any(side => side is some('。' | '、' | '，' | '！' | '？' | '：' | '；'))
 }
+
+fn is_shared_punctuation(c: Char) -> Bool { c is '“' | '”' | '‘' | '’' | '…' | '—' | '―' }
 
 fn is_open_dash(word: Str) -> Bool { word.char_list().all(is_hyphen) }
 
