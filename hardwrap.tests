@@ -355,3 +355,9 @@ test "Chinese is joined without spaces at its quotes, ellipses and stops" {
   text = "他站在港口看着远处的渔船然后说：\n“今天的风浪太大我们不能出海了”\n于是大家都回到了村子里等待天晴，\n1945年的春天就这样过去了。"
   expect unwrap(text).text == text.replace("\n", "")
 }
+
+test "a link keeps its hyphen, even without its scheme" {
+  text =
+    "The ledger can be read at example.org/harbor-\nmaster by anybody. The harbormaster agreed."
+  expect unwrap(text).text == text.replace("\n", "")
+}
