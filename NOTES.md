@@ -46,6 +46,7 @@
   non-breaking U+2011 counts as a hyphen in a spelling, but a line that ends in one is joined with a space.
 - The words on both sides of a line-end hyphen don't count as spellings, even if that break is kept.
 - A hyphen beside a Chinese, Japanese or Korean letter always stays, unless it's soft.
+- An address has "://", "www." or "@" in it, or a host and a slash, as "example.org/" has.
 - Each hyphen is judged by the two pieces beside it, so a word that's split twice is guessed at.
 - Chinese and Japanese lines are joined with no space, also at quotes, ellipses and fullwidth stops.
   Between one of their letters and a digit or a foreign word, the break becomes a space.

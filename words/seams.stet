@@ -163,7 +163,15 @@ fn is_word(half: Str) -> Bool {
 }
 
 fn is_address(word: Str) -> Bool {
-  word.contains("://") or word.contains("www.") or word.has('@')
+  word.contains("://") or word.contains("www.") or word.has('@') or starts_with_host(word)
+}
+
+// Such as "example.org/" or "example.org:80/". Without the slash, it may be a split name.
+fn starts_with_host(word: Str) -> Bool {
+  (host, path) = word.cut('/')
+  last_label = host.cut_last('.').1 else return false
+  domain = last_label.cut(':').0
+  path is not none and domain.size >= 2 and domain.bytes.all(byte => byte is 'a'..='z')
 }
 
 // Such as the first hyphen of "pre- and post-war".
