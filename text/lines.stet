@@ -33,6 +33,7 @@ fn is_breaking_space(c: Char) -> Bool {
 // empty, so that each break lies between two lines.
 pub fn split(text: Str) -> List<Line> {
   claim are_lines_of(text, result) and are_single_lines(text, result)
+  claim result.all(line => text.slice(line.start, line.end()) == line.body)
 
   var lines = List<Line>()
   var at = text.size - text.trim_prefix(byte_order_mark).size
@@ -50,17 +51,14 @@ pub fn split(text: Str) -> List<Line> {
     start = at + leading_padding(text[at..stop])
     body = text[start..stop - trailing_padding(text[start..stop])]
     indent = column_after(0, text[at..start])
-    prove is_whitespace(text.bytes[at..start])
     proof if lines.last() is some(last) {
       whitespace_joins(text, last.start + last.body.size, at, start)
     }
 
     prove if lines.last() is some(last) { is_break_at(text, last.start + last.body.size, start) }
-    prove is_whitespace(text.bytes[start + body.size..stop])
     lines.push(Line { body, start, indent, width: column_after(indent, body) })
     if stop == text.size { return lines }
     at = if text[stop] == '\r' and text.get(stop + 1) == '\n' { stop + 2 } else { stop + 1 }
-    proof utf8_ascii(text.bytes[stop..at])
     prove is_whitespace(text.bytes[stop..at]) by { unfold utf8_chars(text.bytes[stop..at]) 3 }
     proof whitespace_joins(text, start + body.size, stop, at)
   }
@@ -72,6 +70,7 @@ fn leading_padding(piece: Str) -> Size {
 
   var size = 0
   loop {
+    // All that has been passed over is whitespace.
     invariant piece.is_boundary(size) and is_whitespace(piece.bytes[..size])
     decreases piece.size - size
 
@@ -79,7 +78,6 @@ fn leading_padding(piece: Str) -> Size {
     c = rest.next_char() else return size
     if not is_padding(c) { return size }
     end = piece.size - rest.size
-    proof one_space(piece[size..end])
     proof whitespace_joins(piece, 0, size, end)
     size = end
   }
@@ -90,24 +88,15 @@ fn trailing_padding(piece: Str) -> Size {
 
   var start = piece.size
   loop {
+    // All that has been passed over is whitespace.
     invariant piece.is_boundary(start) and is_whitespace(piece.bytes[start..])
     decreases start
 
     var rest = piece[..start]
     c = rest.next_back() else return piece.size - start
     if not is_padding(c) { return piece.size - start }
-    proof one_space(piece[rest.size..start])
-    proof whitespace_joins(piece, rest.size, start, piece.size)
     start = rest.size
   }
-}
-
-proof fn one_space(char: Str) {
-  require utf8_whole(char, 0), utf8_width(char[0]) == char.size, is_space_code(utf8_point(char, 0))
-
-  claim is_whitespace(char)
-
-  prove utf8_chars(char) == [utf8_point(char, 0)] by { unfold utf8_chars(char) 2 }
 }
 
 proof fn whitespace_joins(text: [u8], start: Int, middle: Int, end: Int) {
@@ -117,9 +106,6 @@ proof fn whitespace_joins(text: [u8], start: Int, middle: Int, end: Int) {
   claim is_whitespace(text[start..end])
 
   prove text[start..end] == text[start..middle] + text[middle..end]
-
-  utf8_join(text[start..middle], text[middle..end])
-  utf8_chars_join(text[start..middle], text[middle..end])
 }
 
 // The lines that aren't blank, with their padding.
