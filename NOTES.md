@@ -9,6 +9,19 @@
 - **Does rule 6 hold for a soft hyphen, or a word with a digit in it?** We let the form decide first, as
   README.md says. So "co/op" split at a soft hyphen becomes "coop" even if the document has "co-op",
   since rule 2 lets no hyphen be added, and "3-/way" keeps its hyphen even if the document has "3way".
+  A footnote's number counts too: "infor-/mation1" becomes "infor-mation1".
+- **Should lines that only repeat a shape be kept?** Rule 5 fails for rows with one space or a comma
+  between their cells, and for uncapitalized verse with even lines. They're joined as prose, and so is
+  source code. Keeping them would take looser signs, which would leave more real prose unjoined.
+- **Should a suspended hyphen be reported as a guess?** "in-/to well-known" becomes "in- to well-known"
+  in a plain `:spaced` join, which nobody is told to proofread. Reporting it needs a new `JoinKind`,
+  which callers would have to match. The other way round, "pre-/and postwar" and "Ein-/und Ausgang"
+  are closed up, as reported guesses.
+- **Should `restore` refuse a text that was edited?** If the joins can still be placed, it puts their
+  breaks in the wrong places without failing. Refusing would need a checksum in the record.
+- **Should other conventions for hyphens and dashes be followed?** Portuguese repeats a hyphen, and
+  "guarda-/-chuva" becomes "guarda--chuva". Spanish has a space before an opening dash, and
+  "Juan/—que" loses it, as does "as follows:-/That".
 
 ## Rules that must always hold
 1. The record of joins gives me back my original text, byte for byte.
@@ -32,20 +45,20 @@
 - A change of indent keeps a break, unless it's a first-line or hanging indent, or the sentence runs on
   in lower case.
 - A line that starts like an item is one, even if it's "J. Smith" or a "(2)" in mid-sentence. A number
-  of four digits or more isn't a marker. An arrow, a shape or a dingbat is one. "o", "--", "2.1", and
-  a hyphen or a number with no space after it, are markers only before a capital, or for a number,
-  before Chinese or Japanese.
+  of four digits or more isn't a marker. An arrow, a shape or a dingbat is one.
+- "o", "--", "2.1" and a hyphen with no space after it are markers only before a capital. A number such
+  as "1." needs no space after it before a capital, or before Chinese or Japanese.
 - The gap after a list marker, or two spaces after a sentence, parts a table's columns only if it lines
   up with a gap that's neither, in a row next to it or further along the same gutter.
-- A line is capitalized if its first letter is a capital. A stanza of such lines may follow a colon, stand
-  beside a line with no lower case, or have a line that starts like an item, if three others don't.
+- A line is capitalized if its first letter is a capital. A stanza of such lines needs no blank line
+  after a colon, or beside a line with no lower case. Some of its lines may start like items, if three
+  don't.
 - Two or more `Name: value` lines with no blank line between them, as in a mail's header, are items.
 - Rules, `#` headings, `//` comments and lines with a form feed are never joined, and nor are two long
   links, one under the other.
 - The hyphens are U+002D, the soft hyphen U+00AD and U+2010. A dash is never removed. The
   non-breaking U+2011 counts as a hyphen in a spelling, but a line that ends in one is joined with a space.
 - The words on both sides of a line-end hyphen don't count as spellings, even if that break is kept.
-- A hyphen beside a Chinese, Japanese or Korean letter always stays, unless it's soft.
 - An address has "://", "www." or "@" in it, or a host and a slash, as "example.org/" has.
 - Each hyphen is judged by the two pieces beside it, so a word that's split twice is guessed at.
 - Chinese and Japanese lines are joined with no space, also at quotes, ellipses and fullwidth stops.

@@ -55,8 +55,8 @@ text, what it `removed`, and a `kind`:
 | `:hyphen_kept(evidence)` | `co-/op` becomes `co-op` |
 
 The evidence is the first of these that settles it: `:form` (a soft hyphen goes, and one in a number or
-an address stays), `:document` (the commoner spelling elsewhere), `:word_list`, or `:guess`. The guesses
-are the ones to proofread.
+an address, or beside a Chinese, Japanese or Korean letter, stays), `:document` (the commoner spelling
+elsewhere), `:word_list`, or `:guess`. The guesses are the ones to proofread.
 
 ## What's proved
 
@@ -69,18 +69,24 @@ These hold for every text, word list and width.
 | The joins are the only changes, and each is at the line that it names. It removes whitespace that has one line ending in it, and at most one hyphen just before that, and adds at most one space. | |
 | A break is kept beside a blank line, and before a list item. | Recognizing an item is proved for `-`, `*`, `+`, and up to three digits with `.` or `)`, followed by a space or a tab. Other markers are only tested. |
 | A break is kept where the next word would have fit with a sixth of the width to spare. | Measuring the line and the word is only tested. |
-| A line that was recognized as a table's row or as verse is never joined on either side. | Recognizing rows is only tested. So is recognizing verse, except for a block of four or more capitalized lines that would otherwise be prose. |
-| A join leaves out its space only after a hyphen or a dash, before an em dash, or between Chinese or Japanese characters. A hyphen is dropped only if it's soft, or inside a word. | Telling those characters, and a hyphen inside a word, is only tested. So is keeping the space at a dash that stands apart. |
-| When a split word is joined, it gets the spelling that was counted more often in the document, or else the one in the word list. A soft hyphen always goes. | Finding the word's halves and counting the spellings are only tested. |
+| A line that was recognized as a table's row or as verse is never joined on either side. | Recognizing rows is only tested. So is recognizing verse, except for four or more capitalized lines that would otherwise be prose, with no prose touching them. Telling a capitalized line is only tested. |
+| A join leaves out its space only after a hyphen or a dash, before an em dash, or in Chinese or Japanese text. A hyphen is dropped only if it's soft, or inside a word. | Telling such text, and a hyphen inside a word, is only tested. So is keeping the space at a dash that stands apart. |
+| When a split word is joined, it gets the spelling that was counted more often in the document, or else the one in the word list. A soft hyphen always goes. | This leaves out a word with a digit in it, and an address, which keep their hyphens. Finding the word's halves and counting the spellings are only tested. |
 | `paragraphs()` has every character of the unwrapped text but whitespace, in order. No paragraph is blank or holds a line ending. | That each is a whole line, with its spaces, is only tested. |
 
 Also only tested: the estimate of the width, that wrapped lines do get joined, the guesses at hyphens,
 saving as JSON, and that the example above runs in a project that adds the package. The tests in
-tests/ draw tables, poems, list items and spellings, and work out the right answers for themselves.
+tests/ draw tables, poems, list items, spellings, kinds of space and unspaced text, and work out the
+right answers for themselves.
 
 Much of what's only tested is a heuristic, and can be wrong:
 
 - A paragraph whose last line is full runs into the next, unless a blank line or an indent parts them.
-- Uncapitalized verse with even lines passes for prose.
-- A table isn't recognized if its only gaps could all follow a list marker or end a sentence.
+- Uncapitalized verse with even lines passes for prose, and so can a stanza of two or three lines.
+- So can source code, an address, and a list that has no markers or rare ones, such as `(aa)`.
+- A table isn't recognized if its only gaps could all follow a list marker or end a sentence. Nor are
+  rows whose cells are parted by just one space or a comma, as in a file listing or CSV.
 - A guess can close up two words, as when `pre-/and postwar` becomes `preand postwar`.
+- A hyphen is taken to be suspended, as in `pre- and post-war`, before "and", "or" or "to" and a
+  hyphenated word, if no spelling says otherwise. That join is `:spaced`, and isn't marked as a guess,
+  though it turns `in-/to well-known` into `in- to well-known`.

@@ -7,7 +7,7 @@ import ./lines { Line, are_lines_of, is_break_at, is_hyphen }
 pub type JoinKind = spaced | closed_up | hyphen_kept(Evidence) | hyphen_dropped(Evidence)
 
 // What decided whether a hyphen was real. Its :form decides if it's a soft hyphen, or isn't between
-// two letters, or is in an address.
+// two letters of a script that's hyphenated, or is in an address.
 pub type Evidence = form | document | word_list | guess
 
 // One line break that was taken out.
