@@ -361,3 +361,33 @@ test "a link keeps its hyphen, even without its scheme" {
     "The ledger can be read at example.org/harbor-\nmaster by anybody. The harbormaster agreed."
   expect unwrap(text).text == text.replace("\n", "")
 }
+
+test "comma-separated rows are left as they were" {
+  rows = """
+    name,boat,owed,paid on,remarks about it
+    Ann Lee,Petrel,120,4 May,paid in coins
+    Bo Chan,Skua,75,11 May,still owes ice
+    """
+
+  text = rows.replace(",", each(",", ";"))
+  found = if each(true, false) { unwrap(text, width: 40) } else { unwrap(text) }
+  expect found.text == text and found.joins.is_empty()
+  expect restore(found.text, found.joins) == text
+}
+
+// Expects that two lines become one by this kind of join, and can be restored.
+fn expect_join(text: Str, joined: Str, kind: JoinKind, listed: [Str] = [], width: Width = 40) {
+  found = unwrap(text, WordList(listed), width)
+  expect found.text == joined
+  expect found.joins.map(join => join.kind) == [kind]
+  expect restore(found.text, found.joins) == text
+}
+
+test "the commas of numbers and of speech don't make rows" {
+  text = each(
+    "The town took 1,200,000 fish in May and\nsold some 1,150,000 of them.",
+    "\"Yes,\" said Ann. \"No,\" said Bo, and then\ncame \"Well,\" and \"Maybe,\" from Cy.",
+  )
+
+  expect_join(text, text.replace("\n", " "), :spaced)
+}
