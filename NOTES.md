@@ -10,9 +10,6 @@
   README.md says. So "co/op" split at a soft hyphen becomes "coop" even if the document has "co-op",
   since rule 2 lets no hyphen be added, and "3-/way" keeps its hyphen even if the document has "3way".
   A footnote's number counts too: "infor-/mation1" becomes "infor-mation1".
-- **Should lines that only repeat a shape be kept?** Rule 5 fails for rows with one space or a comma
-  between their cells, and for uncapitalized verse with even lines. They're joined as prose, and so is
-  source code. Keeping them would take looser signs, which would leave more real prose unjoined.
 - **Should a suspended hyphen be reported as a guess?** "in-/to well-known" becomes "in- to well-known"
   in a plain `:spaced` join, which nobody is told to proofread. Reporting it needs a new `JoinKind`,
   which callers would have to match. The other way round, "pre-/and postwar" and "Ein-/und Ausgang"
@@ -29,7 +26,8 @@
    in place of a break.
 3. A break stays if the next word would clearly have fit on the line.
 4. A break stays if a blank line or a list item follows it.
-5. My tables and verse come out as they went in.
+5. My tables and verse come out as they went in, within the limits that README.md gives. Two neighboring
+   lines that each have two or more separators are rows, at any width.
 6. A split word is spelled the way the rest of my document spells it.
 7. Two words are never run together, except at a hyphen or a dash, or in Chinese or Japanese.
 8. The paragraphs hold all of my text but whitespace, in order.
@@ -50,9 +48,11 @@
   as "1." needs no space after it before a capital, or before Chinese or Japanese.
 - The gap after a list marker, or two spaces after a sentence, parts a table's columns only if it lines
   up with a gap that's neither, in a row next to it or further along the same gutter.
+- Only the two characters that touch a comma can rule it out as a separator, so the ones in `1,"2"` and
+  `"船","網"` count. Korean and fullwidth Latin letters aren't Chinese or Japanese ones.
 - A line is capitalized if its first letter is a capital. A stanza of such lines needs no blank line
   after a colon, or beside a line with no lower case. Some of its lines may start like items, if three
-  don't.
+  don't, and some may be comma-separated rows.
 - Two or more `Name: value` lines with no blank line between them, as in a mail's header, are items.
 - Rules, `#` headings, `//` comments and lines with a form feed are never joined, and nor are two long
   links, one under the other.

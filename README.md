@@ -58,6 +58,13 @@ The evidence is the first of these that settles it: `:form` (a soft hyphen goes,
 an address, or beside a Chinese, Japanese or Korean letter, stays), `:document` (the commoner spelling
 elsewhere), `:word_list`, or `:guess`. The guesses are the ones to proofread.
 
+## Comma-separated rows
+
+Two neighboring lines that each have two or more separators are both rows, and are joined on neither
+side. A separator is a comma or a semicolon that's directly followed by a letter or a digit, or by `"`
+and then a letter or a digit. It doesn't count between two digits, or beside a Chinese or Japanese
+letter.
+
 ## What's proved
 
 These hold for every text, word list and width.
@@ -69,7 +76,7 @@ These hold for every text, word list and width.
 | The joins are the only changes, and each is at the line that it names. It removes whitespace that has one line ending in it, and at most one hyphen just before that, and adds at most one space. | |
 | A break is kept beside a blank line, and before a list item. | Recognizing an item is proved for `-`, `*`, `+`, and up to three digits with `.` or `)`, followed by a space or a tab. Other markers are only tested. |
 | A break is kept where the next word would have fit with a sixth of the width to spare. | Measuring the line and the word is only tested. |
-| A line that was recognized as a table's row or as verse is never joined on either side. | Recognizing rows is only tested. So is recognizing verse, except for four or more capitalized lines that would otherwise be prose, with no prose touching them. Telling a capitalized line is only tested. |
+| A line that was recognized as a table's row or as verse is never joined on either side. | Recognizing rows is proved for two neighboring lines in which two separators each were found. Finding separators, and recognizing other rows, is only tested. So is recognizing verse, except for four or more capitalized lines that would otherwise be prose, with no prose touching them. Telling a capitalized line is only tested. |
 | A join leaves out its space only after a hyphen or a dash, before an em dash, or in Chinese or Japanese text. A hyphen is dropped only if it's soft, or inside a word. | Telling such text, and a hyphen inside a word, is only tested. So is keeping the space at a dash that stands apart. |
 | When a split word is joined, it gets the spelling that was counted more often in the document, or else the one in the word list. A soft hyphen always goes. | This leaves out a word with a digit in it, and an address, which keep their hyphens. Finding the word's halves and counting the spellings are only tested. |
 | `paragraphs()` has every character of the unwrapped text but whitespace, in order. No paragraph is blank or holds a line ending. | That each is a whole line, with its spaces, is only tested. |
@@ -85,7 +92,11 @@ Much of what's only tested is a heuristic, and can be wrong:
 - Uncapitalized verse with even lines passes for prose, and so can a stanza of two or three lines.
 - So can source code, an address, and a list that has no markers or rare ones, such as `(aa)`.
 - A table isn't recognized if its only gaps could all follow a list marker or end a sentence. Nor are
-  rows whose cells are parted by just one space or a comma, as in a file listing or CSV.
+  rows whose cells are parted by single spaces, as in a file listing.
+- Comma-separated rows pass for prose if they have only two columns, or a space after each comma. So
+  does a row by itself, and one that's left with under two separators because its cells are numbers
+  (`1,2,3`), are empty, start with a sign such as `-` or `$`, or are unquoted Chinese or Japanese.
+- Prose passes for rows if two neighboring lines each leave out the space after two commas.
 - A guess can close up two words, as when `pre-/and postwar` becomes `preand postwar`.
 - A hyphen is taken to be suspended, as in `pre- and post-war`, before "and", "or" or "to" and a
   hyphenated word, if no spelling says otherwise. That join is `:spaced`, and isn't marked as a guess,

@@ -391,3 +391,14 @@ test "the commas of numbers and of speech don't make rows" {
 
   expect_join(text, text.replace("\n", " "), :spaced)
 }
+
+test "a stanza is still verse if two of its lines look like comma-separated rows" {
+  poem = """
+    Red,white,and blue the flags along the quay,
+    Gull,tern,and skua crying over all
+    The boats that wait upon the turning tide
+    To take them out beyond the harbor wall.
+    """
+
+  expect unwrap(poem).text == poem
+}

@@ -20,10 +20,16 @@ type Gutter = absent | faint | clear
 // Says for each line whether it's part of a table.
 pub fn find_rows(page: [Line]) -> List<Bool> {
   claim result.size == page.size
+  claim every at in 1..page.size {
+    if has_two_separators(page[at - 1]) and has_two_separators(page[at]) {
+      result[at - 1] and result[at]
+    }
+  }
 
   var rows = List<Bool>()
   for block in blocks(page) { rows.append(rows_in_block(block)) }
-  rows
+  prove rows.size == page.size
+  List.filled_by(page.size, at => rows[at] or is_among_separated(page, at))
 }
 
 fn rows_in_block(block: [Line]) -> List<Bool> {
@@ -176,4 +182,38 @@ fn ends_in_figures(line: Line) -> Bool {
 // Punctuation after a number, as in "May 5, 1890", makes it part of a sentence.
 fn is_figure(word: Str) -> Bool {
   prose.last_char(word) is some('0'..='9' | '%') and not word.char_list().any(unicode.is_letter)
+}
+
+// The rows of CSV have commas or semicolons between their cells, and no gaps.
+pub fn is_among_separated(page: [Line], at: Size) -> Bool {
+  require at < page.size
+
+  has_two_separators(page[at])
+    and [at - 1, at + 1].any(near => page.get(near) is some(line) and has_two_separators(line))
+}
+
+fn has_two_separators(line: Line) -> Bool {
+  var separators = 0
+  for at, byte in line.body.bytes {
+    if byte is ',' | ';' and parts_cells(line.body[..at], line.body[at + 1..]) {
+      separators += 1
+      if separators == 2 { return true }
+    }
+  }
+
+  false
+}
+
+// Whether a comma or a semicolon between these is a separator. In prose it has a space after it,
+// except in a number, or in Chinese or Japanese.
+fn parts_cells(before: Str, after: Str) -> Bool {
+  first = prose.first_char(after.trim_prefix("\"")) else return false
+  sides = [prose.last_char(before), prose.first_char(after)]
+  (unicode.is_letter(first) or unicode.is_digit(first))
+    and not sides.all(side => side is some(c) and unicode.is_digit(c))
+    and not sides.any(side => side is some(c) and is_chinese_or_japanese_letter(c))
+}
+
+fn is_chinese_or_japanese_letter(c: Char) -> Bool {
+  prose.is_unspaced(c) and unicode.is_letter(c) and unicode.script(c) is not :latin
 }

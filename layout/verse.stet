@@ -6,6 +6,7 @@ import ../text/lines { Line }
 import ../text/prose
 import ./margins { Margin }
 import ./roles { Role }
+import ./tables
 
 // Fewer capitalized lines than this often come together in prose by chance.
 const quatrain = 4
@@ -46,7 +47,7 @@ pub fn fix_capitalized(lines: [Line], edit roles: [Role]) {
 }
 
 // Fixes the stanzas in which a line looks like a list item, since it starts with the verse's number
-// or a speaker's dash.
+// or a speaker's dash, or in which some lines look like comma-separated rows.
 pub fn fix_marked(lines: [Line], edit roles: [Role]) {
   require roles.size == lines.size
 
@@ -55,7 +56,8 @@ pub fn fix_marked(lines: [Line], edit roles: [Role]) {
   candidates = List.filled_by(lines.size, at => is_capitalized(lines[at]))
   for (start, end) in runs(candidates) {
     items = roles[start..end].count(role => role is :item)
-    if items > 0
+    has_rows = any at in start..end { tables.is_among_separated(lines, at) }
+    if (items > 0 or has_rows)
         and end - start - items >= quatrain - 1
         and stands_apart(lines, roles, start, end) {
       roles[start..end].fill(:fixed)
