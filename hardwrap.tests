@@ -402,3 +402,28 @@ test "a stanza is still verse if two of its lines look like comma-separated rows
 
   expect unwrap(poem).text == poem
 }
+
+test "a split word is looked up without its footnote's number" {
+  asked = "The clerk asked the town for more"
+  expect_join(
+    "{asked} infor-\nmation1 but no information came.",
+    "{asked} information1 but no information came.",
+    :hyphen_dropped(:document),
+  )
+
+  text = "{asked} infor-\nmation12 but none came."
+  expect_join(text, "{asked} information12 but none came.", :hyphen_dropped(:word_list), [
+    "information",
+  ])
+
+  expect_join(text, "{asked} infor-mation12 but none came.", :hyphen_kept(:guess))
+}
+
+test "a number after a hyphen is no footnote" {
+  expect_join(
+    "The clerk asked the town about its COVID-\n19 rules.",
+    "The clerk asked the town about its COVID-19 rules.",
+    :hyphen_kept(:form),
+    width: 41,
+  )
+}
