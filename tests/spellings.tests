@@ -46,6 +46,13 @@ table Place | start: Str {
   quote     | "> "
 }
 
+table Footnote | text: Str {
+  absent       | ""
+  short        | "1"
+  long         | "1204"
+  arabic       | "٣"
+}
+
 // One time that the document writes a word out in full.
 type Mention {
   halves: Halves,
@@ -63,13 +70,14 @@ fn Mention.line(self) -> Text {
 
 test "a split word is spelled as the document spells it, or else as the word list does" (
   split: Halves,
+  footnote: Footnote,
   setting: Setting,
   is_typeset: Bool,
   mentions: [Mention],
   listed: [(Halves, Joint)],
 ) {
   opening = "the town knew of the {setting.before}{split.head}"
-  closing = "{split.tail}{setting.after} well-to-do"
+  closing = "{split.tail}{footnote.text}{setting.after} well-to-do"
   hyphen = if is_typeset { "\u{2010}" } else { "-" }
   above = mentions.filter(mention => mention.is_above).map(mention => mention.line()).join("")
   below = mentions.filter(mention => not mention.is_above).map(mention => mention.line()).join("")
@@ -90,6 +98,7 @@ test "a split word is spelled as the document spells it, or else as the word lis
   [join] = found.joins else panic("only the split word is joined")
   if hyphenated == solid and lists_hyphenated == lists_solid {
     expect join.kind is :hyphen_kept(:guess) | :hyphen_dropped(:guess) | :spaced
+    if footnote is not :absent { expect join.kind == :hyphen_kept(:guess) }
     return
   }
 
@@ -98,6 +107,16 @@ test "a split word is spelled as the document spells it, or else as the word lis
   expect join.kind
     == if is_real { JoinKind.hyphen_kept(evidence) } else { :hyphen_dropped(evidence) }
   expect found.text == "{above}{opening}{if is_real { hyphen } else { "" }}{closing}\n\n{below}"
+}
+
+// Tries a letter and a digit at each place in "ab-cde".
+test "digits keep a hyphen by its form, unless they only trail the second half's letters" {
+  head = "{each("a", "1")}{each("b", "2")}"
+  tail = "{each("c", "3")}{each("d", "4")}{each("e", "5")}"
+  text = "the town knew of the {head}-\n{tail} line\n\n{head}{tail} {head}{tail[..2]} {head}{tail[..1]} {head}"
+  is_looked_up = head == "ab" and tail is "cde" | "cd5" | "c45"
+  kind: JoinKind = if is_looked_up { :hyphen_dropped(:document) } else { :hyphen_kept(:form) }
+  expect hardwrap.unwrap(text, width: 24).joins.map(join => join.kind) == [kind]
 }
 
 // No typesetter splits a word of these scripts with a hyphen.
@@ -111,7 +130,7 @@ test "a hyphen beside a Chinese, Japanese or Korean letter is never dropped" {
 test "a link comes back as it was, at whichever of its hyphens it was broken" {
   scheme = each("", "http://", "https://www.", "www.", "ftp://ann@")
   host = each("sea-wall.org", "old.sea-wall.co.uk", "sea-wall.example:8080")
-  path = each("/", "/harbor-master", "/a.b/co-op.html?salt-cod#top-line")
+  path = each("/", "/harbor-master", "/harbor-master2", "/a.b/co-op.html?salt-cod#top-line")
   (open, close) = each(("", ""), ("<", ">"), ("(", ")."))
   link = "{open}{scheme}{host}{path}{close}"
   solid = "seawall harbormaster coop saltcod topline"
