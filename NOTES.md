@@ -6,10 +6,6 @@
   and indent, and its wrapped lines are joined to it.
 - **Should quoted mail be rejoined?** That would mean removing `>` marks, which are neither whitespace
   nor hyphens, so quoted lines are left alone.
-- **Does rule 6 hold for a soft hyphen, or a word with a digit in it?** We let the form decide first, as
-  README.md says. So "co/op" split at a soft hyphen becomes "coop" even if the document has "co-op",
-  since rule 2 lets no hyphen be added, and "3-/way" keeps its hyphen even if the document has "3way".
-  A footnote's number counts too: "infor-/mation1" becomes "infor-mation1".
 - **Should a suspended hyphen be reported as a guess?** "in-/to well-known" becomes "in- to well-known"
   in a plain `:spaced` join, which nobody is told to proofread. Reporting it needs a new `JoinKind`,
   which callers would have to match. The other way round, "pre-/and postwar" and "Ein-/und Ausgang"
@@ -28,7 +24,11 @@
 4. A break stays if a blank line or a list item follows it.
 5. My tables and verse come out as they went in, within the limits that README.md gives. Two neighboring
    lines that each have two or more separators are rows, at any width.
-6. A split word is spelled the way the rest of my document spells it.
+6. A split word is spelled the way the rest of my document spells it, leaving aside a footnote's number
+   at its end. The exceptions are those that its form decides:
+   - A soft hyphen always goes.
+   - A hyphen stays in an address, in any other word with a digit, and beside a Chinese, Japanese or
+     Korean letter.
 7. Two words are never run together, except at a hyphen or a dash, or in Chinese or Japanese.
 8. The paragraphs hold all of my text but whitespace, in order.
 
@@ -59,6 +59,8 @@
 - The hyphens are U+002D, the soft hyphen U+00AD and U+2010. A dash is never removed. The
   non-breaking U+2011 counts as a hyphen in a spelling, but a line that ends in one is joined with a space.
 - The words on both sides of a line-end hyphen don't count as spellings, even if that break is kept.
+- A footnote's number is left off the split word alone. "information2" elsewhere in the document, or in
+  the word list, isn't a spelling of "information".
 - An address has "://", "www." or "@" in it, or a host and a slash, as "example.org/" has.
 - Each hyphen is judged by the two pieces beside it, so a word that's split twice is guessed at.
 - Chinese and Japanese lines are joined with no space, also at quotes, ellipses and fullwidth stops.

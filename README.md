@@ -54,9 +54,18 @@ text, what it `removed`, and a `kind`:
 | `:hyphen_dropped(evidence)` | `har-/bor` becomes `harbor` |
 | `:hyphen_kept(evidence)` | `co-/op` becomes `co-op` |
 
-The evidence is the first of these that settles it: `:form` (a soft hyphen goes, and one in a number or
-an address, or beside a Chinese, Japanese or Korean letter, stays), `:document` (the commoner spelling
+The evidence is the first of these that settles it: `:form`, `:document` (the commoner spelling
 elsewhere), `:word_list`, or `:guess`. The guesses are the ones to proofread.
+
+Form settles these:
+
+- A soft hyphen goes.
+- A hyphen stays in a number, an address or a word with digits, and beside a Chinese, Japanese or Korean
+  letter.
+
+But if a word's only digits are at its end, after a letter of its second half, they may be a footnote's
+number. So `infor-/mation1` is looked up as "information". If that settles nothing, its hyphen is kept,
+as a guess.
 
 ## Comma-separated rows
 
@@ -78,7 +87,7 @@ These hold for every text, word list and width.
 | A break is kept where the next word would have fit with a sixth of the width to spare. | Measuring the line and the word is only tested. |
 | A line that was recognized as a table's row or as verse is never joined on either side. | Recognizing rows is proved for two neighboring lines in which two separators each were found. Finding separators, and recognizing other rows, is only tested. So is recognizing verse, except for four or more capitalized lines that would otherwise be prose, with no prose touching them. Telling a capitalized line is only tested. |
 | A join leaves out its space only after a hyphen or a dash, before an em dash, or in Chinese or Japanese text. A hyphen is dropped only if it's soft, or inside a word. | Telling such text, and a hyphen inside a word, is only tested. So is keeping the space at a dash that stands apart. |
-| When a split word is joined, it gets the spelling that was counted more often in the document, or else the one in the word list. A soft hyphen always goes. | This leaves out a word with a digit in it, and an address, which keep their hyphens. Finding the word's halves and counting the spellings are only tested. |
+| When a split word is joined, it gets the spelling that was counted more often in the document, or else the one in the word list. A soft hyphen always goes. | This leaves out an address, and a word with digits other than a footnote's number, which keep their hyphens. Finding the word's halves and its footnote, and counting the spellings, are only tested. |
 | `paragraphs()` has every character of the unwrapped text but whitespace, in order. No paragraph is blank or holds a line ending. | That each is a whole line, with its spaces, is only tested. |
 
 Also only tested: the estimate of the width, that wrapped lines do get joined, the guesses at hyphens,

@@ -72,7 +72,7 @@ pub spec fn follows_spelling(
   if line.body.ends_with("\u{ad}") { return kind == :hyphen_dropped(:form) }
   if not splits_word(line, next) { return true }
   head = spellings.head(line)
-  tail = spellings.tail(next)
+  tail = without_footnote(spellings.tail(next))
   in_document = document.count_hyphenated(head, tail) - document.count_solid(head, tail)
   in_list = listed.count_hyphenated(head, tail) - listed.count_solid(head, tail)
   match kind {
@@ -108,16 +108,20 @@ pub fn splits_word(line: Line, next: Line) -> Bool {
 
   line.hyphen_size() > 0
     and is_word(spellings.head(line))
-    and is_word(spellings.tail(next))
+    and is_word(without_footnote(spellings.tail(next)))
     and not is_address(line.last_word() + next.first_word())
 }
 
 fn mend_word(line: Line, next: Line, document: Spellings, listed: Spellings) -> JoinKind {
   head = spellings.head(line)
-  tail = spellings.tail(next)
+  whole_tail = spellings.tail(next)
+  tail = without_footnote(whole_tail)
   if document.prefers_hyphen(head, tail) is some(is_real) { return verdict(is_real, :document) }
   if listed.prefers_hyphen(head, tail) is some(is_real) { return verdict(is_real, :word_list) }
   if is_suspended(next) { return :spaced }
+
+  // The digits may be no footnote, but part of a name, as in "anti-mp3".
+  if tail != whole_tail { return :hyphen_kept(:guess) }
   are_both_words = [head, tail].all(half => {
     half.char_count() >= shortest_compound_part and (document.has(half) or listed.has(half))
   })
@@ -161,6 +165,9 @@ fn is_word(half: Str) -> Bool {
   chars = half.char_list()
   chars.any(unicode.is_letter) and not chars.any(unicode.is_digit)
 }
+
+// Digits at the end of a word may be a footnote's number.
+fn without_footnote(tail: Str) -> Str { unicode.split_suffix_where(tail, unicode.is_digit).0 }
 
 fn is_address(word: Str) -> Bool {
   word.contains("://") or word.contains("www.") or word.has('@') or starts_with_host(word)
