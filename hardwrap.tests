@@ -427,3 +427,20 @@ test "a number after a hyphen is no footnote" {
     width: 41,
   )
 }
+
+// These were written by the package before a suspended hyphen had a kind of its own.
+test "a record that was saved by an earlier version still restores" {
+  (record, original) = each(
+    (
+      `{"text":"all the pre- and post-war","joins":[{"line":1,"at":12,"removed":"\n","kind":"spaced"}],"width":12}`,
+      "all the pre-\nand post-war",
+    ),
+    (
+      `{"text":"all the pre- and post-war ships in harbor had a 3-way radio—or none","joins":[{"line":1,"at":12,"removed":"\n","kind":"spaced"},{"line":2,"at":25,"removed":"\n","kind":"spaced"},{"line":3,"at":38,"removed":"- \r\n","kind":{"hyphen_dropped":"guess"}},{"line":4,"at":50,"removed":"\n","kind":{"hyphen_kept":"form"}},{"line":5,"at":62,"removed":"\n","kind":"closed_up"}],"width":12}`,
+      "all the pre-\nand post-war\nships in har- \r\nbor had a 3-\nway radio—\nor none",
+    ),
+  )
+
+  saved = json.decode<Unwrapped>(record)
+  expect restore(saved.text, saved.joins) == original
+}
