@@ -444,3 +444,23 @@ test "a record that was saved by an earlier version still restores" {
   saved = json.decode<Unwrapped>(record)
   expect restore(saved.text, saved.joins) == original
 }
+
+test "a hyphen that's taken to be suspended is reported" {
+  text = each(
+    "The fleet sailed out at dawn and ran in-\nto well-known waters by noon.",
+    "The clerk kept the books of all the 10-\nand 12-ton boats.",
+  )
+
+  found = unwrap(text, width: 40)
+  expect found.text == text.replace("\n", " ")
+  expect found.joins[0].kind is not :spaced
+}
+
+test "a spelling outranks the guess that a hyphen is suspended" {
+  expect_join(
+    "The fleet sailed out at dawn and ran in-\nto well-known waters by noon.",
+    "The fleet sailed out at dawn and ran into well-known waters by noon.",
+    :hyphen_dropped(:word_list),
+    ["into"],
+  )
+}
