@@ -97,7 +97,7 @@ test "a split word is spelled as the document spells it, or else as the word lis
 
   [join] = found.joins else panic("only the split word is joined")
   if hyphenated == solid and lists_hyphenated == lists_solid {
-    expect join.kind is :hyphen_kept(:guess) | :hyphen_dropped(:guess) | :spaced
+    expect join.kind is :hyphen_kept(:guess) | :hyphen_dropped(:guess)
     if footnote is not :absent { expect join.kind == :hyphen_kept(:guess) }
     return
   }

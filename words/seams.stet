@@ -61,7 +61,8 @@ pub spec fn is_allowed(kind: JoinKind, line: Line, next: Line) -> Bool {
 }
 
 // A split word gets the spelling that the document has more often, or if that's a tie, the one that
-// the word list has. A soft hyphen always goes, since keeping it wouldn't show.
+// the word list has. If neither settles it, the join is reported as a guess. A soft hyphen always
+// goes, since keeping it wouldn't show.
 pub spec fn follows_spelling(
   kind: JoinKind,
   line: Line,
@@ -80,7 +81,8 @@ pub spec fn follows_spelling(
     :hyphen_dropped(:document) => in_document < 0
     :hyphen_kept(:word_list) => in_document == 0 and in_list > 0
     :hyphen_dropped(:word_list) => in_document == 0 and in_list < 0
-    else => in_document == 0 and in_list == 0
+    :hyphen_kept(:guess) | :hyphen_dropped(:guess) => in_document == 0 and in_list == 0
+    :hyphen_kept(:form) | :hyphen_dropped(:form) | :spaced | :closed_up => false
   }
 }
 
