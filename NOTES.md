@@ -6,10 +6,6 @@
   and indent, and its wrapped lines are joined to it.
 - **Should quoted mail be rejoined?** That would mean removing `>` marks, which are neither whitespace
   nor hyphens, so quoted lines are left alone.
-- **Should a suspended hyphen be reported as a guess?** "in-/to well-known" becomes "in- to well-known"
-  in a plain `:spaced` join, which nobody is told to proofread. Reporting it needs a new `JoinKind`,
-  which callers would have to match. The other way round, "pre-/and postwar" and "Ein-/und Ausgang"
-  are closed up, as reported guesses.
 - **Should `restore` refuse a text that was edited?** If the joins can still be placed, it puts their
   breaks in the wrong places without failing. Refusing would need a checksum in the record.
 - **Should other conventions for hyphens and dashes be followed?** Portuguese repeats a hyphen, and
@@ -17,7 +13,8 @@
   "Juan/—que" loses it, as does "as follows:-/That".
 
 ## Rules that must always hold
-1. The record of joins gives me back my original text, byte for byte.
+1. The record of joins gives me back my original text, byte for byte, also if I saved it with an earlier
+   version.
 2. Nothing is taken from my text but whitespace and line-end hyphens, and nothing is added but a space
    in place of a break.
 3. A break stays if the next word would clearly have fit on the line.
@@ -31,6 +28,8 @@
      Korean letter.
 7. Two words are never run together, except at a hyphen or a dash, or in Chinese or Japanese.
 8. The paragraphs hold all of my text but whitespace, in order.
+9. If neither its form, my document nor my word list settles a split word's hyphen, its join is reported
+   as a guess.
 
 ## Other rules
 - A text has one width. A passage that was wrapped over a sixth narrower or wider keeps most of its breaks.

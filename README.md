@@ -53,9 +53,14 @@ text, what it `removed`, and a `kind`:
 | `:closed_up` | `wait—/no` becomes `wait—no` |
 | `:hyphen_dropped(evidence)` | `har-/bor` becomes `harbor` |
 | `:hyphen_kept(evidence)` | `co-/op` becomes `co-op` |
+| `:hyphen_suspended` | `pre-/and post-war` becomes `pre- and post-war` |
 
 The evidence is the first of these that settles it: `:form`, `:document` (the commoner spelling
 elsewhere), `:word_list`, or `:guess`. The guesses are the ones to proofread.
+
+A `:hyphen_suspended` join is always a guess to proofread too. A hyphen is taken to be suspended before
+"and", "or" or "to" and a hyphenated word, if no spelling says otherwise, and that turns
+`in-/to well-known` into `in- to well-known`.
 
 Form settles these:
 
@@ -88,6 +93,7 @@ These hold for every text, word list and width.
 | A line that was recognized as a table's row or as verse is never joined on either side. | Recognizing rows is proved for two neighboring lines in which two separators each were found. Finding separators, and recognizing other rows, is only tested. So is recognizing verse, except for four or more capitalized lines that would otherwise be prose, with no prose touching them. Telling a capitalized line is only tested. |
 | A join leaves out its space only after a hyphen or a dash, before an em dash, or in Chinese or Japanese text. A hyphen is dropped only if it's soft, or inside a word. | Telling such text, and a hyphen inside a word, is only tested. So is keeping the space at a dash that stands apart. |
 | When a split word is joined, it gets the spelling that was counted more often in the document, or else the one in the word list. A soft hyphen always goes. | This leaves out an address, and a word with digits other than a footnote's number, which keep their hyphens. Finding the word's halves and its footnote, and counting the spellings, are only tested. |
+| If neither the document nor the word list settles such a word, its join is a `:guess` or `:hyphen_suspended`. | This leaves out the same words. |
 | `paragraphs()` has every character of the unwrapped text but whitespace, in order. No paragraph is blank or holds a line ending. | That each is a whole line, with its spaces, is only tested. |
 
 Also only tested: the estimate of the width, that wrapped lines do get joined, the guesses at hyphens,
@@ -107,6 +113,3 @@ Much of what's only tested is a heuristic, and can be wrong:
   (`1,2,3`), are empty, start with a sign such as `-` or `$`, or are unquoted Chinese or Japanese.
 - Prose passes for rows if two neighboring lines each leave out the space after two commas.
 - A guess can close up two words, as when `pre-/and postwar` becomes `preand postwar`.
-- A hyphen is taken to be suspended, as in `pre- and post-war`, before "and", "or" or "to" and a
-  hyphenated word, if no spelling says otherwise. That join is `:spaced`, and isn't marked as a guess,
-  though it turns `in-/to well-known` into `in- to well-known`.

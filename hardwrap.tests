@@ -245,7 +245,7 @@ test "a list of long links keeps its lines" {
 }
 
 test "a result can be saved as JSON and restored later" {
-  text = "the har- \r\n  bor wall\nfell"
+  text = each("the har- \r\n  bor wall\nfell", "all the pre-\nand post-war")
   saved = json.decode<Unwrapped>(json.encode(unwrap(text)))
   expect saved == unwrap(text) and restore(saved.text, saved.joins) == text
 }
@@ -451,9 +451,7 @@ test "a hyphen that's taken to be suspended is reported" {
     "The clerk kept the books of all the 10-\nand 12-ton boats.",
   )
 
-  found = unwrap(text, width: 40)
-  expect found.text == text.replace("\n", " ")
-  expect found.joins[0].kind is not :spaced
+  expect_join(text, text.replace("\n", " "), :hyphen_suspended)
 }
 
 test "a spelling outranks the guess that a hyphen is suspended" {

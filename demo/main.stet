@@ -16,7 +16,7 @@ fn main() -> u8 {
   for line in unwrapped.text.lines() { Console.print(line) }
 
   for join in unwrapped.joins {
-    if join.kind is :hyphen_kept(:guess) | :hyphen_dropped(:guess) {
+    if join.kind is :hyphen_kept(:guess) | :hyphen_dropped(:guess) | :hyphen_suspended {
       Log.line("line {join.line}: guessed at a hyphen")
     }
   }

@@ -46,13 +46,6 @@ table Place | start: Str {
   quote     | "> "
 }
 
-table Footnote | text: Str {
-  absent       | ""
-  short        | "1"
-  long         | "1204"
-  arabic       | "٣"
-}
-
 // One time that the document writes a word out in full.
 type Mention {
   halves: Halves,
@@ -70,14 +63,14 @@ fn Mention.line(self) -> Text {
 
 test "a split word is spelled as the document spells it, or else as the word list does" (
   split: Halves,
-  footnote: Footnote,
   setting: Setting,
   is_typeset: Bool,
   mentions: [Mention],
   listed: [(Halves, Joint)],
 ) {
+  footnote = each("", "1", "1204", "٣")
   opening = "the town knew of the {setting.before}{split.head}"
-  closing = "{split.tail}{footnote.text}{setting.after} well-to-do"
+  closing = "{split.tail}{footnote}{setting.after} well-to-do"
   hyphen = if is_typeset { "\u{2010}" } else { "-" }
   above = mentions.filter(mention => mention.is_above).map(mention => mention.line()).join("")
   below = mentions.filter(mention => not mention.is_above).map(mention => mention.line()).join("")
@@ -97,8 +90,14 @@ test "a split word is spelled as the document spells it, or else as the word lis
 
   [join] = found.joins else panic("only the split word is joined")
   if hyphenated == solid and lists_hyphenated == lists_solid {
-    expect join.kind is :hyphen_kept(:guess) | :hyphen_dropped(:guess)
-    if footnote is not :absent { expect join.kind == :hyphen_kept(:guess) }
+    if not footnote.is_empty() {
+      expect join.kind == :hyphen_kept(:guess)
+    } else if closing == "and well-to-do" {
+      expect join.kind == :hyphen_suspended
+    } else {
+      expect join.kind is :hyphen_kept(:guess) | :hyphen_dropped(:guess)
+    }
+
     return
   }
 

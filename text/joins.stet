@@ -3,8 +3,16 @@
 
 import ./lines { Line, are_lines_of, is_break_at, is_hyphen }
 
-// Only :spaced puts anything in the break's place, which is one space.
-pub type JoinKind = spaced | closed_up | hyphen_kept(Evidence) | hyphen_dropped(Evidence)
+// A suspended hyphen, as in "pre- and post-war", is always a guess.
+pub type JoinKind =
+  | spaced
+  | closed_up
+  | hyphen_kept(Evidence)
+  | hyphen_dropped(Evidence)
+  | hyphen_suspended
+
+// The other kinds put nothing in the break's place.
+fn JoinKind.adds_space(self) -> Bool { self is :spaced | :hyphen_suspended }
 
 // What decided whether a hyphen was real. Its :form decides if it's a soft hyphen, or isn't between
 // two letters of a script that's hyphenated, or is in an address.
@@ -59,7 +67,7 @@ pub fn apply(text: Str, lines: [Line], plan: [JoinKind?]) -> (Text, List<Join>) 
     join = Join { line: index + 1, at: joined.size, removed: text[cut..resume], kind }
     prove join.removes_only_a_break()
     joins.push(join)
-    if kind is :spaced { joined.push(' ') }
+    if kind.adds_space() { joined.push(' ') }
     copied = resume
   }
 
@@ -73,10 +81,10 @@ pub fn undo(joined: Str, joins: [Join]) -> Text fails BadJoin {
   var original = "", copied = 0
   for index, join in joins {
     if join.at < copied or not joined.is_boundary(join.at) { fail BadJoin { index } }
-    if join.kind is :spaced and joined.get(join.at) != ' ' { fail BadJoin { index } }
+    if join.kind.adds_space() and joined.get(join.at) != ' ' { fail BadJoin { index } }
     original.add(joined[copied..join.at])
     original.add(join.removed)
-    copied = if join.kind is :spaced { join.at + 1 } else { join.at }
+    copied = if join.kind.adds_space() { join.at + 1 } else { join.at }
   }
 
   original.add(joined[copied..])
@@ -85,7 +93,7 @@ pub fn undo(joined: Str, joins: [Join]) -> Text fails BadJoin {
 
 // The offset in the unwrapped text just past what the join put there.
 spec fn Join.end(self) -> Int {
-  if @kind is :spaced { @at + 1 } else { @at }
+  if @kind.adds_space() { @at + 1 } else { @at }
 }
 
 // A join takes out whitespace that has a line ending in it, and before that at most one hyphen,
@@ -116,7 +124,7 @@ pub spec fn matches(joined: [u8], joins: [Join]) -> Bool {
   every index, join in joins {
     join.end() <= joined.size
       and joined.is_boundary(join.at)
-      and (join.kind is not :spaced or joined[join.at] == ' ')
+      and (not join.kind.adds_space() or joined[join.at] == ' ')
       and (index == 0 or joins[index - 1].end() <= join.at)
   }
 }

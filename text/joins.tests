@@ -22,7 +22,10 @@ fn join_at(at: Size, kind: JoinKind) -> Join { Join { line: 1, at, removed: "\n"
 
 test "a record that doesn't match its text is refused" {
   expect undo("a b", [join_at(4, :closed_up)]) fails BadJoin { index: 0 }
-  expect undo("a b", [join_at(each(0, 3), :spaced)]) fails BadJoin { index: 0 }
+  expect undo("a b", [join_at(each(0, 3), each(:spaced, :hyphen_suspended))]) fails BadJoin {
+    index: 0,
+  }
+
   expect undo("é", [join_at(1, :closed_up)]) fails BadJoin { index: 0 }
   expect undo("a b c", [join_at(3, :spaced), join_at(1, :spaced)]) fails BadJoin { index: 1 }
   expect "{BadJoin { index: 1 }}" == "join 1 doesn't match the text"

@@ -45,11 +45,12 @@ pub fn plan(lines: [Line], wraps: [Bool], listed: Spellings) -> List<JoinKind?> 
 }
 
 // A join leaves out the space only at a hyphen or a dash, or in Chinese or Japanese. It drops a
-// hyphen only if that's soft, or has part of a word on both sides.
+// hyphen only if that's soft, or has part of a word on both sides. It never puts a space after a
+// hyphen without reporting it, unless that's a dash that stands apart.
 pub spec fn is_allowed(kind: JoinKind, line: Line, next: Line) -> Bool {
   match kind {
-    :spaced => true
-    :hyphen_kept(_) => ends_in_hyphen(line.body)
+    :spaced => not ends_in_hyphen(line.body) or is_open_dash(line.last_word())
+    :hyphen_kept(_) | :hyphen_suspended => ends_in_hyphen(line.body)
     :hyphen_dropped(_) =>
       ends_in_hyphen(line.body) and (line.body.ends_with("\u{ad}") or splits_word(line, next))
     :closed_up => line.body.ends_with("—")
@@ -81,7 +82,8 @@ pub spec fn follows_spelling(
     :hyphen_dropped(:document) => in_document < 0
     :hyphen_kept(:word_list) => in_document == 0 and in_list > 0
     :hyphen_dropped(:word_list) => in_document == 0 and in_list < 0
-    :hyphen_kept(:guess) | :hyphen_dropped(:guess) => in_document == 0 and in_list == 0
+    :hyphen_kept(:guess) | :hyphen_dropped(:guess) | :hyphen_suspended =>
+      in_document == 0 and in_list == 0
     :hyphen_kept(:form) | :hyphen_dropped(:form) | :spaced | :closed_up => false
   }
 }
@@ -100,7 +102,7 @@ fn join_kind(line: Line, next: Line, document: Spellings, listed: Spellings) -> 
   if splits_word(line, next) { return mend_word(line, next, document, listed) }
   if is_at_closed_dash(line, next) or is_in_unspaced_text(line, next) { return :closed_up }
   if line.hyphen_size() == 0 or is_open_dash(line.last_word()) { return :spaced }
-  if is_suspended(next) { :spaced } else { :hyphen_kept(:form) }
+  if is_suspended(next) { :hyphen_suspended } else { :hyphen_kept(:form) }
 }
 
 // Whether the line ends in a hyphen that's inside a word, and not in a number or an address.
@@ -120,7 +122,7 @@ fn mend_word(line: Line, next: Line, document: Spellings, listed: Spellings) -> 
   tail = without_footnote(whole_tail)
   if document.prefers_hyphen(head, tail) is some(is_real) { return verdict(is_real, :document) }
   if listed.prefers_hyphen(head, tail) is some(is_real) { return verdict(is_real, :word_list) }
-  if is_suspended(next) { return :spaced }
+  if is_suspended(next) { return :hyphen_suspended }
 
   // The digits may be no footnote, but part of a name, as in "anti-mp3".
   if tail != whole_tail { return :hyphen_kept(:guess) }

@@ -64,7 +64,7 @@ test "a dash after a no-break space stands apart too" {
 }
 
 test "a suspended hyphen keeps its space" {
-  expect seam(each("pre-\nand post-war", "5-\nto 10-year")) == :spaced
+  expect seam(each("pre-\nand post-war", "5-\nto 10-year")) == :hyphen_suspended
   expect seam("thous-\nand men") == :hyphen_dropped(:guess)
 }
 
