@@ -462,3 +462,9 @@ test "a spelling outranks the guess that a hyphen is suspended" {
     ["into"],
   )
 }
+
+test "a non-breaking hyphen is kept, and gains no space" {
+  text = "The clerk kept the books of the fish co\u{2011}\nop for many years."
+  expect_join(text, text.replace("\n", ""), :hyphen_kept(:form))
+  expect_join(text, text.replace("\n", ""), :hyphen_kept(:form), ["coop"])
+}
