@@ -23,7 +23,7 @@
    lines that each have two or more separators are rows, at any width.
 6. A split word is spelled the way the rest of my document spells it, leaving aside a footnote's number
    at its end. The exceptions are those that its form decides:
-   - A soft hyphen always goes.
+   - A soft hyphen always goes, and a non-breaking one never does.
    - A hyphen stays in an address, in any other word with a digit, and beside a Chinese, Japanese or
      Korean letter.
 7. Two words are never run together, except at a hyphen or a dash, or in Chinese or Japanese.
@@ -56,7 +56,9 @@
 - Rules, `#` headings, `//` comments and lines with a form feed are never joined, and nor are two long
   links, one under the other.
 - The hyphens are U+002D, the soft hyphen U+00AD and U+2010. A dash is never removed. The
-  non-breaking U+2011 counts as a hyphen in a spelling, but a line that ends in one is joined with a space.
+  non-breaking U+2011 counts as a hyphen in a spelling, but not in estimating the width. If it ends a
+  line without a letter or a digit on both sides, the break becomes a space.
+- A word whose only hyphen is U+2011 can suspend a U+2011 before it, but no other hyphen.
 - The words on both sides of a line-end hyphen don't count as spellings, even if that break is kept.
 - A footnote's number is left off the split word alone. "information2" elsewhere in the document, or in
   the word list, isn't a spelling of "information".

@@ -67,6 +67,7 @@ Form settles these:
 - A soft hyphen goes.
 - A hyphen stays in a number, an address or a word with digits, and beside a Chinese, Japanese or Korean
   letter.
+- A non-breaking hyphen (U+2011) stays. Between letters or digits it gets no space, unless it's suspended.
 
 But if a word's only digits are at its end, after a letter of its second half, they may be a footnote's
 number. So `infor-/mation1` is looked up as "information". If that settles nothing, its hyphen is kept,
@@ -87,7 +88,7 @@ These hold for every text, word list and width.
 |-|-|
 | `unwrap`, `paragraphs`, `restore` and `WordList` always end, and never panic. | Memory may run out, and a line over 2^56 columns wide would panic. |
 | Restoring an unwrapped text gives the original, byte for byte. | |
-| The joins are the only changes, and each is at the line that it names. It removes whitespace that has one line ending in it, and at most one hyphen just before that, and adds at most one space. | |
+| The joins are the only changes, and each is at the line that it names. It removes whitespace that has one line ending in it, and at most one hyphen just before that, which is never a non-breaking one, and adds at most one space. | |
 | A break is kept beside a blank line, and before a list item. | Recognizing an item is proved for `-`, `*`, `+`, and up to three digits with `.` or `)`, followed by a space or a tab. Other markers are only tested. |
 | A break is kept where the next word would have fit with a sixth of the width to spare. | Measuring the line and the word is only tested. |
 | A line that was recognized as a table's row or as verse is never joined on either side. | Recognizing rows is proved for two neighboring lines in which two separators each were found. Finding separators, and recognizing other rows, is only tested. So is recognizing verse, except for four or more capitalized lines that would otherwise be prose, with no prose touching them. Telling a capitalized line is only tested. |

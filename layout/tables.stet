@@ -209,7 +209,7 @@ fn has_two_separators(line: Line) -> Bool {
 fn parts_cells(before: Str, after: Str) -> Bool {
   first = prose.first_char(after.trim_prefix("\"")) else return false
   sides = [prose.last_char(before), prose.first_char(after)]
-  (unicode.is_letter(first) or unicode.is_digit(first))
+  prose.is_letter_or_digit(first)
     and not sides.all(side => side is some(c) and unicode.is_digit(c))
     and not sides.any(side => side is some(c) and is_chinese_or_japanese_letter(c))
 }

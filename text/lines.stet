@@ -10,6 +10,9 @@ const line_endings = ascii_set("\r\n")
 pub const soft_hyphen = "\u{ad}"
 pub const typeset_hyphen = "\u{2010}"
 
+// No wrapper adds this one, so it's never removed, and `hyphen_size` leaves it out.
+pub const non_breaking_hyphen = "\u{2011}"
+
 // The body is the line without its ending, or the padding on either side.
 pub data Line {
   body: Str,

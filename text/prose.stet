@@ -12,6 +12,13 @@ pub fn last_char(text: Str) -> Char? {
   rest.next_back()
 }
 
+// The last character before any combining accents or vowel signs.
+pub fn last_base_char(text: Str) -> Char? { last_char(unicode.split_suffix_where(text, is_mark).0) }
+
+fn is_mark(c: Char) -> Bool { unicode.category(c) is :nonspacing_mark | :spacing_mark }
+
+pub fn is_letter_or_digit(c: Char) -> Bool { unicode.is_letter(c) or unicode.is_digit(c) }
+
 // Chinese and Japanese have no spaces between words, and are wrapped between any two characters.
 pub fn is_unspaced(c: Char) -> Bool {
   c is '\u{3001}'..='\u{30ff}'  // Punctuation and kana

@@ -2,7 +2,7 @@
 
 import unicode
 import ../text/joins { Evidence, JoinKind }
-import ../text/lines { Line, ends_in_hyphen, soft_hyphen }
+import ../text/lines { Line, ends_in_hyphen, non_breaking_hyphen, soft_hyphen }
 import ../text/prose
 import ./spellings { Spellings }
 
@@ -50,7 +50,8 @@ pub fn plan(lines: [Line], wraps: [Bool], listed: Spellings) -> List<JoinKind?> 
 pub spec fn is_allowed(kind: JoinKind, line: Line, next: Line) -> Bool {
   match kind {
     :spaced => not ends_in_hyphen(line.body) or is_open_dash(line.last_word())
-    :hyphen_kept(_) | :hyphen_suspended => ends_in_hyphen(line.body)
+    :hyphen_kept(_) | :hyphen_suspended =>
+      ends_in_hyphen(line.body) or line.body.ends_with("\u{2011}")
     :hyphen_dropped(_) =>
       ends_in_hyphen(line.body) and (line.body.ends_with("\u{ad}") or splits_word(line, next))
     :closed_up => line.body.ends_with("—")
@@ -101,8 +102,18 @@ fn join_kind(line: Line, next: Line, document: Spellings, listed: Spellings) -> 
   if line.body.ends_with(soft_hyphen) { return :hyphen_dropped(:form) }
   if splits_word(line, next) { return mend_word(line, next, document, listed) }
   if is_at_closed_dash(line, next) or is_in_unspaced_text(line, next) { return :closed_up }
-  if line.hyphen_size() == 0 or is_open_dash(line.last_word()) { return :spaced }
-  if is_suspended(next) { :hyphen_suspended } else { :hyphen_kept(:form) }
+  if not is_at_hyphen(line, next) { return :spaced }
+  if is_suspended(line, next) { :hyphen_suspended } else { :hyphen_kept(:form) }
+}
+
+// Whether the line ends in a hyphen that doesn't stand for a dash.
+fn is_at_hyphen(line: Line, next: Line) -> Bool {
+  if line.body.strip_suffix(non_breaking_hyphen) is some(before) {
+    sides = [prose.last_base_char(before), prose.first_char(next.body)]
+    return sides.all(side => side is some(c) and prose.is_letter_or_digit(c))
+  }
+
+  line.hyphen_size() > 0 and not is_open_dash(line.last_word())
 }
 
 // Whether the line ends in a hyphen that's inside a word, and not in a number or an address.
@@ -122,7 +133,7 @@ fn mend_word(line: Line, next: Line, document: Spellings, listed: Spellings) -> 
   tail = without_footnote(whole_tail)
   if document.prefers_hyphen(head, tail) is some(is_real) { return verdict(is_real, :document) }
   if listed.prefers_hyphen(head, tail) is some(is_real) { return verdict(is_real, :word_list) }
-  if is_suspended(next) { return :hyphen_suspended }
+  if is_suspended(line, next) { return :hyphen_suspended }
 
   // The digits may be no footnote, but part of a name, as in "anti-mp3".
   if tail != whole_tail { return :hyphen_kept(:guess) }
@@ -186,9 +197,11 @@ fn starts_with_host(word: Str) -> Bool {
 }
 
 // Such as the first hyphen of "pre- and post-war".
-fn is_suspended(next: Line) -> Bool {
+fn is_suspended(line: Line, next: Line) -> Bool {
   [conjunction, word, ..] = unicode.words(next.body) else return false
-  conjunction is "and" | "or" | "to" and word.char_list().any(is_hyphen)
+  are_both_non_breaking =
+    line.body.ends_with(non_breaking_hyphen) and word.contains(non_breaking_hyphen)
+  conjunction is "and" | "or" | "to" and (word.char_list().any(is_hyphen) or are_both_non_breaking)
 }
 
 // Such as "anti-American", or "out-of-date", since typesetters avoid splitting a word that has a

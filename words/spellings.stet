@@ -1,11 +1,8 @@
 // Counts how words are spelled, whatever their case.
 
 import unicode
-import ../text/lines { Line, soft_hyphen, typeset_hyphen }
+import ../text/lines { Line, non_breaking_hyphen, soft_hyphen, typeset_hyphen }
 import ../text/prose
-
-// No line is broken at this hyphen, but it shows how a word is spelled.
-const non_breaking_hyphen = "\u{2011}"
 
 // Holds each word, and each pair of words with a hyphen between them. So "mother-in-law" adds its
 // three words, "mother-in" and "in-law", and can settle a break at either hyphen.
