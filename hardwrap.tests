@@ -468,3 +468,11 @@ test "a non-breaking hyphen is kept, and gains no space" {
   expect_join(text, text.replace("\n", ""), :hyphen_kept(:form))
   expect_join(text, text.replace("\n", ""), :hyphen_kept(:form), ["coop"])
 }
+
+test "a hyphen that's repeated on the next line isn't doubled" {
+  expect_join(
+    "Ela saiu de casa cedo com o seu guarda-\n-chuva novo.",
+    "Ela saiu de casa cedo com o seu guarda-chuva novo.",
+    :hyphen_dropped(:form),
+  )
+}
