@@ -49,3 +49,35 @@ test "a non-breaking hyphen that stands apart keeps its space" {
   after = each("no", "and so-so")
   expect join("wait \u{2011}", after) == (:spaced, "wait \u{2011} {after}")
 }
+
+test "a repeated hyphen is written once just between a letter and a lower-case one" {
+  (head, tail) = (each(Side.all), each(Side.all))
+  (first, second) = (each("-", "\u{2010}"), each("-", "\u{2010}"))
+  if tail is :upper and second == "-" { return }  // That starts a list item.
+  (kind, text) = join("{head.text}{first}", "{second}{tail.text}", "{head.text}{tail.text}")
+  if head.is_letter and tail is :lower | :decomposed | :cyrillic {
+    expect kind == :hyphen_dropped(:form) and text == "{head.text}{second}{tail.text}"
+  } else {
+    expect kind == :hyphen_kept(:form) and text == "{head.text}{first}{second}{tail.text}"
+  }
+}
+
+test "no hyphen is taken for a repeat in an address, or among three" {
+  (before, after) = each(
+    ("https://xn-", "-bcher.example"),
+    ("www.xn-", "-bcher.example"),
+    ("xn-", "-bcher.example/"),
+    ("example.org/a-", "-b"),
+    ("ann-", "-lee@example.org"),
+    ("wait--", "-no"),
+    ("wait\u{2010}-", "-no"),
+    ("wait-", "--no"),
+  )
+
+  expect join(before, after).1 == before + after
+}
+
+test "a soft or a non-breaking hyphen is no repeat" {
+  expect join("co-", "\u{ad}op", "co-op") == (:hyphen_kept(:document), "co-\u{ad}op")
+  expect join("co\u{2011}", "-op") == (:spaced, "co\u{2011} -op")
+}
