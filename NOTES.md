@@ -8,9 +8,6 @@
   nor hyphens, so quoted lines are left alone.
 - **Should `restore` refuse a text that was edited?** If the joins can still be placed, it puts their
   breaks in the wrong places without failing. Refusing would need a checksum in the record.
-- **Should other conventions for hyphens and dashes be followed?** Portuguese repeats a hyphen, and
-  "guarda-/-chuva" becomes "guarda--chuva". Spanish has a space before an opening dash, and
-  "Juan/—que" loses it, as does "as follows:-/That".
 
 ## Rules that must always hold
 1. The record of joins gives me back my original text, byte for byte, also if I saved it with an earlier
@@ -26,6 +23,8 @@
    - A soft hyphen always goes, and a non-breaking one never does.
    - A hyphen stays in an address, in any other word with a digit, and beside a Chinese, Japanese or
      Korean letter.
+   - But outside an address, a hyphen after a letter goes if the next line repeats it before a lower-case
+     letter.
 7. Two words are never run together, except at a hyphen or a dash, or in Chinese or Japanese.
 8. The paragraphs hold all of my text but whitespace, in order.
 9. If neither its form, my document nor my word list settles a split word's hyphen, its join is reported

@@ -68,6 +68,8 @@ Form settles these:
 - A hyphen stays in a number, an address or a word with digits, and beside a Chinese, Japanese or Korean
   letter.
 - A non-breaking hyphen (U+2011) stays. Between letters or digits it gets no space, unless it's suspended.
+- A hyphen after a letter goes if the next line repeats it before a lower-case letter, so Portuguese
+  `guarda-/-chuva` becomes `guarda-chuva`. An address keeps both.
 
 But if a word's only digits are at its end, after a letter of its second half, they may be a footnote's
 number. So `infor-/mation1` is looked up as "information". If that settles nothing, its hyphen is kept,
@@ -92,7 +94,7 @@ These hold for every text, word list and width.
 | A break is kept beside a blank line, and before a list item. | Recognizing an item is proved for `-`, `*`, `+`, and up to three digits with `.` or `)`, followed by a space or a tab. Other markers are only tested. |
 | A break is kept where the next word would have fit with a sixth of the width to spare. | Measuring the line and the word is only tested. |
 | A line that was recognized as a table's row or as verse is never joined on either side. | Recognizing rows is proved for two neighboring lines in which two separators each were found. Finding separators, and recognizing other rows, is only tested. So is recognizing verse, except for four or more capitalized lines that would otherwise be prose, with no prose touching them. Telling a capitalized line is only tested. |
-| A join leaves out its space only after a hyphen or a dash, before an em dash, or in Chinese or Japanese text. A hyphen is dropped only if it's soft, or inside a word. | Telling such text, and a hyphen inside a word, is only tested. So is keeping the space at a dash that stands apart. |
+| A join leaves out its space only after a hyphen or a dash, before an em dash, or in Chinese or Japanese text. A hyphen is dropped only if it's soft, inside a word, or repeated at the start of the next line. | Telling such text, a hyphen inside a word, and which repeats to drop, is only tested. So is keeping the space at a dash that stands apart. |
 | When a split word is joined, it gets the spelling that was counted more often in the document, or else the one in the word list. A soft hyphen always goes. | This leaves out an address, and a word with digits other than a footnote's number, which keep their hyphens. Finding the word's halves and its footnote, and counting the spellings, are only tested. |
 | If neither the document nor the word list settles such a word, its join is a `:guess` or `:hyphen_suspended`. | This leaves out the same words. |
 | `paragraphs()` has every character of the unwrapped text but whitespace, in order. No paragraph is blank or holds a line ending. | That each is a whole line, with its spaces, is only tested. |

@@ -2,7 +2,7 @@
 
 import unicode
 import ../text/joins { Evidence, JoinKind }
-import ../text/lines { Line, ends_in_hyphen, non_breaking_hyphen, soft_hyphen }
+import ../text/lines { Line, ends_in_hyphen, non_breaking_hyphen, soft_hyphen, typeset_hyphen }
 import ../text/prose
 import ./spellings { Spellings }
 
@@ -45,15 +45,15 @@ pub fn plan(lines: [Line], wraps: [Bool], listed: Spellings) -> List<JoinKind?> 
 }
 
 // A join leaves out the space only at a hyphen or a dash, or in Chinese or Japanese. It drops a
-// hyphen only if that's soft, or has part of a word on both sides. It never puts a space after a
-// hyphen without reporting it, unless that's a dash that stands apart.
+// hyphen only if that's soft, has part of a word on both sides, or is repeated on the next line. A
+// space after a hyphen is reported, unless that's non-breaking, or a dash that stands apart.
 pub spec fn is_allowed(kind: JoinKind, line: Line, next: Line) -> Bool {
   match kind {
     :spaced => not ends_in_hyphen(line.body) or is_open_dash(line.last_word())
     :hyphen_kept(_) | :hyphen_suspended =>
       ends_in_hyphen(line.body) or line.body.ends_with("\u{2011}")
-    :hyphen_dropped(_) =>
-      ends_in_hyphen(line.body) and (line.body.ends_with("\u{ad}") or splits_word(line, next))
+    :hyphen_dropped(_) => ends_in_hyphen(line.body)
+      and (line.body.ends_with("\u{ad}") or splits_word(line, next) or repeats_hyphen(line, next))
     :closed_up => line.body.ends_with("—")
       or line.body.ends_with("–")
       or line.body.ends_with("--")
@@ -101,6 +101,7 @@ fn join_kind(line: Line, next: Line, document: Spellings, listed: Spellings) -> 
 
   if line.body.ends_with(soft_hyphen) { return :hyphen_dropped(:form) }
   if splits_word(line, next) { return mend_word(line, next, document, listed) }
+  if repeats_hyphen(line, next) { return :hyphen_dropped(:form) }
   if is_at_closed_dash(line, next) or is_in_unspaced_text(line, next) { return :closed_up }
   if not is_at_hyphen(line, next) { return :spaced }
   if is_suspended(line, next) { :hyphen_suspended } else { :hyphen_kept(:form) }
@@ -142,6 +143,19 @@ fn mend_word(line: Line, next: Line, document: Spellings, listed: Spellings) -> 
   })
 
   verdict(are_both_words or looks_like_compound(line, next), :guess)
+}
+
+// Portuguese starts the next line with the same hyphen again, as in "guarda-/-chuva".
+fn repeats_hyphen(line: Line, next: Line) -> Bool {
+  claim if result {
+    next.body.starts_with("-") or next.body.starts_with("\u{2010}")
+  }
+
+  after = next.body.strip_prefix("-") else next.body.strip_prefix(typeset_hyphen) else return false
+  line.hyphen_size() > 0
+    and (prose.last_base_char(line.without_hyphen()) is some(last) and unicode.is_letter(last))
+    and (prose.first_char(after) is some(first) and unicode.is_lower(first))
+    and not is_address(line.last_word() + next.first_word())
 }
 
 fn verdict(is_real: Bool, evidence: Evidence) -> JoinKind {
