@@ -1,13 +1,10 @@
 # Notes
 
 ## Open questions
-- **Is a list item that was itself wrapped rejoined?** SPEC.md leaves lists "as they were", but its
-  rule keeps only the break *before* an item. We follow the rule: each item keeps its own line, marker
-  and indent, and its wrapped lines are joined to it.
-- **Should quoted mail be rejoined?** That would mean removing `>` marks, which are neither whitespace
-  nor hyphens, so quoted lines are left alone.
-- **Should `restore` refuse a text that was edited?** If the joins can still be placed, it puts their
-  breaks in the wrong places without failing. Refusing would need a checksum in the record.
+- **Should a word with a footnote count as a spelling?** The number is left off the split word alone. So
+  "information2" elsewhere in the document doesn't settle "infor-/mation1", and nor does "information1".
+- **Can a word whose only hyphen is U+2011 suspend an ordinary hyphen?** It suspends only another U+2011.
+  With an ordinary hyphen before the break, "10-/and 12‑ton" becomes "10-and 12‑ton".
 
 ## Rules that must always hold
 1. The record of joins gives me back my original text, byte for byte, also if I saved it with an earlier
@@ -40,6 +37,8 @@
   usually leave.
 - A change of indent keeps a break, unless it's a first-line or hanging indent, or the sentence runs on
   in lower case.
+- A wrapped list item is rejoined. Each item keeps its own line, marker and indent.
+- The `>` marks of quoted mail are never removed, so quoted lines aren't joined.
 - A line that starts like an item is one, even if it's "J. Smith" or a "(2)" in mid-sentence. A number
   of four digits or more isn't a marker. An arrow, a shape or a dingbat is one.
 - "o", "--", "2.1" and a hyphen with no space after it are markers only before a capital. A number such
@@ -57,11 +56,7 @@
 - The hyphens are U+002D, the soft hyphen U+00AD and U+2010. A dash is never removed. The
   non-breaking U+2011 counts as a hyphen in a spelling, but not in estimating the width. If it ends a
   line without a letter or a digit on both sides, the break becomes a space.
-- A word whose only hyphen is U+2011 can suspend a U+2011 before it, but no other hyphen.
 - The words on both sides of a line-end hyphen don't count as spellings, even if that break is kept.
-- A footnote's number is left off the split word alone. "information2" elsewhere in the document, or in
-  the word list, isn't a spelling of "information".
 - An address has "://", "www." or "@" in it, or a host and a slash, as "example.org/" has.
-- Each hyphen is judged by the two pieces beside it, so a word that's split twice is guessed at.
 - Chinese and Japanese lines are joined with no space, also at quotes, ellipses and fullwidth stops.
   Between one of their letters and a digit or a foreign word, the break becomes a space.

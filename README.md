@@ -93,16 +93,17 @@ These hold for every text, word list and width.
 | The joins are the only changes, and each is at the line that it names. It removes whitespace that has one line ending in it, and at most one hyphen just before that, which is never a non-breaking one, and adds at most one space. | |
 | A break is kept beside a blank line, and before a list item. | Recognizing an item is proved for `-`, `*`, `+`, and up to three digits with `.` or `)`, followed by a space or a tab. Other markers are only tested. |
 | A break is kept where the next word would have fit with a sixth of the width to spare. | Measuring the line and the word is only tested. |
-| A line that was recognized as a table's row or as verse is never joined on either side. | Recognizing rows is proved for two neighboring lines in which two separators each were found. Finding separators, and recognizing other rows, is only tested. So is recognizing verse, except for four or more capitalized lines that would otherwise be prose, with no prose touching them. Telling a capitalized line is only tested. |
+| A line that was recognized as a table's row or as verse is never joined on either side. | Recognizing rows is proved for two neighboring lines in which two separators each were found. Finding separators and recognizing other rows are only tested. So is recognizing verse, except for four or more capitalized lines that would otherwise be prose, with no prose touching them. Telling a capitalized line is only tested. |
 | A join leaves out its space only after a hyphen or a dash, before an em dash, or in Chinese or Japanese text. A hyphen is dropped only if it's soft, inside a word, or repeated at the start of the next line. | Telling such text, a hyphen inside a word, and which repeats to drop, is only tested. So is keeping the space at a dash that stands apart. |
-| When a split word is joined, it gets the spelling that was counted more often in the document, or else the one in the word list. A soft hyphen always goes. | This leaves out an address, and a word with digits other than a footnote's number, which keep their hyphens. Finding the word's halves and its footnote, and counting the spellings, are only tested. |
-| If neither the document nor the word list settles such a word, its join is a `:guess` or `:hyphen_suspended`. | This leaves out the same words. |
+| When a split word is joined, it gets the spelling that was counted more often in the document, or else the one in the word list. A soft hyphen always goes. | This leaves out the other hyphens that form settles. Telling those, finding the word's halves and its footnote, and counting the spellings are only tested. |
+| If neither the document nor the word list settles such a word, its join is a `:guess` or `:hyphen_suspended`. | The same parts are only tested. |
 | `paragraphs()` has every character of the unwrapped text but whitespace, in order. No paragraph is blank or holds a line ending. | That each is a whole line, with its spaces, is only tested. |
 
 Also only tested: the estimate of the width, that wrapped lines do get joined, the guesses at hyphens,
-saving as JSON, and that the example above runs in a project that adds the package. The tests in
-tests/ draw tables, poems, list items, spellings, kinds of space and unspaced text, and work out the
-right answers for themselves.
+that a non-breaking hyphen is closed up, saving as JSON, loading what an earlier version saved, and that
+the example above runs in a project that adds the package. The tests in tests/ draw tables,
+comma-separated rows, poems, list items, spellings, forms of hyphen, kinds of space and unspaced text,
+and work out the right answers for themselves.
 
 Much of what's only tested is a heuristic, and can be wrong:
 
@@ -114,5 +115,10 @@ Much of what's only tested is a heuristic, and can be wrong:
 - Comma-separated rows pass for prose if they have only two columns, or a space after each comma. So
   does a row by itself, and one that's left with under two separators because its cells are numbers
   (`1,2,3`), are empty, start with a sign such as `-` or `$`, or are unquoted Chinese or Japanese.
-- Prose passes for rows if two neighboring lines each leave out the space after two commas.
+- Prose passes for rows if two neighboring lines each leave out the space after two commas. Such
+  lines also cut a poem in two, unless it's a capitalized stanza that stands apart, and the rest of it
+  may then pass for prose.
 - A guess can close up two words, as when `pre-/and postwar` becomes `preand postwar`.
+- A word that's split twice is guessed at, since each hyphen is judged by the two pieces beside it.
+- A space is lost in `Juan/—que` and in `follows:-/That`.
+- A dash of two hyphens loses one if it's broken between them, as in `wait-/-no`.
