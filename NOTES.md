@@ -1,17 +1,18 @@
 # Notes
 
 ## Open questions
-- **Should a word with a footnote count as a spelling?** The number is left off the split word alone. So
-  "information2" elsewhere in the document doesn't settle "infor-/mation1", and nor does "information1".
-- **Can a word whose only hyphen is U+2011 suspend an ordinary hyphen?** It suspends only another U+2011.
-  With an ordinary hyphen before the break, "10-/and 12‑ton" becomes "10-and 12‑ton".
+- **Which one width has to explain two neighbors, for them to be one passage?** I took the width that's
+  estimated for them together, since that's the one that they'd be unwrapped at. So mails at 55 and 72
+  are two passages, though a given width of 64 would be within a sixth of both.
+- **Does a line ending at the very end of a text start another line?** I took it that it doesn't. So no
+  passage can be given there, and it counts toward no width. An empty text has one line.
 
 ## Rules that must always hold
-1. The record of joins gives me back my original text, byte for byte, also if I saved it with an earlier
-   version.
+1. However I unwrap, the record of joins gives me back my original text, byte for byte, also if I saved it
+   with an earlier version.
 2. Nothing is taken from my text but whitespace and line-end hyphens, and nothing is added but a space
    in place of a break.
-3. A break stays if the next word would clearly have fit on the line.
+3. A break stays if the next word would clearly have fit on the line, at the width of its passage.
 4. A break stays if a blank line or a list item follows it.
 5. My tables and verse come out as they went in, within the limits that README.md gives. Two neighboring
    lines that each have two or more separators are rows, at any width.
@@ -26,14 +27,27 @@
 8. The paragraphs hold all of my text but whitespace, in order.
 9. If neither its form, my document nor my word list settles a split word's hyphen, its join is reported
    as a guess.
+10. Every join is inside one reported passage.
+11. Passing the reported passages back, with the same original and word list, gives the same text and joins.
 
 ## Other rules
-- A text has one width. A passage that was wrapped over a sixth narrower or wider keeps most of its breaks.
+- A text has one width, unless passages are found or given. Lines that were wrapped over a sixth narrower
+  or wider than their passage keep most of their breaks.
+- A width explains a break if the next word wouldn't clearly have fit, and neither line is over a sixth
+  too long. A paragraph whose right edge wanders is judged by the middle of its wandering.
+- A first-line or hanging indent doesn't start a passage in the middle of its paragraph.
+- A break is in mid-sentence if the sentence runs on in lower case, or if it would count toward an
+  estimate of the width. So the one after "Dear Ann," usually isn't.
+- Passages can't interleave. If the paragraphs without evidence between two of them pull both ways, the
+  boundary goes where it suits the most of them, and on a tie the wider passage gets more.
+- Tables, list items and capitalized verse are recognized in the whole text, so a passage that starts in
+  the middle of one doesn't undo it. Ragged verse is recognized within each passage, at its width.
+- A result that was saved before there were passages loads with none.
 - Widths are in terminal columns, with a tab stop every 8. Lines end at LF, CR LF or CR.
 - Any kind of space, such as a no-break or an ideographic one, makes an indent or a gap, and goes with
   the break that it's beside. A byte order mark at the start of the text stays, and is ignored.
 - A width under 20 is only estimated from lines that end in a split word. A caller may give any width.
-- Between two sentences, a break is kept if there was any more room than this text's wrapped lines
+- Between two sentences, a break is kept if there was any more room than its passage's wrapped lines
   usually leave.
 - A change of indent keeps a break, unless it's a first-line or hanging indent, or the sentence runs on
   in lower case.
@@ -56,6 +70,8 @@
 - The hyphens are U+002D, the soft hyphen U+00AD and U+2010. A dash is never removed. The
   non-breaking U+2011 counts as a hyphen in a spelling, but not in estimating the width. If it ends a
   line without a letter or a digit on both sides, the break becomes a space.
+- A word with any hyphen but a soft one can suspend the hyphen before it, as in "10-/and 12‑ton".
+- A word with a footnote's number, such as "information2", doesn't count as a spelling of that word.
 - The words on both sides of a line-end hyphen don't count as spellings, even if that break is kept.
 - An address has "://", "www." or "@" in it, or a host and a slash, as "example.org/" has.
 - Chinese and Japanese lines are joined with no space, also at quotes, ellipses and fullwidth stops.
