@@ -449,6 +449,7 @@ test "a hyphen that's taken to be suspended is reported" {
   text = each(
     "The fleet sailed out at dawn and ran in-\nto well-known waters by noon.",
     "The clerk kept the books of all the 10-\nand 12-ton boats.",
+    "The clerk kept the books of all the 10-\nand 12\u{2011}ton boats.",
   )
 
   expect_join(text, text.replace("\n", " "), :hyphen_suspended)

@@ -45,6 +45,12 @@ test "a non-breaking hyphen can be suspended, whichever hyphen the next word has
   expect join(before, after, "preand") == (:hyphen_suspended, "{before} {after}")
 }
 
+test "an ordinary hyphen can be suspended, whichever hyphen the next word has" {
+  before = "{each("pre", "10")}{each("-", "\u{2010}")}"
+  after = "{each("and", "or", "to")} 12{each("-", "\u{2010}", "\u{2011}")}ton"
+  expect join(before, after) == (:hyphen_suspended, "{before} {after}")
+}
+
 test "a non-breaking hyphen that stands apart keeps its space" {
   after = each("no", "and so-so")
   expect join("wait \u{2011}", after) == (:spaced, "wait \u{2011} {after}")

@@ -104,7 +104,7 @@ fn join_kind(line: Line, next: Line, document: Spellings, listed: Spellings) -> 
   if repeats_hyphen(line, next) { return :hyphen_dropped(:form) }
   if is_at_closed_dash(line, next) or is_in_unspaced_text(line, next) { return :closed_up }
   if not is_at_hyphen(line, next) { return :spaced }
-  if is_suspended(line, next) { :hyphen_suspended } else { :hyphen_kept(:form) }
+  if is_suspended(next) { :hyphen_suspended } else { :hyphen_kept(:form) }
 }
 
 // Whether the line ends in a hyphen that doesn't stand for a dash.
@@ -134,7 +134,7 @@ fn mend_word(line: Line, next: Line, document: Spellings, listed: Spellings) -> 
   tail = without_footnote(whole_tail)
   if document.prefers_hyphen(head, tail) is some(is_real) { return verdict(is_real, :document) }
   if listed.prefers_hyphen(head, tail) is some(is_real) { return verdict(is_real, :word_list) }
-  if is_suspended(line, next) { return :hyphen_suspended }
+  if is_suspended(next) { return :hyphen_suspended }
 
   // The digits may be no footnote, but part of a name, as in "anti-mp3".
   if tail != whole_tail { return :hyphen_kept(:guess) }
@@ -211,11 +211,10 @@ fn starts_with_host(word: Str) -> Bool {
 }
 
 // Such as the first hyphen of "pre- and post-war".
-fn is_suspended(line: Line, next: Line) -> Bool {
+fn is_suspended(next: Line) -> Bool {
   [conjunction, word, ..] = unicode.words(next.body) else return false
-  are_both_non_breaking =
-    line.body.ends_with(non_breaking_hyphen) and word.contains(non_breaking_hyphen)
-  conjunction is "and" | "or" | "to" and (word.char_list().any(is_hyphen) or are_both_non_breaking)
+  conjunction is "and" | "or" | "to"
+    and (word.char_list().any(is_hyphen) or word.contains(non_breaking_hyphen))
 }
 
 // Such as "anti-American", or "out-of-date", since typesetters avoid splitting a word that has a
