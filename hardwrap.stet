@@ -9,10 +9,12 @@ import json { Json }
 import ./layout/breaks
 import ./layout/lists
 import ./layout/margins
+import ./layout/passages { are_valid, has_break, last_line, main_width }
+import ./layout/roles { Role }
 import ./layout/survey { Survey }
 import ./layout/tables
 import ./text/joins
-import ./text/lines
+import ./text/lines { Line }
 import ./words/seams
 import ./words/spellings { Spellings }
 
@@ -24,6 +26,8 @@ pub type BadJoin = joins.BadJoin
 
 // A number of columns, which is at least 1.
 pub type Width = margins.Width
+
+pub type Passage = passages.Passage
 
 // Correct spellings, for the split words that a document doesn't spell out anywhere else. One list
 // can serve any number of texts.
@@ -40,7 +44,8 @@ pub fn WordList.new(words: [Str]) -> WordList {
 pub data Unwrapped {
   text: Text,
   joins: List<Join>,  // These are in the order of the text.
-  width: Width?,      // This is none if no width was given and the text didn't seem to be wrapped.
+  width: Width?,  // This is the one that covers the most lines. It's none if there's no passage.
+  passages: List<Passage> = [],  // An earlier version saved none.
 }
 
 Unwrapped is Json
@@ -71,7 +76,9 @@ pub fn unwrap(text: Str, words: WordList = WordList([]), width: Width? = none) -
     every join in result.joins { not rows[join.line - 1] and not rows[join.line] }
   }
 
-  claim if lines.split(text) returns all and Survey.of(all, width) returns some(found) {
+  claim if lines.split(text) returns all
+      and survey.first_roles(all) returns first
+      and Survey.of(all, first, result.passages) returns found {
     every join in result.joins {
       found.roles[join.line - 1] is not :fixed and found.roles[join.line] is not :fixed
     }
@@ -100,16 +107,31 @@ pub fn unwrap(text: Str, words: WordList = WordList([]), width: Width? = none) -
   claim width is none or result.width == width
 
   page = lines.split(text)
-  Survey { roles, margin } = Survey.of(page, width)
-    else return Unwrapped { text, joins: [], width: none }
-  wraps = breaks.find_wraps(page, roles, margin)
+  parts = survey.first_roles(page)
+  rejoin(text, page, parts, one_passage(width else margins.estimate(page, parts)), words)
+}
+
+fn one_passage(width: Width?) -> List<Passage> {
+  if width is some(columns) { [Passage { first_line: 1, width: columns }] } else { [] }
+}
+
+fn rejoin(
+  text: Str,
+  page: [Line],
+  parts: [Role],
+  passages: [Passage],
+  words: WordList,
+) -> Unwrapped {
+  if passages.is_empty() { return Unwrapped { text, joins: [], width: none } }
+  found = Survey.of(page, parts, passages)
+  wraps = breaks.find_wraps(page, found.roles, found.margins)
   plan = seams.plan(page, wraps, words.spellings)
   (joined, record) = joins.apply(text, page, plan)
-  Unwrapped { text: joined, joins: record, width: margin.width }
+  Unwrapped { text: joined, joins: record, width: main_width(passages, last_line(page)), passages }
 }
 
 // A break stays if a blank line or a list item follows, or if the next word would clearly have fit.
-spec fn must_keep(line: lines.Line, next: lines.Line, width: Int) -> Bool {
+spec fn must_keep(line: Line, next: Line, width: Int) -> Bool {
   line.body.is_blank()
     or next.body.is_blank()
     or lists.plainly_starts_item(next.body)

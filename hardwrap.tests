@@ -26,6 +26,12 @@ test "text that wasn't wrapped is left alone" {
   expect unwrap(text) == Unwrapped { text, joins: [], width: none }
 }
 
+test "a text that has a width is one passage" {
+  longest = wrap(harbor, 60).lines().map(line => line.size).max() else panic("there are lines")
+  expect unwrap(wrap(harbor, 60)).passages == [Passage { first_line: 1, width: longest }]
+  expect unwrap(each("", "Yes.\n"), width: 40).passages == [Passage { first_line: 1, width: 40 }]
+}
+
 test "a word clearly fits when a sixth of the width would be left over" {
   text = "one two three four\nfive six"  // "five" would end at column 23.
   expect unwrap(text, width: 27).text == "one two three four five six"
@@ -443,6 +449,7 @@ test "a record that was saved by an earlier version still restores" {
 
   saved = json.decode<Unwrapped>(record)
   expect restore(saved.text, saved.joins) == original
+  expect saved.width == 12 and saved.passages.is_empty()
 }
 
 test "a hyphen that's taken to be suspended is reported" {

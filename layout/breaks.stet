@@ -9,11 +9,11 @@ import ./roles { Role, can_flow }
 // a numbered paragraph, but a later one is surely in a list.
 type Place = first_line | later_line | first_item | later_item
 
-// Says for each break whether it was made by wrapping.
-pub fn find_wraps(lines: [Line], roles: [Role], margin: Margin) -> List<Bool> {
-  require roles.size == lines.size, lines.size >= 1
+// Says for each break whether it was made by wrapping. One that has no margin wasn't.
+pub fn find_wraps(lines: [Line], roles: [Role], margins: [Margin?]) -> List<Bool> {
+  require roles.size == lines.size, margins.size == lines.size - 1
 
-  claim result.size == lines.size - 1 and are_possible(result, lines, roles, margin)
+  claim result.size == lines.size - 1 and are_possible(result, lines, roles, margins)
 
   var wraps = List<Bool>(), items = 0
   for index in 0..lines.size - 1 {
@@ -23,7 +23,7 @@ pub fn find_wraps(lines: [Line], roles: [Role], margin: Margin) -> List<Bool> {
     if roles[index] is :item { items += 1 }
     place = place_of(roles[index], items > 1, wraps.last() == true)
     is_wrap = can_flow(roles[index], roles[index + 1])
-      and was_forced(line, next, margin)
+      and (margins[index] is some(margin) and was_forced(line, next, margin))
       and indent_continues(line, next, place)
 
     wraps.push(is_wrap)
@@ -33,13 +33,16 @@ pub fn find_wraps(lines: [Line], roles: [Role], margin: Margin) -> List<Bool> {
 }
 
 // Each wrap is between lines that can flow together, where the next word wouldn't clearly have fit.
-pub spec fn are_possible(wraps: [Bool], lines: [Line], roles: [Role], margin: Margin) -> Bool {
-  wraps.size < lines.size and roles.size == lines.size and every at, is_wrap in wraps {
-    if is_wrap {
-      can_flow(roles[at], roles[at + 1])
-        and not leaves_a_sixth(lines[at], lines[at + 1], margin.width)
+pub spec fn are_possible(wraps: [Bool], lines: [Line], roles: [Role], margins: [Margin?]) -> Bool {
+  wraps.size <= margins.size < lines.size
+    and roles.size == lines.size
+    and every at, is_wrap in wraps {
+      if is_wrap {
+        can_flow(roles[at], roles[at + 1])
+          and margins[at] is some(margin)
+          and not leaves_a_sixth(lines[at], lines[at + 1], margin.width)
+      }
     }
-  }
 }
 
 table place_of(role: Role, is_in_list: Bool, follows_wrap: Bool) -> Place {

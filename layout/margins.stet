@@ -56,15 +56,19 @@ pub fn overruns(line: Line, width: Width) -> Bool {
   line.width - width > tolerance(width) and not line.is_one_word()
 }
 
-// Returns none if no width is given and nothing seems to have been wrapped.
-pub fn measure(lines: [Line], roles: [Role], given: Width?) -> Margin? {
+// Returns none if nothing seems to have been wrapped.
+pub fn estimate(lines: [Line], roles: [Role]) -> Width? {
   require roles.size == lines.size
 
-  claim if given is some(columns) { result is some(margin) and margin.width == columns }
+  best_width(samples(lines, roles))
+}
 
-  found = samples(lines, roles)
-  width = try (given else best_width(found))
-  Margin { width, slack: slack(found, width) }
+pub fn measure(lines: [Line], roles: [Role], width: Width) -> Margin {
+  require roles.size == lines.size
+
+  claim result.width == width
+
+  Margin { width, slack: slack(samples(lines, roles), width) }
 }
 
 fn samples(lines: [Line], roles: [Role]) -> List<Sample> {

@@ -4,7 +4,8 @@ import ./roles
 
 fn margin_of(text: Str, given: Width? = none) -> Margin? {
   all = lines.split(text)
-  measure(all, roles.assign(all), given)
+  parts = roles.assign(all)
+  measure(all, parts, try (given else estimate(all, parts)))
 }
 
 test "the estimate is the width of the longest wrapped line" {

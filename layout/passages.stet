@@ -1,0 +1,64 @@
+// A passage is a run of lines that were wrapped at one width. A list of them divides up a page.
+
+import ../text/lines { Line }
+import ./margins { Width }
+
+// It lasts until the next passage starts.
+pub data Passage {
+  first_line: Int,  // This is a line of the original, counting from 1.
+  width: Width,
+}
+
+// The passages start at line 1, their lines rise, and none is past the last line.
+pub spec fn are_valid(passages: [Passage], last_line: Int) -> Bool {
+  every index, passage in passages {
+    1 <= passage.first_line <= last_line
+      and if index == 0 {
+        passage.first_line == 1
+      } else {
+        passages[index - 1].first_line < passage.first_line
+      }
+  }
+}
+
+// The passage at this index has both this line and the next, counting from 1.
+pub spec fn has_break(passages: [Passage], index: Int, line: Int) -> Bool {
+  0 <= index < passages.size
+    and passages[index].first_line <= line
+    and (index + 1 == passages.size or line + 1 < passages[index + 1].first_line)
+}
+
+// The number of the last line. An ending that has nothing after it doesn't start another.
+pub fn last_line(page: [Line]) -> Size {
+  if page is [_, .., last] and last.body.is_empty() and last.indent == 0 {
+    page.size - 1
+  } else {
+    page.size
+  }
+}
+
+// The index just past the last line of the passage at this index.
+pub fn end_of(passages: [Passage], index: Size, line_count: Size) -> Size {
+  proved require are_valid(passages, line_count)
+
+  if passages.get(index + 1) is some(next) { next.first_line - 1 } else { line_count }
+}
+
+// The width that covers the most lines, or the wider on a tie.
+pub fn main_width(passages: [Passage], line_count: Size) -> Width? {
+  proved require are_valid(passages, line_count)
+
+  claim if result is some(width) {
+    any passage in passages { passage.width == width }
+  } else {
+    passages.is_empty()
+  }
+
+  var covered = Map<Int, Int>()
+  for index, passage in passages {
+    size = end_of(passages, index, line_count) - (passage.first_line - 1)
+    covered.get_or_insert(passage.width, 0) += size
+  }
+
+  passages.max_by(passage => (covered.get(passage.width) else 0, passage.width))?.width
+}
