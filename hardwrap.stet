@@ -28,6 +28,7 @@ pub type BadJoin = joins.BadJoin
 pub type Width = margins.Width
 
 pub type Passage = passages.Passage
+pub type BadPassage = passages.BadPassage
 
 // Correct spellings, for the split words that a document doesn't spell out anywhere else. One list
 // can serve any number of texts.
@@ -50,49 +51,86 @@ pub data Unwrapped {
 
 Unwrapped is Json
 
-// Takes out the line breaks that wrapping put in. The width is estimated unless it's given.
+// Takes out the line breaks that wrapping put in, at one width. That's estimated unless it's given.
 pub fn unwrap(text: Str, words: WordList = WordList([]), width: Width? = none) -> Unwrapped {
   claim terminates
   claim never panics except [lines.too_wide]
 
-  claim every join in result.joins { join.removes_only_a_break() }
+  // So all that's claimed of `unwrap_with_passages` holds here too.
+  claim unwrap_with_passages(text, result.passages, words) == result
+
+  claim width is none or result.width == width
+  claim if result.width is some(columns) {
+    result.passages is [only] and only.first_line == 1 and only.width == columns
+  } else {
+    result.passages.is_empty()
+  }
+
+  page = lines.split(text)
+  parts = survey.first_roles(page)
+  rejoin(text, page, parts, one_passage(width else margins.estimate(page, parts)), words)
+}
+
+// Unwraps each of the given passages at its own width. The first has to start at line 1, and each
+// other one at a later line of the text. With no passages, the text is unchanged.
+pub fn unwrap_with_passages(
+  text: Str,
+  given: [Passage],
+  words: WordList = WordList([]),
+) -> Unwrapped fails BadPassage {
+  claim terminates
+  claim never panics except [lines.too_wide]
+
+  claim if lines.split(text) returns all { succeeds == are_valid(given, last_line(all)) }
+  claim if succeeds { result.passages == given }
+
+  claim if succeeds {
+    every join in result.joins { join.removes_only_a_break() }
+  }
 
   // So the joins are the only differences between the two texts.
-  claim joins.restored(result.text, result.joins) == text
+  claim if succeeds { joins.restored(result.text, result.joins) == text }
 
   // The claims below go by each join's `line`, so that has to be where the text was changed.
-  claim if lines.split(text) returns all { joins.are_where_they_say(result.joins, all) }
+  claim if succeeds and lines.split(text) returns all {
+    joins.are_where_they_say(result.joins, all)
+  }
 
-  claim if lines.split(text) returns all {
+  // Each join is inside one passage, and isn't a break that has to stay at that passage's width.
+  claim if succeeds and lines.split(text) returns all {
     every join in result.joins {
-      1 <= join.line < all.size
-        and result.width is some(columns)
-        and not must_keep(all[join.line - 1], all[join.line], columns)
+      1 <= join.line < all.size and any index, passage in given {
+        has_break(given, index, join.line)
+          and not must_keep(all[join.line - 1], all[join.line], passage.width)
+      }
     }
   }
 
   // A line that was found to be a row or verse is joined on neither side, so it's left as it was.
-  claim if lines.split(text) returns all and tables.find_rows(all) returns rows {
+  claim if succeeds and lines.split(text) returns all and tables.find_rows(all) returns rows {
     every join in result.joins { not rows[join.line - 1] and not rows[join.line] }
   }
 
-  claim if lines.split(text) returns all
+  claim if succeeds
+      and lines.split(text) returns all
       and survey.first_roles(all) returns first
-      and Survey.of(all, first, result.passages) returns found {
+      and Survey.of(all, first, given) returns found {
     every join in result.joins {
       found.roles[join.line - 1] is not :fixed and found.roles[join.line] is not :fixed
     }
   }
 
   // Words are only run together at a hyphen or a dash, or in Chinese or Japanese.
-  claim if lines.split(text) returns all {
+  claim if succeeds and lines.split(text) returns all {
     every join in result.joins {
       seams.is_allowed(join.kind, all[join.line - 1], all[join.line])
     }
   }
 
   // A split word is spelled as the rest of the document spells it.
-  claim if lines.split(text) returns all and Spellings.of_document(all) returns document {
+  claim if succeeds
+      and lines.split(text) returns all
+      and Spellings.of_document(all) returns document {
     every join in result.joins {
       seams.follows_spelling(
         join.kind,
@@ -104,11 +142,9 @@ pub fn unwrap(text: Str, words: WordList = WordList([]), width: Width? = none) -
     }
   }
 
-  claim width is none or result.width == width
-
   page = lines.split(text)
-  parts = survey.first_roles(page)
-  rejoin(text, page, parts, one_passage(width else margins.estimate(page, parts)), words)
+  passages.check(given, last_line(page))
+  rejoin(text, page, survey.first_roles(page), given, words)
 }
 
 fn one_passage(width: Width?) -> List<Passage> {

@@ -23,3 +23,23 @@ pub fn wrap(paragraph: Str, width: Int) -> Text {
 
   wrapped
 }
+
+// Three paragraphs of a letter. The first is wrapped at 60, and the other two at 30.
+pub const wide = """
+  The harbor master wrote to the council in May about the wall
+  and asked for money to mend it before the winter storms came
+  in from the west, since the boats had no other shelter along
+  that coast.
+  """
+
+pub const narrow = """
+  We have read your letter twice
+  and we agree that the old wall
+  must be mended before the har-
+  bor freezes.
+  """
+
+pub const short = "Send the bill to our clerk and\nhe will pay it."
+
+// A paragraph of these samples as it should come back.
+pub fn rejoined(paragraph: Str) -> Text { paragraph.replace("-\n", "").replace("\n", " ") }

@@ -9,6 +9,16 @@ pub data Passage {
   width: Width,
 }
 
+// The passage at this index, counting from 0, is the first that starts where it can't.
+pub data BadPassage { index: Int }
+
+BadPassage is Shown {
+  fn text(self) -> Text {
+    if @index == 0 { return "the passage at index 0 has to start at line 1" }
+    "the passage at index {@index} has to start after the one before it, and within the text"
+  }
+}
+
 // The passages start at line 1, their lines rise, and none is past the last line.
 pub spec fn are_valid(passages: [Passage], last_line: Int) -> Bool {
   every index, passage in passages {
@@ -34,6 +44,19 @@ pub fn last_line(page: [Line]) -> Size {
     page.size - 1
   } else {
     page.size
+  }
+}
+
+pub fn check(passages: [Passage], last_line: Size) fails BadPassage {
+  require last_line >= 1
+
+  claim succeeds == are_valid(passages, last_line)
+
+  var previous = 0
+  for index, passage in passages {
+    latest = if index == 0 { 1 } else { last_line }
+    if not previous < passage.first_line <= latest { fail BadPassage { index } }
+    previous = passage.first_line
   }
 }
 
