@@ -7,6 +7,7 @@ must only panic explicitly
 
 import json { Json }
 import ./layout/breaks
+import ./layout/division
 import ./layout/lists
 import ./layout/margins
 import ./layout/passages { are_valid, has_break, last_line, main_width }
@@ -69,6 +70,24 @@ pub fn unwrap(text: Str, words: WordList = WordList([]), width: Width? = none) -
   page = lines.split(text)
   parts = survey.first_roles(page)
   rejoin(text, page, parts, one_passage(width else margins.estimate(page, parts)), words)
+}
+
+// Finds the passages that were wrapped at different widths, and unwraps each at its own. If it
+// finds fewer than two, the answer is that of `unwrap`.
+pub fn unwrap_finding_passages(text: Str, words: WordList = WordList([])) -> Unwrapped {
+  claim terminates
+  claim never panics except [lines.too_wide]
+
+  // So all that's claimed of `unwrap_with_passages` holds here too.
+  claim unwrap_with_passages(text, result.passages, words) == result
+
+  claim if result.passages.size < 2 { unwrap(text, words) == result }
+
+  page = lines.split(text)
+  parts = survey.first_roles(page)
+  var found = division.find_passages(page, parts)
+  if found.size < 2 { found = one_passage(margins.estimate(page, parts)) }
+  rejoin(text, page, parts, found, words)
 }
 
 // Unwraps each of the given passages at its own width. The first has to start at line 1, and each

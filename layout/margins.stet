@@ -93,12 +93,15 @@ fn seems_wrapped(line: Line, next: Line) -> Bool {
   line.width <= widest_usual or prose.starts_lower(next.body)
 }
 
-// Each sample votes for the widths that explain it, and against those that it overruns. Short lines
-// count for less, since they're often addresses, titles or unmarked lists. The narrowest wins a
-// tie.
 fn best_width(found: [Sample]) -> Width? {
   widest = try found.map(sample => sample.width).max()
-  var votes = List.filled(widest + 1, 0)
+  winner(tally(found, widest + 1))
+}
+
+// Each sample votes for the widths that explain it, and against those that it overruns. Short lines
+// count for less, since they're often addresses, titles or unmarked lists.
+fn tally(found: [Sample], size: Int) -> List<Int> {
+  var votes = List.filled(size, 0)
   for sample in found {
     weight = 1 + sample.width.clamp(narrowest_usual, convincing_width) - narrowest_usual
     for width in 0..min(sample.reach, votes.size) {
@@ -110,11 +113,78 @@ fn best_width(found: [Sample]) -> Width? {
     }
   }
 
-  Width.of(try votes.find(try votes.max()))
+  votes
 }
+
+// The narrowest wins a tie.
+fn winner(votes: [Int]) -> Width? { Width.of(try votes.find(try votes.max())) }
 
 // The room left over at all but the loosest twentieth of the wrapped lines.
 fn slack(found: [Sample], width: Width) -> Int {
   spares = found.map(sample => width - sample.reach).filter(spare => spare < tolerance(width))
   if spares.is_empty() { 0 } else { max(spares.sorted()[spares.size * 19 / 20], 0) }
+}
+
+// What some wrapped paragraphs say about their width. It keeps the votes, so that neighbors can be
+// estimated together without going through their lines again.
+pub type Fit {
+  pub readonly width: Width,
+  pub readonly breaks: Size,
+  votes: List<Int>,
+  longest: Int,         // A width doesn't explain the paragraphs if a line this long overruns it,
+  shortest_reach: Int,  // or if a word that ends here would clearly fit.
+  wander: F64,          // The columns by which the lines miss their own paragraph's width, in all.
+}
+
+// The wraps are the breaks that unwrapping these lines at their estimated width takes out.
+pub fn Fit.of(lines: [Line], roles: [Role], wraps: [Bool], width: Width) -> Fit {
+  require roles.size == lines.size, wraps.size == lines.size - 1
+
+  var longest: Int = width, shortest_reach = Int.max_value(), wander = 0.0
+  for at, is_wrap in wraps {
+    if not is_wrap { continue }
+    end = least_width(lines[at])
+    next_end = reach(lines[at], lines[at + 1])
+    longest = max(longest, max(end, least_width(lines[at + 1])))
+    shortest_reach = min(shortest_reach, next_end)
+    wander += F64(max(0, max(end - width, width - next_end + 1)))
+  }
+
+  // No one width gives these lines exactly. Going by their extremes would let one stray line cut a
+  // scan in two.
+  if shortest_reach <= longest {
+    longest = (shortest_reach + longest) / 2
+    shortest_reach = longest + 1
+  }
+
+  // The votes go on past the width, since a neighbor's lines may be longer.
+  votes = tally(samples(lines, roles), 2 * width)
+  Fit { width, breaks: wraps.size, votes, longest, shortest_reach, wander }
+}
+
+// The narrowest width at which a wrapper could have left this line whole.
+fn least_width(line: Line) -> Size {
+  if line.is_one_word() { 0 } else { line.width }
+}
+
+// Returns none unless the width that's estimated for both together explains both. A width midway
+// between two real ones doesn't count, since that's not the one that they'd be unwrapped at.
+pub fn Fit.shared_with(self, other: Fit) -> Fit? {
+  longest = max(@longest, other.longest)
+  shortest_reach = min(@shortest_reach, other.shortest_reach)
+
+  // No width could explain both. Counting a very wide neighbor's votes each time would be slow.
+  if longest / 2 > shortest_reach { return none }
+  votes = List.filled_by(max(@votes.size, other.votes.size), at => {
+    (@votes.get(at) else 0) + (other.votes.get(at) else 0)
+  })
+
+  width = try winner(votes)
+  breaks = @breaks + other.breaks
+  wander = @wander + other.wander
+
+  // Where the right edge wanders, a whole paragraph may miss the width by as much as a line does.
+  miss = max(longest - width, width - shortest_reach + 1) - tolerance(width)
+  if F64(miss) > wander / F64(breaks) { return none }
+  Fit { width, breaks, votes, longest, shortest_reach, wander }
 }

@@ -1,0 +1,136 @@
+// Unwrapping at passages that the package finds.
+
+import hardwrap { Unwrapped }
+import random
+import ../samples { harbor, narrow, rejoined, short, wide, wrap }
+
+// Also expects that the result restores, and that its passages give the same result again.
+fn find(text: Str) -> Unwrapped {
+  found = hardwrap.unwrap_finding_passages(text)
+  expect hardwrap.restore(found.text, found.joins) == text
+  expect hardwrap.unwrap_with_passages(text, found.passages) == found
+  found
+}
+
+// The first line and the width of each passage.
+fn pairs(found: Unwrapped) -> List<(Int, Int)> {
+  found.passages.map(passage => (passage.first_line, Int(passage.width)))
+}
+
+fn first_lines(found: Unwrapped) -> List<Int> { found.passages.map(passage => passage.first_line) }
+
+test "a narrow paragraph after a wide one is a passage, but only if that's asked for" {
+  text = "{wide}\n\n{narrow}"
+  found = find(text)
+  expect pairs(found) == [(1, 60), (6, 30)] and found.width == 60
+  expect found.text == "{rejoined(wide)}\n\n{rejoined(narrow)}"
+  expect found.joins.map(join => join.line) == [1, 2, 3, 6, 7, 8]
+  expect found.joins[5].kind == :hyphen_dropped(:document)
+
+  plain = hardwrap.unwrap(text)
+  expect plain.text == "{rejoined(wide)}\n\n{narrow}" and pairs(plain) == [(1, 60)]
+}
+
+test "blank lines go with the passage before them, and the first starts at line 1" {
+  expect pairs(find("\n\n{narrow}\n\n \n\n{wide}\n\n")) == [(1, 30), (10, 60)]
+}
+
+test "with fewer than two passages, the answer is that of one width" {
+  text = each("{wide}\n\n{short}", "{wide}\n\n{wide}", "{wide}\n{narrow}")
+  expect find(text) == hardwrap.unwrap(text) and pairs(find(text)) == [(1, 60)]
+  expect find("{wide}\n\n{short}").text == "{rejoined(wide)}\n\n{short}"
+  expect pairs(find(short)) == [(1, 30)]
+}
+
+test "text that wasn't wrapped has no passages" {
+  text = each("Dear Ann,\n\nYes.", "", "\n", "{harbor}\n".repeat(5))
+  expect find(text) == Unwrapped { text, joins: [], width: none, passages: [] }
+}
+
+test "two full lines in a row are no evidence, however often they come" {
+  three_lines = "We have read your letter twice\nand we agree that the old wall\nmust go."
+  expect pairs(find("{wide}\n\n{three_lines}\n{three_lines}\n\n{three_lines}")) == [(1, 60)]
+}
+
+test "tables, verse and quoted mail are no evidence" {
+  blocks = [
+    "The boats go out before the day\nAnd leave the sleeping town and\nThe gulls that wheel above them\nTo find the herring down",
+    "the tide goes out and takes\nthe light\nand leaves the boats to lean on\nmud",
+    "name,boat,owed,paid on,remarks\nAnn Lee,Petrel,12,May,in coins\nBo Chan,Skua,75,June,still due\nCy Dunn,Tern,9,July,paid twice",
+  ].join("\n\n")
+
+  quoted = "> {narrow.replace("\n", "\n> ")}"
+  ragged = "{narrow}\nand\nthen the ice\ncomes in\nat last".replace("freezes.", "freezes")
+  rest = each(blocks, quoted, ragged)
+  found = find("{wide}\n\n{rest}")
+  expect pairs(found) == [(1, 60)] and found.text == "{rejoined(wide)}\n\n{rest}"
+}
+
+test "neighbors that one width explains are one passage" {
+  close = "{wrap(harbor, 60)}\n\n{wrap(harbor, each(54..=68))}"
+  found = find("{narrow}\n\n{close}")
+  expect first_lines(found) == [1, 6] and found.paragraphs()[1..] == [harbor, harbor]
+}
+
+test "a width that's midway between two others doesn't make one passage of them" {
+  text = [55, 55, 55, 64, 72, 55, 72].map(width => wrap(harbor, width)).join("\n\n")
+  expect find(text).paragraphs().all(paragraph => paragraph == harbor)
+}
+
+test "a width doesn't explain a paragraph whose last line overruns it" {
+  last = """
+    We shall bring the stones by barrow
+    across the fields from the hill and
+    afterward lay them all ourselves in
+    November, in the first week of low tide.
+    """
+
+  found = find("{narrow}\n\n{narrow}\n\n{narrow}\n\n{last}")
+  expect pairs(found) == [(1, 30), (16, 35)] and found.text.ends_with(rejoined(last))
+}
+
+// One sentence of words from the sample. The last is fixed, since a line that's "a." is an item.
+fn sentence(edit rng: random.Rng, size: Int) -> Text {
+  words = harbor.lower_ascii().replace(".", "").words().list()
+  "The {List.filled_by(size, _ => words[rng.below(words.size)]).join(" ")} ashore."
+}
+
+type Measure = Int where 30 <= it <= 100
+type Measures = List<Measure> where it.size <= 8
+
+test "every paragraph comes back, whatever the widths of its neighbors" (
+  widths: Measures,
+  seed: u64,
+) {
+  var rng = random.new(seed)
+  paragraphs = widths.map(width => sentence(edit rng, width + rng.below(40)))
+  text = List.filled_by(widths.size, at => wrap(paragraphs[at], widths[at])).join("\n\n")
+  expect find(text).text == paragraphs.join("\n\n")
+}
+
+// Each line has a width of its own, up to an eighth from the given one, as proportional type gives.
+fn scan(paragraph: Str, width: Int, edit rng: random.Rng) -> Text {
+  var lines = List<Text>(), rest: Text = paragraph
+  while not rest.is_empty() {
+    line = wrap(rest, width - width / 8 + rng.below(width / 8 * 2 + 1)).cut('\n').0
+    lines.push(line)
+    rest = rest[line.size..].trim_start()
+  }
+
+  lines.join("\n")
+}
+
+test "a text of one width is one passage, even if its right edge wanders" (
+  width: Measure,
+  wanders: Bool,
+  seed: u64,
+) {
+  var rng = random.new(seed)
+  paragraphs = List.filled_by(20, _ => {
+    paragraph = sentence(edit rng, 5 + rng.below(100))
+    if wanders { scan(paragraph, width, edit rng) } else { wrap(paragraph, width) }
+  })
+
+  text = paragraphs.join("\n\n")
+  expect hardwrap.unwrap_finding_passages(text) == hardwrap.unwrap(text)
+}
