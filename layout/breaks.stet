@@ -2,7 +2,7 @@
 
 import ../text/lines { Line }
 import ../text/prose
-import ./margins { Margin, leaves_a_sixth, overruns }
+import ./margins { Margin, explains, leaves_a_sixth }
 import ./roles { Role, can_flow }
 
 // Where a line stands in its paragraph. The first item since a blank line may only be the start of
@@ -53,8 +53,7 @@ table place_of(role: Role, is_in_list: Bool, follows_wrap: Bool) -> Place {
 }
 
 fn was_forced(line: Line, next: Line, margin: Margin) -> Bool {
-  if margin.clearly_fits(line, next) { return false }
-  if overruns(line, margin.width) or overruns(next, margin.width) { return false }
+  if not explains(margin.width, line, next) { return false }
 
   // Long words by themselves, one under another, are a list of links or an encoded attachment.
   if is_one_long_word(line, margin) and is_one_long_word(next, margin) { return false }

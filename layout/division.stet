@@ -2,10 +2,11 @@
 // gathers the sections that show a width into groups, each of which becomes a passage.
 
 import ../text/lines { Line }
+import ../text/prose
 import ./breaks
-import ./margins { Fit }
+import ./margins { Fit, Width, explains }
 import ./passages { Passage }
-import ./roles { Role }
+import ./roles { Role, can_flow }
 import ./survey { Survey }
 
 // Fewer full lines than this often come together by chance.
@@ -25,8 +26,8 @@ pub fn find_passages(page: [Line], roles: [Role]) -> List<Passage> {
   groups = gather(page, roles, sections)
   List.filled_by(groups.size, index => {
     group = groups[index]
-    first_line = if index == 0 { 1 } else { sections[boundary(groups[index - 1], group)].start + 1 }
-    Passage { first_line, width: group.fit.width }
+    start = if index == 0 { 0 } else { boundary(page, roles, sections, groups[index - 1], group) }
+    Passage { first_line: sections[start].start + 1, width: group.fit.width }
   })
 }
 
@@ -81,7 +82,45 @@ fn evidence(lines: [Line], roles: [Role]) -> Fit? {
   Fit.of(lines, roles, wraps, width)
 }
 
-// The section that starts the later group's passage. The ones between the groups go with the wider.
-fn boundary(earlier: Group, later: Group) -> Size {
-  if earlier.fit.width >= later.fit.width { later.first } else { earlier.last + 1 }
+// The section that starts the later group's passage. Each section between the groups goes with the
+// one whose width explains it, or else with the wider. If that would interleave the two passages,
+// the boundary suits as many of the explained sections as it can.
+fn boundary(
+  page: [Line],
+  roles: [Role],
+  sections: [Section],
+  earlier: Group,
+  later: Group,
+) -> Size {
+  require roles.size == page.size, earlier.last < later.first < sections.size
+
+  var best = earlier.last + 1, lead = 0
+  for index in earlier.last + 1..later.first {
+    // The lead is how many more sections would be suited by a boundary here than by the best one.
+    Section { start, end } = sections[index]
+    if is_explained(page[start..end], roles[start..end], earlier.fit.width) { lead += 1 }
+    if is_explained(page[start..end], roles[start..end], later.fit.width) { lead -= 1 }
+    if lead > 0 or (lead == 0 and earlier.fit.width >= later.fit.width) {
+      best = index + 1
+      lead = 0
+    }
+  }
+
+  best
+}
+
+// Whether the width explains each of these lines' breaks that's in mid-sentence.
+fn is_explained(lines: [Line], roles: [Role], width: Width) -> Bool {
+  require roles.size == lines.size
+
+  not any at in 1..lines.size {
+    can_flow(roles[at - 1], roles[at])
+      and is_mid_sentence(lines[at - 1], lines[at])
+      and not explains(width, lines[at - 1], lines[at])
+  }
+}
+
+// A greeting or a signature doesn't end with a stop either, but it's short, and a capital follows.
+fn is_mid_sentence(line: Line, next: Line) -> Bool {
+  prose.runs_on(line.body, next.body) or margins.seems_wrapped(line, next)
 }

@@ -52,8 +52,17 @@ pub fn Margin.probably_fits(self, line: Line, next: Line) -> Bool {
 }
 
 // Whether a wrapper at this width would have broken the line. It can't break one long word.
-pub fn overruns(line: Line, width: Width) -> Bool {
+fn overruns(line: Line, width: Width) -> Bool {
   line.width - width > tolerance(width) and not line.is_one_word()
+}
+
+// Whether this break could have been made by wrapping at this width.
+pub fn explains(width: Width, line: Line, next: Line) -> Bool {
+  claim if result { not leaves_a_sixth(line, next, width) }
+
+  not Margin { width, slack: 0 }.clearly_fits(line, next)
+    and not overruns(line, width)
+    and not overruns(next, width)
 }
 
 // Returns none if nothing seems to have been wrapped.
@@ -86,7 +95,7 @@ fn samples(lines: [Line], roles: [Role]) -> List<Sample> {
   found
 }
 
-fn seems_wrapped(line: Line, next: Line) -> Bool {
+pub fn seems_wrapped(line: Line, next: Line) -> Bool {
   if not spellings.head(line).is_empty() and prose.starts_lower(next.body) { return true }
   if line.width < narrowest_usual or line.is_one_word() { return false }
   if prose.ends_sentence(line.body) or overruns(next, reach(line, next)) { return false }

@@ -55,15 +55,61 @@ test "two full lines in a row are no evidence, however often they come" {
 test "tables, verse and quoted mail are no evidence" {
   blocks = [
     "The boats go out before the day\nAnd leave the sleeping town and\nThe gulls that wheel above them\nTo find the herring down",
-    "the tide goes out and takes\nthe light\nand leaves the boats to lean on\nmud",
+    ragged,
     "name,boat,owed,paid on,remarks\nAnn Lee,Petrel,12,May,in coins\nBo Chan,Skua,75,June,still due\nCy Dunn,Tern,9,July,paid twice",
   ].join("\n\n")
 
   quoted = "> {narrow.replace("\n", "\n> ")}"
-  ragged = "{narrow}\nand\nthen the ice\ncomes in\nat last".replace("freezes.", "freezes")
-  rest = each(blocks, quoted, ragged)
+  trailing_off = "{narrow}\nand\nthen the ice\ncomes in\nat last".replace("freezes.", "freezes")
+  rest = each(blocks, quoted, trailing_off)
   found = find("{wide}\n\n{rest}")
   expect pairs(found) == [(1, 60)] and found.text == "{rejoined(wide)}\n\n{rest}"
+}
+
+test "a short paragraph goes with the neighbor whose width explains it" {
+  found = find("{wide}\n\n{short}\n\n{narrow}")
+  expect pairs(found) == [(1, 60), (6, 30)]
+  expect found.paragraphs() == [rejoined(wide), rejoined(short), rejoined(narrow)]
+}
+
+const ragged = "the tide goes out and takes\nthe light\nand leaves the boats to lean on\nmud"
+
+// Paragraphs without evidence, and whether the widths 30 and 60 explain them.
+table Stray   | suits_30: Bool | suits_60: Bool | text: Str {
+  narrow_pair | true           | false          | short
+  greeted     | true           | false          | "Dear Ann,\nThe meeting is next week in\nLondon."
+  wide_pair   | false          | true           | "The clerk will pay for the stone as soon as it is\ndelivered."
+  one_line    | true           | true           | "Yes."
+  sentences   | true           | true           | "The wall has to be mended now.\nIt will not wait."
+  with_link   | true           | true           | "The plans can all be seen at\nhttps://example.org/wall/plans"
+  in_between  | false          | false          | "The clerk will pay for the stone as soon as\nit is laid."
+  poem        | false          | false          | ragged
+}
+
+type Strays = List<Stray> where it.size <= 5
+
+test "the boundary suits the most short paragraphs, and the wider passage gets the rest" (
+  strays: Strays,
+  is_wide_first: Bool,
+) {
+  (above, below) = if is_wide_first { (wide, narrow) } else { (narrow, wide) }
+  paragraphs = [above[..]] + strays.map(stray => stray.text) + [below[..]]
+
+  // Try giving each number of them to the earlier passage.
+  counts = List.filled_by(strays.size + 1, count => count)
+  best = counts.max_by(count => {
+    (earlier, later) = (strays[..count], strays[count..])
+    (at_60, at_30) = if is_wide_first { (earlier, later) } else { (later, earlier) }
+    (at_60.count(stray => stray.suits_60) + at_30.count(stray => stray.suits_30), at_60.size)
+  }) else panic("there's a count")
+
+  start = paragraphs[..best + 1].sum(paragraph => paragraph.lines().size + 1) + 1
+  expect first_lines(find(paragraphs.join("\n\n"))) == [1, start]
+}
+
+test "a short quotation is missed between two paragraphs of one width" {
+  found = find("{wide}\n\n{short}\n\n{wide}\n\n{narrow}")
+  expect pairs(found) == [(1, 60), (14, 30)] and found.text.contains(short)
 }
 
 test "neighbors that one width explains are one passage" {
