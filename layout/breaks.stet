@@ -70,6 +70,11 @@ fn is_between_sentences(line: Line, next: Line) -> Bool {
   prose.ends_sentence(line.body) and not prose.starts_lower(next.body)
 }
 
+// Whether the next line's indent would suit a paragraph or an item that started with this line.
+pub fn could_open(line: Line, role: Role, next: Line) -> Bool {
+  indent_continues(line, next, place_of(role, false, false))
+}
+
 // Whether the next line is indented as the rest of this line's paragraph would be.
 fn indent_continues(line: Line, next: Line, place: Place) -> Bool {
   // A scan's margin wanders, so a sentence that plainly runs on outweighs any indent.

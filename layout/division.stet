@@ -22,7 +22,7 @@ type Group { first: Size, last: Size, fit: Fit } where first <= last
 pub fn find_passages(page: [Line], roles: [Role]) -> List<Passage> {
   require roles.size == page.size
 
-  sections = sections_of(page)
+  sections = sections_of(page, roles)
   groups = gather(page, roles, sections)
   List.filled_by(groups.size, index => {
     group = groups[index]
@@ -31,20 +31,57 @@ pub fn find_passages(page: [Line], roles: [Role]) -> List<Passage> {
   })
 }
 
-// Blank lines go with the section before them.
-fn sections_of(page: [Line]) -> List<Section> {
+// A paragraph is one section, even if its indent changes on the way.
+fn sections_of(page: [Line], roles: [Role]) -> List<Section> {
+  require roles.size == page.size
+
+  pieces = pieces_of(page)
   var sections = List<Section>(), start = 0
-  for end in 1..page.size + 1 {
-    if end == page.size or may_start_passage(page[end - 1], page[end]) {
-      sections.push(Section { start, end })
-      start = end
+  for index, piece in pieces {
+    if pieces.get(index + 1) is some(next) and is_one_paragraph(page, roles, piece, next) {
+      continue
     }
+
+    sections.push(Section { start, end: piece.end })
+    start = piece.end
   }
 
   sections
 }
 
-fn may_start_passage(above: Line, line: Line) -> Bool { above.is_blank() and not line.is_blank() }
+// Cuts the page at every line where a passage may start.
+fn pieces_of(page: [Line]) -> List<Section> {
+  var pieces = List<Section>(), start = 0
+  for end in 1..page.size + 1 {
+    if end == page.size or may_start_passage(page[end - 1], page[end]) {
+      pieces.push(Section { start, end })
+      start = end
+    }
+  }
+
+  pieces
+}
+
+// Blank lines go with the passage before them.
+fn may_start_passage(above: Line, line: Line) -> Bool {
+  not line.is_blank() and (above.is_blank() or line.indent != above.indent)
+}
+
+// Whether the break between two pieces looks like a wrap, as it does after a first-line indent,
+// before a hanging one, or where a scan's left margin wanders. A piece that shows a width by itself
+// has to agree, since a sentence can also run on into a quotation or out of one.
+fn is_one_paragraph(page: [Line], roles: [Role], upper: Section, lower: Section) -> Bool {
+  require roles.size == page.size, upper.end == lower.start, lower.end <= page.size
+
+  (line, next) = (page[upper.end - 1], page[lower.start])
+  can_flow(roles[upper.end - 1], roles[lower.start])
+    and breaks.could_open(line, roles[upper.end - 1], next)
+    and (Width.of(max(line.width, next.width)) is some(width) and explains(width, line, next))
+    and not [upper, lower].any(piece => {
+      evidence(page[piece.start..piece.end], roles[piece.start..piece.end]) is some(fit)
+        and not explains(fit.width, line, next)
+    })
+}
 
 fn gather(page: [Line], roles: [Role], sections: [Section]) -> List<Group> {
   var groups = List<Group>()

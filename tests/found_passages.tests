@@ -35,6 +35,55 @@ test "blank lines go with the passage before them, and the first starts at line 
   expect pairs(find("\n\n{narrow}\n\n \n\n{wide}\n\n")) == [(1, 30), (10, 60)]
 }
 
+fn indented(paragraph: Str, indent: Str = "    ") -> Text {
+  indent + paragraph.replace("\n", "\n{indent}")
+}
+
+test "a change of indent starts a passage, and a width counts the indent" {
+  found = find("{wide}\n{indented(narrow)}\n{wide}")
+  expect pairs(found) == [(1, 60), (5, 34), (9, 60)]
+  expect found.text == "{rejoined(wide)}\n    {rejoined(narrow)}\n{rejoined(wide)}"
+}
+
+test "a list item's first line counts toward its evidence" {
+  item = """
+    - the stones that we must bring
+      by cart from the old quarry
+      on the hill above the town and
+      lay by hand
+    """
+
+  found = find("{wide}\n\n{item}\n- lime")
+  expect pairs(found) == [(1, 60), (6, 32)]
+  expect found.paragraphs() == [rejoined(wide), item.replace("\n  ", " "), "- lime"]
+}
+
+test "an indented first line stays with its paragraph, and counts toward its evidence" {
+  opened = narrow.replace("We have read", "  We read").replace("\nand", each("\nand", "\nAnn,"))
+  found = find("{wide}\n{opened}\n  {wide}")
+  expect first_lines(found) == [1, 5, 9]
+  expect found.paragraphs() == [rejoined(wide), rejoined(opened), "  {rejoined(wide)}"]
+}
+
+test "a paragraph whose left margin wanders is still evidence" {
+  crooked = narrow.replace("\nand", "\n and").replace("\nbor", "\n bor")
+  found = find("{wide}\n\n{crooked}")
+  expect first_lines(found) == [1, 6] and found.text.ends_with(rejoined(narrow))
+}
+
+test "a sentence can run on into a quotation and out of it" {
+  (lead, quoted) = (wide.trim_suffix("\nthat coast."), narrow.lower_ascii().trim_suffix("."))
+  found = find("{lead}\n{lead}\n{indented(quoted)}\n{wide.lower_ascii()}")
+  expect pairs(found) == [(1, 60), (7, 34), (11, 60)]
+  expect found.joins.map(join => join.line) == [1, 2, 3, 4, 5, 7, 8, 9, 11, 12, 13]
+}
+
+test "a first line that's indented like the quotation above it costs only its own break" {
+  found = find("{indented(narrow)}\n    {wrap(harbor, 60)}")
+  expect first_lines(found) == [1, 6]
+  expect found.text == "    {rejoined(narrow)}\n    {harbor.replace("in before", "in\nbefore")}"
+}
+
 test "with fewer than two passages, the answer is that of one width" {
   text = each("{wide}\n\n{short}", "{wide}\n\n{wide}", "{wide}\n{narrow}")
   expect find(text) == hardwrap.unwrap(text) and pairs(find(text)) == [(1, 60)]
