@@ -81,6 +81,7 @@ pub fn unwrap_finding_passages(text: Str, words: WordList = WordList([])) -> Unw
   // So all that's claimed of `unwrap_with_passages` holds here too.
   claim unwrap_with_passages(text, result.passages, words) == result
 
+  claim if lines.split(text) returns all { division.start_at_edges(result.passages, all) }
   claim if result.passages.size < 2 { unwrap(text, words) == result }
 
   page = lines.split(text)
@@ -101,6 +102,10 @@ pub fn unwrap_with_passages(
   claim never panics except [lines.too_wide]
 
   claim if lines.split(text) returns all { succeeds == are_valid(given, last_line(all)) }
+  claim if fails BadPassage { index } and lines.split(text) returns all {
+    passages.is_first_bad(given, index, last_line(all))
+  }
+
   claim if succeeds { result.passages == given }
 
   claim if succeeds {
@@ -177,6 +182,10 @@ fn rejoin(
   passages: [Passage],
   words: WordList,
 ) -> Unwrapped {
+  require parts.size == page.size, page.size >= 1
+  proved require lines.split(text) == page and survey.first_roles(page) == parts
+  proved require are_valid(passages, last_line(page))
+
   if passages.is_empty() { return Unwrapped { text, joins: [], width: none } }
   found = Survey.of(page, parts, passages)
   wraps = breaks.find_wraps(page, found.roles, found.margins)

@@ -5,7 +5,7 @@ import ../text/lines { Line }
 import ../text/prose
 import ./breaks
 import ./margins { Fit, Width, explains }
-import ./passages { Passage }
+import ./passages { Passage, are_valid, last_line }
 import ./roles { Role, can_flow }
 import ./survey { Survey }
 
@@ -22,6 +22,8 @@ type Group { first: Size, last: Size, fit: Fit } where first <= last
 pub fn find_passages(page: [Line], roles: [Role]) -> List<Passage> {
   require roles.size == page.size
 
+  claim are_valid(result, last_line(page)) and start_at_edges(result, page)
+
   sections = sections_of(page, roles)
   groups = gather(page, roles, sections)
   List.filled_by(groups.size, index => {
@@ -31,13 +33,41 @@ pub fn find_passages(page: [Line], roles: [Role]) -> List<Passage> {
   })
 }
 
+// Each passage but the first starts at an edge.
+pub spec fn start_at_edges(passages: [Passage], page: [Line]) -> Bool {
+  every passage in passages {
+    passage.first_line == 1 or is_edge(page, passage.first_line - 1)
+  }
+}
+
+// The line at this index isn't blank, and follows a blank line or one with another indent.
+spec fn is_edge(page: [Line], at: Int) -> Bool {
+  0 < at < page.size
+    and not page[at].body.is_blank()
+    and (page[at - 1].body.is_blank() or page[at - 1].indent != page[at].indent)
+}
+
+// The sections follow each other from the top of the page, and meet at edges.
+spec fn divide(sections: [Section], page: [Line]) -> Bool {
+  every index, section in sections {
+    section.start == (if index == 0 { 0 } else { sections[index - 1].end })
+      and (section.end == page.size or is_edge(page, section.end))
+      and every above in 0..index { sections[above].end <= section.start }
+  }
+}
+
 // A paragraph is one section, even if its indent changes on the way.
 fn sections_of(page: [Line], roles: [Role]) -> List<Section> {
   require roles.size == page.size
 
+  claim divide(result, page)
+
   pieces = pieces_of(page)
   var sections = List<Section>(), start = 0
   for index, piece in pieces {
+    invariant divide(sections, page) and start == (sections.last()?.end else 0)
+    invariant start <= if index == 0 { 0 } else { pieces[index - 1].end }
+
     if pieces.get(index + 1) is some(next) and is_one_paragraph(page, roles, piece, next) {
       continue
     }
@@ -51,8 +81,12 @@ fn sections_of(page: [Line], roles: [Role]) -> List<Section> {
 
 // Cuts the page at every line where a passage may start.
 fn pieces_of(page: [Line]) -> List<Section> {
+  claim divide(result, page)
+
   var pieces = List<Section>(), start = 0
   for end in 1..page.size + 1 {
+    invariant divide(pieces, page) and start == (pieces.last()?.end else 0) and start < end
+
     if end == page.size or may_start_passage(page[end - 1], page[end]) {
       pieces.push(Section { start, end })
       start = end
@@ -83,14 +117,36 @@ fn is_one_paragraph(page: [Line], roles: [Role], upper: Section, lower: Section)
     })
 }
 
+// The groups are in order, and none has counted more breaks than its sections have lines.
+spec fn are_in_order(groups: [Group], sections: [Section]) -> Bool {
+  every index, group in groups {
+    fits_in(group, sections) and (index == 0 or groups[index - 1].last < group.first)
+  }
+}
+
+spec fn fits_in(group: Group, sections: [Section]) -> Bool {
+  group.last < sections.size
+    and group.fit.breaks <= sections[group.last].end - sections[group.first].start
+}
+
 fn gather(page: [Line], roles: [Role], sections: [Section]) -> List<Group> {
+  require roles.size == page.size
+  proved require divide(sections, page)
+
+  claim are_in_order(result, sections)
+
   var groups = List<Group>()
   for index, Section { start, end } in sections {
+    invariant are_in_order(groups, sections)
+    invariant if groups.last() is some(previous) { previous.last < index }
+
     fit = evidence(page[start..end], roles[start..end]) else continue
     var group = Group { first: index, last: index, fit }
 
     // Growing can move a group's width, so that it then suits the group before it too.
     while groups.last() is some(previous) and previous.fit.shared_with(group.fit) is some(shared) {
+      invariant are_in_order(groups, sections) and fits_in(group, sections) and group.last == index
+      invariant if groups.last() is some(top) { top.last < group.first }
       decreases groups.size
 
       group = Group { first: previous.first, last: index, fit: shared }
@@ -107,6 +163,8 @@ fn gather(page: [Line], roles: [Role], sections: [Section]) -> List<Group> {
 // out enough breaks in a row, which rules out tables, verse and quoted mail.
 fn evidence(lines: [Line], roles: [Role]) -> Fit? {
   require roles.size == lines.size
+
+  claim if result is some(fit) { fit.breaks < lines.size }
 
   if lines.size <= full_lines_in_evidence { return none }
   width = try margins.estimate(lines, roles)
@@ -130,6 +188,9 @@ fn boundary(
   later: Group,
 ) -> Size {
   require roles.size == page.size, earlier.last < later.first < sections.size
+  proved require divide(sections, page)
+
+  claim earlier.last < result <= later.first
 
   var best = earlier.last + 1, lead = 0
   for index in earlier.last + 1..later.first {

@@ -69,6 +69,8 @@ pub fn explains(width: Width, line: Line, next: Line) -> Bool {
 pub fn estimate(lines: [Line], roles: [Role]) -> Width? {
   require roles.size == lines.size
 
+  claim if result is some(width) { width <= 1 << 56 }
+
   best_width(samples(lines, roles))
 }
 
@@ -82,6 +84,8 @@ pub fn measure(lines: [Line], roles: [Role], width: Width) -> Margin {
 
 fn samples(lines: [Line], roles: [Role]) -> List<Sample> {
   require roles.size == lines.size
+
+  claim result.size <= max(lines.size - 1, 0)
 
   var found = List<Sample>()
   for index in 1..lines.size {
@@ -110,10 +114,18 @@ fn best_width(found: [Sample]) -> Width? {
 // Each sample votes for the widths that explain it, and against those that it overruns. Short lines
 // count for less, since they're often addresses, titles or unmarked lists.
 fn tally(found: [Sample], size: Int) -> List<Int> {
+  require size >= 0
+
+  claim are_within(result, found.size)
+
   var votes = List.filled(size, 0)
-  for sample in found {
+  for index, sample in found {
+    invariant are_within(votes, index)
+
     weight = 1 + sample.width.clamp(narrowest_usual, convincing_width) - narrowest_usual
     for width in 0..min(sample.reach, votes.size) {
+      invariant are_within(votes[..width], index + 1) and are_within(votes[width..], index)
+
       if width >= sample.width {
         votes[width] += weight
       } else if sample.width - width > tolerance(width) {
@@ -123,6 +135,13 @@ fn tally(found: [Sample], size: Int) -> List<Int> {
   }
 
   votes
+}
+
+// No sample's vote weighs as much as `convincing_width`.
+spec fn are_within(votes: [Int], voters: Int) -> Bool {
+  every vote in votes {
+    -voters * convincing_width <= vote <= voters * convincing_width
+  }
 }
 
 // The narrowest wins a tie.
@@ -140,16 +159,19 @@ pub type Fit {
   pub readonly width: Width,
   pub readonly breaks: Size,
   votes: List<Int>,
-  longest: Int,         // A width doesn't explain the paragraphs if a line this long overruns it,
-  shortest_reach: Int,  // or if a word that ends here would clearly fit.
-  wander: F64,          // The columns by which the lines miss their own paragraph's width, in all.
+  longest: Size,  // A width doesn't explain the paragraphs if a line this long overruns it,
+  shortest_reach: Reach,  // or if a word that ends here would clearly fit.
+  wander: F64,  // The columns by which the lines miss their own paragraph's width, in all.
 }
+  claim are_within(@votes, @breaks)
 
 // The wraps are the breaks that unwrapping these lines at their estimated width takes out.
 pub fn Fit.of(lines: [Line], roles: [Role], wraps: [Bool], width: Width) -> Fit {
-  require roles.size == lines.size, wraps.size == lines.size - 1
+  require roles.size == lines.size, wraps.size == lines.size - 1, width <= 1 << 56
 
-  var longest: Int = width, shortest_reach = Int.max_value(), wander = 0.0
+  claim result.breaks == wraps.size
+
+  var longest: Int = width, shortest_reach = 1 << 57, wander = 0.0
   for at, is_wrap in wraps {
     if not is_wrap { continue }
     end = least_width(lines[at])
@@ -179,6 +201,10 @@ fn least_width(line: Line) -> Size {
 // Returns none unless the width that's estimated for both together explains both. A width midway
 // between two real ones doesn't count, since that's not the one that they'd be unwrapped at.
 pub fn Fit.shared_with(self, other: Fit) -> Fit? {
+  require @breaks + other.breaks <= 1 << 56
+
+  claim if result is some(shared) { shared.breaks == @breaks + other.breaks }
+
   longest = max(@longest, other.longest)
   shortest_reach = min(@shortest_reach, other.shortest_reach)
 

@@ -31,6 +31,12 @@ pub spec fn are_valid(passages: [Passage], last_line: Int) -> Bool {
   }
 }
 
+pub spec fn is_first_bad(passages: [Passage], index: Int, last_line: Int) -> Bool {
+  0 <= index < passages.size
+    and are_valid(passages[..index], last_line)
+    and not are_valid(passages[..index + 1], last_line)
+}
+
 // The passage at this index has both this line and the next, counting from 1.
 pub spec fn has_break(passages: [Passage], index: Int, line: Int) -> Bool {
   0 <= index < passages.size
@@ -51,6 +57,7 @@ pub fn check(passages: [Passage], last_line: Size) fails BadPassage {
   require last_line >= 1
 
   claim succeeds == are_valid(passages, last_line)
+  claim if fails BadPassage { index } { is_first_bad(passages, index, last_line) }
 
   var previous = 0
   for index, passage in passages {
@@ -79,6 +86,10 @@ pub fn main_width(passages: [Passage], line_count: Size) -> Width? {
 
   var covered = Map<Int, Int>()
   for index, passage in passages {
+    invariant every _, count in covered {
+      0 <= count <= if index == 0 { 0 } else { end_of(passages, index - 1, line_count) }
+    }
+
     size = end_of(passages, index, line_count) - (passage.first_line - 1)
     covered.get_or_insert(passage.width, 0) += size
   }
