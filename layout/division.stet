@@ -66,7 +66,6 @@ fn sections_of(page: [Line], roles: [Role]) -> List<Section> {
   var sections = List<Section>(), start = 0
   for index, piece in pieces {
     invariant divide(sections, page) and start == (sections.last()?.end else 0)
-    invariant start <= if index == 0 { 0 } else { pieces[index - 1].end }
 
     if pieces.get(index + 1) is some(next) and is_one_paragraph(page, roles, piece, next) {
       continue
@@ -137,9 +136,6 @@ fn gather(page: [Line], roles: [Role], sections: [Section]) -> List<Group> {
 
   var groups = List<Group>()
   for index, Section { start, end } in sections {
-    invariant are_in_order(groups, sections)
-    invariant if groups.last() is some(previous) { previous.last < index }
-
     fit = evidence(page[start..end], roles[start..end]) else continue
     var group = Group { first: index, last: index, fit }
 

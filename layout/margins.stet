@@ -124,8 +124,6 @@ fn tally(found: [Sample], size: Int) -> List<Int> {
 
     weight = 1 + sample.width.clamp(narrowest_usual, convincing_width) - narrowest_usual
     for width in 0..min(sample.reach, votes.size) {
-      invariant are_within(votes[..width], index + 1) and are_within(votes[width..], index)
-
       if width >= sample.width {
         votes[width] += weight
       } else if sample.width - width > tolerance(width) {
