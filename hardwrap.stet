@@ -87,7 +87,7 @@ pub fn unwrap_finding_passages(text: Str, words: WordList = WordList([])) -> Unw
   page = lines.split(text)
   parts = survey.first_roles(page)
   var found = division.find_passages(page, parts)
-  if found.size < 2 { found = one_passage(margins.estimate(page, parts)) }
+  if found.is_empty() { found = one_passage(margins.estimate(page, parts)) }
   rejoin(text, page, parts, found, words)
 }
 

@@ -18,7 +18,7 @@ type Section { start: Size, end: Size } where start < end
 // The sections from the first to the last were wrapped at one width, and those two show it.
 type Group { first: Size, last: Size, fit: Fit } where first <= last
 
-// Returns no passages if nothing on the page is evidence of a width.
+// Returns no passages unless there are at least two.
 pub fn find_passages(page: [Line], roles: [Role]) -> List<Passage> {
   require roles.size == page.size
 
@@ -26,6 +26,14 @@ pub fn find_passages(page: [Line], roles: [Role]) -> List<Passage> {
 
   sections = sections_of(page, roles)
   groups = gather(page, roles, sections)
+  if groups.size < 2 { return [] }
+
+  // A few of a scan's lines can give a poor estimate, which the whole page then corrects.
+  if margins.estimate(page, roles) is some(width)
+      and groups.all(group => group.fit.is_explained_by(width)) {
+    return []
+  }
+
   List.filled_by(groups.size, index => {
     group = groups[index]
     start = if index == 0 { 0 } else { boundary(page, roles, sections, groups[index - 1], group) }

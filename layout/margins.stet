@@ -212,12 +212,21 @@ pub fn Fit.shared_with(self, other: Fit) -> Fit? {
     (@votes.get(at) else 0) + (other.votes.get(at) else 0)
   })
 
-  width = try winner(votes)
-  breaks = @breaks + other.breaks
-  wander = @wander + other.wander
+  shared = Fit {
+    width: try winner(votes),
+    breaks: @breaks + other.breaks,
+    votes,
+    longest,
+    shortest_reach,
+    wander: @wander + other.wander,
+  }
 
-  // Where the right edge wanders, a whole paragraph may miss the width by as much as a line does.
-  miss = max(longest - width, width - shortest_reach + 1) - tolerance(width)
-  if F64(miss) > wander / F64(breaks) { return none }
-  Fit { width, breaks, votes, longest, shortest_reach, wander }
+  if shared.is_explained_by(shared.width) { shared } else { none }
+}
+
+// Where the right edge wanders, both a paragraph's width and an estimate may be off by as much as
+// the average line is.
+pub fn Fit.is_explained_by(self, width: Width) -> Bool {
+  miss = max(@longest - width, width - @shortest_reach + 1) - tolerance(width)
+  F64(miss) <= 2.0 * @wander / F64(@breaks)
 }

@@ -215,11 +215,7 @@ fn scan(paragraph: Str, width: Int, edit rng: random.Rng) -> Text {
   lines.join("\n")
 }
 
-test "a text of one width is one passage, even if its right edge wanders" (
-  width: Measure,
-  wanders: Bool,
-  seed: u64,
-) {
+fn expect_one_passage(width: Int, wanders: Bool, seed: u64) {
   var rng = random.new(seed)
   paragraphs = List.filled_by(20, _ => {
     paragraph = sentence(edit rng, 5 + rng.below(100))
@@ -228,4 +224,16 @@ test "a text of one width is one passage, even if its right edge wanders" (
 
   text = paragraphs.join("\n\n")
   expect hardwrap.unwrap_finding_passages(text) == hardwrap.unwrap(text)
+}
+
+test "a text of one width is one passage, even if its right edge wanders" (
+  width: Measure,
+  wanders: Bool,
+  seed: u64,
+) {
+  expect_one_passage(width, wanders, seed)
+}
+
+test "a scan is one passage, even if its estimate is far from one of its paragraphs" {
+  expect_one_passage(99, true, each(2, 65294))
 }
