@@ -237,3 +237,38 @@ test "a text of one width is one passage, even if its right edge wanders" (
 test "a scan is one passage, even if its estimate is far from one of its paragraphs" {
   expect_one_passage(99, true, each(2, 65294))
 }
+
+table Block | is_kept: Bool | text: Str {
+  prose     | false         | wide
+  letter    | false         | narrow
+  pair      | false         | short
+  item      | false         | "- the stones that we must bring\n  by cart from the old quarry\n  on the hill"
+  rows      | true          | "name,boat,owed,paid on,remarks\nAnn Lee,Petrel,12,May,in coins"
+  quoted    | true          | "> We have read your letter twice\n> and we agree that the old wall"
+}
+
+type Blocks = List<(Block, Bool, Bool)> where it.size <= 10
+
+// This measures the lines for itself, since the proofs take the package's measurements as given.
+test "on any page, rows and quotes stay, and so does a break that leaves room in its passage" (
+  blocks: Blocks,
+) {
+  var text = ""
+  for (block, is_indented, stands_apart) in blocks {
+    text.add(if is_indented { indented(block.text) } else { block.text })
+    text.add(if stands_apart { "\n\n" } else { "\n" })
+  }
+
+  found = find(text.replace("\n", each("\n", "\r\n", "\r")))
+  lines = text.lines()
+  for join in found.joins {
+    passage = found.passages.last_where(passage => passage.first_line <= join.line)
+      else panic("the first passage starts at line 1")
+    (line, next) = (lines[join.line - 1], lines[join.line].trim())
+    expect not first_lines(found).has(join.line + 1)
+    expect (passage.width - line.size - 1 - next.cut(' ').0.size) * 6 < passage.width
+    expect not Block.all.any(block => {
+      block.is_kept and (block.text.lines().has(line.trim()) or block.text.lines().has(next))
+    })
+  }
+}
