@@ -34,7 +34,7 @@
 - A text has one width, unless passages are found or given. Lines that were wrapped over a sixth narrower
   or wider than their passage keep most of their breaks.
 - A width explains a break if the next word wouldn't clearly have fit, and neither line is over a sixth
-  too long. A paragraph whose right edge wanders is judged by the middle of its wandering.
+  too long. The more a right edge wanders, the more two widths have to differ to make two passages.
 - A first-line or hanging indent doesn't start a passage in the middle of its paragraph.
 - A break is in mid-sentence if the sentence runs on in lower case, or if it would count toward an
   estimate of the width. So the one after "Dear Ann," usually isn't.

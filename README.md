@@ -30,16 +30,85 @@ fn main() {
     true
 
 To try it on a file, build the demo. It takes a word list, one word to a line, as a second argument.
+With `--passages` it finds the passages too, and lists them on standard error.
 
     stet build demo/main.stet -o tmp/unwrap
     tmp/unwrap demo/letter.txt
+    tmp/unwrap --passages demo/letter.txt
+
+## Passages
+
+`unwrap` uses one width for the whole text. If parts of it were wrapped at other widths, as a book's
+quotations or the mails in a mailbox are, have the passages found, or give them yourself. Each is
+unwrapped at its own width. Spellings still come from the whole text, and there's one record of joins.
+
+```stet
+import text/hardwrap { Passage }
+
+fn main() {
+  mails = """
+    The harbor master wrote to the council in May about the wall
+    and asked for money to mend it before the winter storms came
+    in from the west, since the boats had no other shelter along
+    that coast.
+
+    We have read your letter twice
+    and we agree that the old wall
+    must be mended before the har-
+    bor freezes.
+    """
+
+  found = hardwrap.unwrap_finding_passages(mails)
+  for passage in found.passages { Console.print("line {passage.first_line}: {passage.width}") }
+
+  given = [Passage { first_line: 1, width: 60 }, Passage { first_line: 6, width: 32 }]
+  corrected = hardwrap.unwrap_with_passages(mails, given) catch e {
+    Console.print("{e}")
+    return
+  }
+
+  Console.print(corrected.paragraphs()[1])
+}
+```
+
+    line 1: 60
+    line 6: 30
+    We have read your letter twice and we agree that the old wall must be mended before the harbor freezes.
+
+A `Passage` has its `first_line` in the original (from 1) and its `width`, which counts the indent. It
+lasts until the next one starts, and no join crosses from one to another.
+
+**Found passages** follow these rules:
+
+- A passage starts only after a blank line, or where the indent changes.
+- It needs evidence: three full lines in a row, each followed by more of its paragraph or list item.
+  Tables, verse and quoted mail are no evidence.
+- Lines without evidence go with the neighbor whose width explains their mid-sentence breaks. If both or
+  neither do, they go with the wider.
+- Neighbors that one width explains are one passage, so widths within about a sixth aren't told apart.
+- If fewer than two are found, the answer is that of `unwrap`.
+
+Finding them has limits, and giving the passages gets around each:
+
+- A short quotation, of three lines or fewer, is missed. So is one that's under 20 columns wide and splits
+  no word, or that has neither a blank line nor an indent to set it off.
+- Even, uncapitalized verse may pass for a narrow passage, and is then joined. So may a list that has no
+  markers.
+- If a paragraph's first line is indented just like the quotation that it touches above, the passage can
+  only start at its second line, so the first keeps its break.
+
+**Given passages** are used as they are, and may start at any line. The first has to start at line 1, and
+each other one at a later line of the text. Otherwise the call fails with `BadPassage`, whose `index`
+(from 0) is that of the first bad one. An empty list leaves the text unchanged.
 
 ## Calls
 
 | Call | What it does |
 |-|-|
-| `unwrap(text)` | Returns an `Unwrapped`, which has the new `text`, its `joins` and the `width`. If nothing seems wrapped, the width is none and the text is unchanged. It can be saved as JSON. |
+| `unwrap(text)` | Returns an `Unwrapped`, which has the new `text`, its `joins`, the `width`, and `passages`, which lists one. If nothing seems wrapped, there's no width and no passage, and the text is unchanged. It can be saved as JSON. |
 | `unwrap(text, words, width: 72)` | The same, with a word list, or a width that you know, or both. |
+| `unwrap_finding_passages(text, words)` | Finds the passages, and unwraps each at its own width. The result's `width` is the one that covers the most lines, or the wider on a tie. The word list is optional. |
+| `unwrap_with_passages(text, passages, words)` | The same, with the passages that you give. It fails with `BadPassage` if they're out of place. |
 | `WordList(words)` | Makes a word list, which you can use for many texts. |
 | `found.paragraphs()` | The lines of the new text that aren't blank. A list item, a row or a line of verse is one each. |
 | `restore(text, joins)` | Returns the original. Pass it the unwrapped text unedited. It fails with `BadJoin` if a join can't be placed, but doesn't notice every edit. |
@@ -84,26 +153,31 @@ letter.
 
 ## What's proved
 
-These hold for every text, word list and width.
+These hold for every text, word list, width and list of passages, in all three ways to unwrap.
 
 | Proved | Where the proof stops |
 |-|-|
-| `unwrap`, `paragraphs`, `restore` and `WordList` always end, and never panic. | Memory may run out, and a line over 2^56 columns wide would panic. |
+| Unwrapping, `paragraphs`, `restore` and `WordList` always end, and never panic. | Memory may run out, and a line over 2^56 columns wide would panic. |
 | Restoring an unwrapped text gives the original, byte for byte. | |
 | The joins are the only changes, and each is at the line that it names. It removes whitespace that has one line ending in it, and at most one hyphen just before that, which is never a non-breaking one, and adds at most one space. | |
+| Passing the reported passages back, with the same original and word list, gives the same result. | That's for the result of a call, and not one that was saved before there were passages. |
+| Every join is inside one reported passage. | |
+| Given passages are reported as they were given. They're refused just if they don't start at line 1, don't rise, or go past the last line, and the error names the first bad one. | Whether a final line ending starts a line is only tested. |
+| Each found passage but the first starts at a line that isn't blank, after a blank line or a change of indent. If fewer than two are reported, the result is that of `unwrap`. | Which passages are found, and their widths, is only tested. So is measuring an indent. |
 | A break is kept beside a blank line, and before a list item. | Recognizing an item is proved for `-`, `*`, `+`, and up to three digits with `.` or `)`, followed by a space or a tab. Other markers are only tested. |
-| A break is kept where the next word would have fit with a sixth of the width to spare. | Measuring the line and the word is only tested. |
+| A break is kept where the next word would have fit with a sixth of its passage's width to spare. | Measuring the line and the word is only tested. |
 | A line that was recognized as a table's row or as verse is never joined on either side. | Recognizing rows is proved for two neighboring lines in which two separators each were found. Finding separators and recognizing other rows are only tested. So is recognizing verse, except for four or more capitalized lines that would otherwise be prose, with no prose touching them. Telling a capitalized line is only tested. |
 | A join leaves out its space only after a hyphen or a dash, before an em dash, or in Chinese or Japanese text. A hyphen is dropped only if it's soft, inside a word, or repeated at the start of the next line. | Telling such text, a hyphen inside a word, and which repeats to drop, is only tested. So is keeping the space at a dash that stands apart. |
 | When a split word is joined, it gets the spelling that was counted more often in the document, or else the one in the word list. A soft hyphen always goes. | This leaves out the other hyphens that form settles. Telling those, finding the word's halves and its footnote, and counting the spellings are only tested. |
 | If neither the document nor the word list settles such a word, its join is a `:guess` or `:hyphen_suspended`. | The same parts are only tested. |
 | `paragraphs()` has every character of the unwrapped text but whitespace, in order. No paragraph is blank or holds a line ending. | That each is a whole line, with its spaces, is only tested. |
 
-Also only tested: the estimate of the width, that wrapped lines do get joined, the guesses at hyphens,
-that a non-breaking hyphen is closed up, saving as JSON, loading what an earlier version saved, and that
-the example above runs in a project that adds the package. The tests in tests/ draw tables,
-comma-separated rows, poems, list items, spellings, forms of hyphen, kinds of space and unspaced text,
-and work out the right answers for themselves.
+Also only tested: the estimate of the width, which width covers the most lines, that wrapped lines do
+get joined, the guesses at hyphens, that a non-breaking hyphen is closed up, saving as JSON, loading
+what an earlier version saved, and that the examples above run in a project that adds the package. A
+script runs a 20 MB mailbox of 20,000 passages, which takes about two seconds. The tests in tests/ draw
+tables, comma-separated rows, poems, list items, spellings, forms of hyphen, kinds of space, unspaced
+text and passages, and work out the right answers for themselves.
 
 Much of what's only tested is a heuristic, and can be wrong:
 

@@ -1,5 +1,5 @@
 #!/bin/sh
-# Adds the package to a new project as README.md says, and runs README.md's example there. Some
+# Adds the package to a new project as README.md says, and runs README.md's examples there. Some
 # mistakes show nowhere else, such as an import that starts at the project's root.
 set -eu
 
@@ -7,17 +7,24 @@ package=$(pwd)
 scratch=$(mktemp -d)
 trap 'rm -rf "$scratch"' EXIT
 
-# The example is README.md's first block of Stet, and its output is the indented block after that.
-awk '/^```stet$/ { inside = 1; next } inside && /^```$/ { exit } inside' README.md \
-  > "$scratch/example.stet"
-awk '/^```$/ { after = 1 } after && sub(/^    /, "") { print; seen = 1; next } seen { exit }' \
-  README.md > "$scratch/expected.txt"
-test -s "$scratch/expected.txt"
-
 mkdir -p "$scratch/user/src"
 cp package.stet "$scratch/user"
-cp "$scratch/example.stet" "$scratch/user/src/main.stet"
 cd "$scratch/user"
+
+# An example is a block of Stet, and its output is the indented block after that.
+write_example() {
+  awk -v number="$1" '/^```stet$/ { inside = ++count == number; next } /^```$/ { inside = 0 } inside' \
+    "$package/README.md" > src/main.stet
+  awk -v number="$1" '/^```$/ { after = ++count == number }
+    after && sub(/^    /, "") { print; seen = 1; next } seen { exit }' \
+    "$package/README.md" > "$scratch/expected.txt"
+  test -s "$scratch/expected.txt"
+}
+
+write_example 1
 stet add "$package" text/hardwrap
-stet run src/main.stet > "$scratch/printed.txt"
-diff "$scratch/expected.txt" "$scratch/printed.txt"
+for number in 1 2; do
+  write_example "$number"
+  stet run src/main.stet > "$scratch/printed.txt"
+  diff "$scratch/expected.txt" "$scratch/printed.txt"
+done
