@@ -1,15 +1,17 @@
 # Notes
 
 ## Open questions
-- **Which one width has to explain two neighbors, for them to be one passage?** I took the width that's
-  estimated for them together, since that's the one that they'd be unwrapped at. So mails at 55 and 72
-  are two passages, though a given width of 64 would be within a sixth of both.
-- **Does a line ending at the very end of a text start another line?** I took it that it doesn't. So no
-  passage can be given there, and it counts toward no width. An empty text has one line.
+- **Should a sentence be carried over a page break after a short line?** The ticket's rule 2 says so, but
+  rule 3 below keeps a break where the next word would clearly have fit, so I kept it. Rules 4, 5 and 10
+  win in the same way: before a list item such as "b)", beside a blank line, a row or verse, and where a
+  passage starts.
+- **Should a page break be joined where a plain break wouldn't be?** I took it that it shouldn't. So it
+  stays beside a quoted line, a heading or a comment, between two long links, and beside a line that's
+  over a sixth too long, which may be wide verse or a row.
 
 ## Rules that must always hold
-1. However I unwrap, the record of joins gives me back my original text, byte for byte, also if I saved it
-   with an earlier version.
+1. However I unwrap, the record of joins gives me back my original text, byte for byte, form feeds and
+   all, also if I saved it with an earlier version.
 2. Nothing is taken from my text but whitespace and line-end hyphens, and nothing is added but a space
    in place of a break.
 3. A break stays if the next word would clearly have fit on the line, at the width of its passage.
@@ -29,12 +31,17 @@
    as a guess.
 10. Every join is inside one reported passage.
 11. Passing the reported passages back, with the same original and word list, gives the same text and joins.
+12. A form feed is only taken out at a page break that a sentence runs on over.
 
 ## Other rules
 - A text has one width, unless passages are found or given. Lines that were wrapped over a sixth narrower
   or wider than their passage keep most of their breaks.
 - A width explains a break if the next word wouldn't clearly have fit, and neither line is over a sixth
   too long. The more a right edge wanders, the more two widths have to differ to make two passages.
+- Neighbors are one passage if the width that's estimated for them together explains both. So mails at
+  55 and 72 are two passages, though a given width of 64 would be within a sixth of both.
+- A line ending at the very end of a text starts no other line. So no passage can be given there, and it
+  counts toward no width. An empty text has one line.
 - A first-line or hanging indent doesn't start a passage in the middle of its paragraph.
 - A break is in mid-sentence if the sentence runs on in lower case, or if it would count toward an
   estimate of the width. So the one after "Dear Ann," usually isn't.
@@ -65,8 +72,15 @@
   after a colon, or beside a line with no lower case. Some of its lines may start like items, if three
   don't, and some may be comma-separated rows.
 - Two or more `Name: value` lines with no blank line between them, as in a mail's header, are items.
-- Rules, `#` headings, `//` comments and lines with a form feed are never joined, and nor are two long
-  links, one under the other.
+- Rules, `#` headings, `//` comments and lines with a form feed that's no page break are never joined,
+  and nor are two long links, one under the other.
+- A page break is a line's only form feed, at its very start, with more than whitespace after it. It
+  takes no columns, and is no part of the line's indent or first word.
+- A sentence runs on if the line before doesn't end in `.`, `!`, `?`, `:` or `…`, and the next starts in
+  lower case. Quotes, brackets and emphasis marks around those are passed over.
+- A full line before a page break counts toward a width and a passage's evidence, even if the break stays.
+- A page break that stays sets off a stanza of four or more lines, as a blank line would. A stanza or a
+  table that goes on over one is still recognized as a whole.
 - The hyphens are U+002D, the soft hyphen U+00AD and U+2010. A dash is never removed. The
   non-breaking U+2011 counts as a hyphen in a spelling, but not in estimating the width. If it ends a
   line without a letter or a digit on both sides, the break becomes a space.
