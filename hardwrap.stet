@@ -188,7 +188,7 @@ fn rejoin(
 
   if passages.is_empty() { return Unwrapped { text, joins: [], width: none } }
   found = Survey.of(page, parts, passages)
-  wraps = breaks.find_wraps(page, found.roles, found.margins)
+  wraps = breaks.find_joins(page, found.roles, found.margins)
   plan = seams.plan(page, wraps, words.spellings)
   (joined, record) = joins.apply(text, page, plan)
   Unwrapped { text: joined, joins: record, width: main_width(passages, last_line(page)), passages }

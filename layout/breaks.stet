@@ -32,6 +32,17 @@ pub fn find_wraps(lines: [Line], roles: [Role], margins: [Margin?]) -> List<Bool
   wraps
 }
 
+// Says for each break whether to take it out. A page break stays even if it's a wrap, but it has
+// still counted as one for its passage's width, and for the place of the line after it.
+pub fn find_joins(lines: [Line], roles: [Role], margins: [Margin?]) -> List<Bool> {
+  require roles.size == lines.size, margins.size == lines.size - 1
+
+  claim result.size == lines.size - 1 and are_possible(result, lines, roles, margins)
+
+  wraps = find_wraps(lines, roles, margins)
+  List.filled_by(wraps.size, at => wraps[at] and not lines[at + 1].starts_page)
+}
+
 // Each wrap is between lines that can flow together, where the next word wouldn't clearly have fit.
 pub spec fn are_possible(wraps: [Bool], lines: [Line], roles: [Role], margins: [Margin?]) -> Bool {
   wraps.size <= margins.size < lines.size

@@ -1,6 +1,6 @@
 // Says what part each line plays on the page.
 
-import ../text/lines { Line, blocks }
+import ../text/lines { Line, blocks, form_feed }
 import ./lists
 import ./tables
 
@@ -58,7 +58,7 @@ fn role_of(line: Line, has_fields: Bool) -> Role {
   claim suits(result, line)
 
   if line.is_blank() { return :blank }
-  if has_margin_mark(line) or tables.is_rule(line) or has_page_break(line) { return :fixed }
+  if has_margin_mark(line) or tables.is_rule(line) or line.body.has(form_feed) { return :fixed }
   if lists.starts_item(line) or (has_fields and lists.starts_field(line)) { :item } else { :prose }
 }
 
@@ -67,5 +67,3 @@ fn has_margin_mark(line: Line) -> Bool {
   mark = line.first_word()
   mark.starts_with(">") or mark == "//" or mark.bytes.all(byte => byte == '#')
 }
-
-fn has_page_break(line: Line) -> Bool { line.body.has('\u{c}') }

@@ -13,12 +13,17 @@ test "prose that starts a little like an item is still prose" {
   expect roles_of(line) == [:prose]
 }
 
-test "quotes, headings, rules and page breaks are fixed" {
+test "quotes, headings, rules and stray form feeds are fixed" {
   line =
-    each("> quoted", ">>deeper", "## Title", "=====", "-- ", "* * *", "---Reply---", "\u{c}Page")
+    each("> quoted", ">>deeper", "## Title", "=====", "-- ", "* * *", "---Reply---", "Pa\u{c}ge")
   expect roles_of(line) == [:fixed]
 }
 
 test "fields are items only when there are several together" {
   expect roles_of("From: Ann\nReply-To: Bob\n\nNote: it rained") == [:item, :item, :blank, :prose]
+}
+
+test "a page's first line has the role that it would have anywhere else" {
+  line = each("Page", "- nets", "  2. Nets", "> quoted", "## Title")
+  expect roles_of("\u{c}{line}") == roles_of(line)
 }

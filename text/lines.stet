@@ -7,18 +7,20 @@ const tab_stop = 8
 const byte_order_mark = "\u{feff}"
 const ascii_padding = ascii_set(" \t")
 const line_endings = ascii_set("\r\n")
+pub const form_feed = '\u{c}'
 pub const soft_hyphen = "\u{ad}"
 pub const typeset_hyphen = "\u{2010}"
 
 // No wrapper adds this one, so it's never removed, and `hyphen_size` leaves it out.
 pub const non_breaking_hyphen = "\u{2011}"
 
-// The body is the line without its ending, or the padding on either side.
+// The body is the line without its page break, its ending, or the padding on either side.
 pub data Line {
   body: Str,
   start: Size,   // The byte offset of the body in the text.
   indent: Size,  // The column where the body starts.
   width: Size,   // The column where the body ends.
+  starts_page: Bool,
 }
 
 // A tab or any kind of space. Mail that was once HTML is laid out with no-break spaces, and Chinese
@@ -51,20 +53,28 @@ pub fn split(text: Str) -> List<Line> {
     decreases text.size - at
 
     stop = at + (text.bytes[at..].find_in(line_endings) else text.size - at)
-    start = at + leading_padding(text[at..stop])
+    starts_page = has_page_break(text[at..stop])
+    left = if starts_page { at + 1 } else { at }
+    start = left + leading_padding(text[left..stop])
     body = text[start..stop - trailing_padding(text[start..stop])]
-    indent = column_after(0, text[at..start])
+    indent = column_after(0, text[left..start])
     proof if lines.last() is some(last) {
       whitespace_joins(text, last.start + last.body.size, at, start)
     }
 
     prove if lines.last() is some(last) { is_break_at(text, last.start + last.body.size, start) }
-    lines.push(Line { body, start, indent, width: column_after(indent, body) })
+    lines.push(Line { body, start, indent, width: column_after(indent, body), starts_page })
     if stop == text.size { return lines }
     at = if text[stop] == '\r' and text.get(stop + 1) == '\n' { stop + 2 } else { stop + 1 }
     prove is_whitespace(text.bytes[stop..at]) by { unfold utf8_chars(text.bytes[stop..at]) 3 }
     proof whitespace_joins(text, start + body.size, stop, at)
   }
+}
+
+// A page break is a line's only form feed, at its very start and with text after it. Any other form
+// feed is left in the body.
+fn has_page_break(line: Str) -> Bool {
+  line.get(0) == form_feed and not line[1..].has(form_feed) and not line[1..].is_blank()
 }
 
 // The size in bytes of the padding that a piece of a line starts with.
