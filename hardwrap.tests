@@ -106,6 +106,8 @@ table Piece | text: Str {
   lf        | "\n"
   crlf      | "\r\n"
   cr        | "\r"
+  feed      | "\u{c}"
+  page      | "\n\u{c}"
   bullet    | "\n- "
   number    | "\n1. "
 }

@@ -32,15 +32,20 @@ pub fn find_wraps(lines: [Line], roles: [Role], margins: [Margin?]) -> List<Bool
   wraps
 }
 
-// Says for each break whether to take it out. A page break stays even if it's a wrap, but it has
-// still counted as one for its passage's width, and for the place of the line after it.
+// Says for each break whether to take it out. A page break may stay even if it's a wrap, but it
+// still counts as one for its passage's width, and for the place of the line after it.
 pub fn find_joins(lines: [Line], roles: [Role], margins: [Margin?]) -> List<Bool> {
   require roles.size == lines.size, margins.size == lines.size - 1
 
   claim result.size == lines.size - 1 and are_possible(result, lines, roles, margins)
 
   wraps = find_wraps(lines, roles, margins)
-  List.filled_by(wraps.size, at => wraps[at] and not lines[at + 1].starts_page)
+  List.filled_by(wraps.size, at => wraps[at] and not parts_pages(lines[at], lines[at + 1]))
+}
+
+// Whether there's a page break between these lines that no sentence runs on over.
+pub fn parts_pages(line: Line, next: Line) -> Bool {
+  next.starts_page and not prose.runs_on(line.body, next.body)
 }
 
 // Each wrap is between lines that can flow together, where the next word wouldn't clearly have fit.

@@ -1,7 +1,7 @@
 // Texts with form feeds, each of which is written here as ^.
 
 import hardwrap { Passage, Unwrapped, Width, WordList }
-import ../samples { rejoined, wide }
+import ../samples { narrow, rejoined, wide }
 
 fn fed(text: Str) -> Text { text.replace("^", "\u{c}") }
 
@@ -15,6 +15,37 @@ fn unwrap(marked: Str, width: Width? = none, listed: [Str] = []) -> Unwrapped {
 }
 
 fn joined_lines(found: Unwrapped) -> List<Int> { found.joins.map(join => join.line) }
+
+test "a sentence is carried over a page break, and the form feed goes with the break" {
+  found = unwrap(wide.replace("\nin from", "\n^in from"))
+  expect found.width == 60 and found.text == rejoined(wide)
+  expect joined_lines(found) == [1, 2, 3] and found.joins.all(join => join.kind is :spaced)
+  expect found.joins[1].removed == fed("\n^")
+}
+
+test "a word that's split over a page break is mended, in found and in given passages" {
+  text = fed("{wide}\n\n{narrow.replace("\nbor", "\n^bor")}")
+  passages = [Passage { first_line: 1, width: 60 }, Passage { first_line: 6, width: 30 }]
+  found = hardwrap.unwrap_finding_passages(text)
+  expect found.passages == passages and joined_lines(found) == [1, 2, 3, 6, 7, 8]
+  expect found.text == "{rejoined(wide)}\n\n{rejoined(narrow)}"
+  expect found.joins[5].kind == :hyphen_dropped(:document) and found.joins[5].removed == fed("-\n^")
+  expect hardwrap.restore(found.text, found.joins) == text
+  expect hardwrap.unwrap_with_passages(text, passages) == found
+}
+
+test "a real hyphen is kept at a page break" {
+  found = unwrap("The clerk kept the books of the fish co-\n^op for many years.", 40, ["co-op"])
+  expect found.text == "The clerk kept the books of the fish co-op for many years."
+  expect found.joins.map(join => (join.kind, join.removed))
+    == [(:hyphen_kept(:word_list), fed("\n^"))]
+}
+
+test "a page break comes before the indent, and adds nothing to the width" {
+  found = unwrap("  {wide.replace("\n", "\r\n  ").replace("\n  and", "\n^  and")}")
+  expect found.width == 62 and found.text == "  {rejoined(wide)}"
+  expect found.joins[0].removed == fed("\r\n^  ")
+}
 
 test "a page break between sentences stays, and the new page's lines are joined" {
   found =
@@ -47,4 +78,74 @@ test "a line with any other form feed is joined on neither side" {
   )
   text = "Send the bill to our clerk and\n{line}"
   expect unwrap(text, 30).text == fed(text)
+}
+
+// Says whether the page break between these is taken out, at a width of 30.
+fn is_carried(above: Str, below: Str) -> Bool {
+  unwrap("{above}\n^{below}", 30).joins.any(join => join.removed.has('\u{c}'))
+}
+
+const full_line = "Send the bill to our clerk and"
+
+test "a sentence runs on over a pause, and into quotes, brackets or another script" {
+  above = each(full_line, "Send the bill to our clerk, Bo,", "- send the bill to a clerk and")
+  expect is_carried(above, each("he will.", "\"he\" will.", "(he) will.", "  он заплатит."))
+}
+
+test "a page break stays after a sentence, and before anything but lower case" {
+  expect not is_carried(
+    "Send the bill to our old clerk{each(".", "?", "!", ":", ".\"")}",
+    "he will.",
+  )
+  expect not is_carried(full_line, each("I will.", "12 men will.", "(Ann) will.", "日本語"))
+  expect not is_carried("They were all said to be anti-", "American.")
+}
+
+test "a page break stays where the next word would clearly have fit" {
+  expect is_carried("Send the bill to me and", "he will.")  // "he" would end at column 26.
+  expect not is_carried("Send the bill to Bo or", "he will.")
+}
+
+test "a page break stays beside a blank line, and before a list item" {
+  expect not is_carried("{full_line}\n", "he will.")
+  expect not is_carried(
+    full_line,
+    each("b) he will.", "(iv) he will.", "* he will.", "  a. he will."),
+  )
+}
+
+test "a table that goes on over a page break is left as it was" {
+  rows = each(
+    "gull   Ann Reed   fresh herring\n^tern   Bob Reed   some old rope",
+    "gull,Ann Reed,120,fresh herring\n^tern,Bob Reed,75,some old rope",
+  )
+
+  expect unwrap(rows, 30).text == fed(rows)
+}
+
+test "a page break stays after a quote or a heading, and between two long links" {
+  expect not is_carried("{each(">", "#", "//")} the bill to our clerk and", "he will.")
+  expect not is_carried("https://example.org/wall/plans", "https://example.org/wall/costs")
+}
+
+test "verse that's too wide for its passage isn't joined at a page break" {
+  poem = "the fog comes in over the harbor wall and the boats\n^and stays"
+  expect unwrap(poem, 30).text == fed(poem)
+}
+
+test "a sentence isn't carried into another passage" {
+  text = fed("{full_line}\n^he will pay it.")
+  passages = [Passage { first_line: 1, width: 30 }, Passage { first_line: 2, width: 30 }]
+  expect hardwrap.unwrap_with_passages(text, passages).text == text
+}
+
+test "a page break that stays doesn't cost a passage its evidence" {
+  letter = narrow.replace("\nand we", "\n^Ann, I")
+  found = hardwrap.unwrap_finding_passages(fed("{wide}\n\n{letter}"))
+  expect joined_lines(found) == [1, 2, 3, 7, 8]
+}
+
+test "the second half of a word that's split over a page break is no spelling" {
+  text = "He asked us for the old infor-\n^mation, as he did for the well-\nmation."
+  expect unwrap(text, 30, ["well"]).joins[1].kind == :hyphen_dropped(:guess)
 }
