@@ -20,6 +20,7 @@ pub fn first_roles(page: [Line]) -> List<Role> {
   var parts = roles.assign(page)
   verse.fix_capitalized(page, edit parts)
   verse.fix_marked(page, edit parts)
+  verse.fix_at_page_breaks(page, edit parts)
   parts
 }
 

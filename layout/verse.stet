@@ -4,6 +4,7 @@
 import unicode
 import ../text/lines { Line }
 import ../text/prose
+import ./breaks
 import ./margins { Margin }
 import ./roles { Role }
 import ./tables
@@ -13,8 +14,8 @@ const quatrain = 4
 
 // Fixes the verse whose lines all start with capitals. This needs no width, so it can be done
 // first, to keep such lines out of the estimate.
-pub fn fix_capitalized(lines: [Line], edit roles: [Role]) {
-  require roles.size == lines.size
+pub fn fix_capitalized(lines: [Line], edit roles: [Role], fewest_lines: Int = 2) {
+  require roles.size == lines.size, 2 <= fewest_lines <= quatrain
 
   claim only_fixes(old roles, roles)
   claim fixes_stanzas(lines, old roles, roles)
@@ -39,7 +40,7 @@ pub fn fix_capitalized(lines: [Line], edit roles: [Role]) {
     // The last capital may be the start of the paragraph that follows.
     leads_on = roles.get(stop) == :prose and prose.runs_on(lines[stop - 1].body, lines[stop].body)
     end = if leads_on { stop - 1 } else { stop }
-    if end - start < 2 { continue }
+    if end - start < fewest_lines { continue }
     if is_stanza(lines[start..end], stands_apart(lines, roles, start, end)) {
       roles[start..end].fill(:fixed)
     }
@@ -65,6 +66,19 @@ pub fn fix_marked(lines: [Line], edit roles: [Role]) {
   }
 }
 
+// A scan has no blank line at the top or the foot of a page, so a stanza there seems to touch the
+// prose on the other page. This looks for both kinds above again, a page at a time.
+pub fn fix_at_page_breaks(lines: [Line], edit roles: [Role]) {
+  require roles.size == lines.size
+
+  claim only_fixes(old roles, roles)
+
+  for (start, end) in parted_pages(lines) {
+    fix_capitalized(lines[start..end], edit roles[start..end], quatrain)
+    fix_marked(lines[start..end], edit roles[start..end])
+  }
+}
+
 // Fixes the verse that shows only by how many of its lines stop short in mid-sentence.
 pub fn fix_ragged(lines: [Line], edit roles: [Role], margin: Margin) {
   require roles.size == lines.size
@@ -75,8 +89,31 @@ pub fn fix_ragged(lines: [Line], edit roles: [Role], margin: Margin) {
   candidates =
     List.filled_by(lines.size, at => roles[at] is :prose and not lines[at].body.ends_with(":"))
   for (start, end) in runs(candidates) {
-    if is_ragged(lines[start..end], margin) { roles[start..end].fill(:fixed) }
+    run = lines[start..end]
+    if is_ragged(run, margin) { roles[start..end].fill(:fixed) }
+    for (first, past) in parted_pages(run) {
+      if past - first >= quatrain and is_ragged(run[first..past], margin) {
+        roles[start + first..start + past].fill(:fixed)
+      }
+    }
   }
+}
+
+// Cuts the lines at each page break that no sentence runs on over, and returns the start and end of
+// each piece. Without such a break, there are no pieces.
+fn parted_pages(lines: [Line]) -> List<(Size, Size)> {
+  claim result.all(piece => piece.0 < piece.1 <= lines.size)
+
+  var pieces = List<(Size, Size)>(), start = 0
+  for at in 1..lines.size {
+    if breaks.parts_pages(lines[at - 1], lines[at]) {
+      pieces.push((start, at))
+      start = at
+    }
+  }
+
+  if start > 0 { pieces.push((start, lines.size)) }
+  pieces
 }
 
 pub spec fn only_fixes(before: [Role], after: [Role]) -> Bool {

@@ -1,7 +1,7 @@
 // Texts with form feeds, each of which is written here as ^.
 
 import hardwrap { Passage, Unwrapped, Width, WordList }
-import ../samples { narrow, rejoined, wide }
+import ../samples { harbor, narrow, rejoined, wide, wrap }
 
 fn fed(text: Str) -> Text { text.replace("^", "\u{c}") }
 
@@ -148,4 +148,35 @@ test "a page break that stays doesn't cost a passage its evidence" {
 test "the second half of a word that's split over a page break is no spelling" {
   text = "He asked us for the old infor-\n^mation, as he did for the well-\nmation."
   expect unwrap(text, 30, ["well"]).joins[1].kind == :hyphen_dropped(:guess)
+}
+
+table Poem    | text: Str {
+  blank_verse | "Of Man's first disobedience, and the fruit\nOf that forbidden tree whose mortal taste\nBrought death into the World, and all our woe,\nWith loss of Eden, till one greater Man."
+  numbered    | "1. Of Man's first disobedience, and the fruit\nOf that forbidden tree whose mortal taste\nBrought death into the World, and all our woe,\nWith loss of Eden, till one greater Man."
+  ragged      | "The fog\ncomes in\nover the harbor wall and the boats and the nets\nand stays."
+}
+
+test "a stanza at the top or the foot of a page needs no blank line to set it off" {
+  (poem, prose) = (each(Poem.all).text, wrap(harbor, 48))
+  page = each("@\n^{poem}", "{poem}\n^@", "@\n^{poem}\n^@")
+  text = page.replace("@", prose)
+  expect unwrap(text).text == fed(page.replace("@", harbor))
+  expect hardwrap.unwrap_finding_passages(fed(text)) == unwrap(text)
+}
+
+test "a stanza that goes on over a page break is left as it was" {
+  lines = each(Poem.all).text.lines()
+  at = each(0..4)
+  poem = "{lines[..at].join("\n")}\n^{lines[at..].join("\n")}"
+  expect unwrap(poem, 48).text == fed(poem)
+}
+
+test "a few capitals or a running head at the top of a page don't make verse" {
+  (head, rest) = each(
+    ("", "We all agree on the old wall,\nAnn and I, and the clerk too."),
+    ("THE WALL\n", "{full_line}\nhe will pay it."),
+  )
+
+  found = unwrap("{wrap(harbor, 30)}\n^{head}{rest}", 30)
+  expect found.text == fed("{harbor}\n^{head}{rejoined(rest)}")
 }
