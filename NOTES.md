@@ -79,8 +79,9 @@
 - A sentence runs on if the line before doesn't end in `.`, `!`, `?`, `:` or `…`, and the next starts in
   lower case. Quotes, brackets and emphasis marks around those are passed over.
 - A full line before a page break counts toward a width and a passage's evidence, even if the break stays.
-- A page break that stays sets off a stanza of four or more lines, as a blank line would. A stanza or a
-  table that goes on over one is still recognized as a whole.
+- A page break that stays sets off a stanza of four or more lines, as a blank line would. If it's
+  ragged, two of its lines have to stop short. A stanza or a table that goes on over a page break is still
+  recognized as a whole.
 - The hyphens are U+002D, the soft hyphen U+00AD and U+2010. A dash is never removed. The
   non-breaking U+2011 counts as a hyphen in a spelling, but not in estimating the width. If it ends a
   line without a letter or a digit on both sides, the break becomes a space.

@@ -91,8 +91,10 @@ pub fn fix_ragged(lines: [Line], edit roles: [Role], margin: Margin) {
   for (start, end) in runs(candidates) {
     run = lines[start..end]
     if is_ragged(run, margin) { roles[start..end].fill(:fixed) }
+
+    // One short line on a page is more likely a running head, or a stray break in its prose.
     for (first, past) in parted_pages(run) {
-      if past - first >= quatrain and is_ragged(run[first..past], margin) {
+      if is_ragged(run[first..past], margin, fewest_short: 2) {
         roles[start + first..start + past].fill(:fixed)
       }
     }
@@ -220,7 +222,7 @@ fn is_stanza(stanza: [Line], is_apart: Bool) -> Bool {
   is_apart and is_even and (stanza.size > 2 or pauses > 0)
 }
 
-fn is_ragged(stanza: [Line], margin: Margin) -> Bool {
+fn is_ragged(stanza: [Line], margin: Margin, fewest_short: Int = 1) -> Bool {
   var short = 0, full = 0
   for at in 1..stanza.size {
     line = stanza[at - 1]
@@ -233,5 +235,5 @@ fn is_ragged(stanza: [Line], margin: Margin) -> Bool {
     }
   }
 
-  short * 2 > full
+  short >= fewest_short and short * 2 > full
 }

@@ -1,6 +1,7 @@
 #!/bin/sh
 # Runs the demo on a mailbox of over 20 MB, whose mails are wrapped at 72 and 40 in turn. Every
-# paragraph has to come back, and each mail has to be listed as a passage.
+# paragraph has to come back, and each mail has to be listed as a passage. Then it runs again, with
+# a page break at every line that starts in lower case.
 set -eu
 
 scratch=$(mktemp -d)
@@ -44,3 +45,9 @@ timeout 60 "$scratch/unwrap" --passages "$scratch/wrapped.txt" \
   > "$scratch/printed.txt" 2> "$scratch/log.txt"
 cmp "$scratch/expected.txt" "$scratch/printed.txt"
 test "$(grep -c 'a passage of width' "$scratch/log.txt")" -eq "$mails"
+
+awk '/^[a-z]/ { printf "\f" } { print }' "$scratch/wrapped.txt" > "$scratch/paged.txt"
+timeout 60 "$scratch/unwrap" --passages "$scratch/paged.txt" \
+  > "$scratch/printed.txt" 2> "$scratch/paged_log.txt"
+cmp "$scratch/expected.txt" "$scratch/printed.txt"
+cmp "$scratch/log.txt" "$scratch/paged_log.txt"

@@ -180,3 +180,9 @@ test "a few capitals or a running head at the top of a page don't make verse" {
   found = unwrap("{wrap(harbor, 30)}\n^{head}{rest}", 30)
   expect found.text == fed("{harbor}\n^{head}{rejoined(rest)}")
 }
+
+test "one short line doesn't make verse of the prose at the top of a page" {
+  top = "The harbor master wrote it with\na pencil\nbecause ink ran.\nSo it goes."
+  found = unwrap("{wrap(harbor, 31)}\n^{top}", 31)
+  expect found.text == fed("{harbor}\n^{top.replace("with\n", "with ")}")
+}
