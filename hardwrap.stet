@@ -16,6 +16,7 @@ import ./layout/survey { Survey }
 import ./layout/tables
 import ./text/joins
 import ./text/lines { Line }
+import ./text/prose
 import ./words/seams
 import ./words/spellings { Spellings }
 
@@ -127,6 +128,16 @@ pub fn unwrap_with_passages(
         has_break(given, index, join.line)
           and not must_keep(all[join.line - 1], all[join.line], passage.width)
       }
+    }
+  }
+
+  // A form feed is only taken out at a page break, and only if a sentence runs on over that.
+  claim if succeeds and lines.split(text) returns all {
+    every join in result.joins {
+      joins.removes_feed_only_before(join, all[join.line])
+        and if all[join.line].starts_page {
+          prose.runs_on(all[join.line - 1].body, all[join.line].body)
+        }
     }
   }
 

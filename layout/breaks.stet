@@ -38,6 +38,9 @@ pub fn find_joins(lines: [Line], roles: [Role], margins: [Margin?]) -> List<Bool
   require roles.size == lines.size, margins.size == lines.size - 1
 
   claim result.size == lines.size - 1 and are_possible(result, lines, roles, margins)
+  claim every at, is_joined in result {
+    if is_joined and lines[at + 1].starts_page { prose.runs_on(lines[at].body, lines[at + 1].body) }
+  }
 
   wraps = find_wraps(lines, roles, margins)
   List.filled_by(wraps.size, at => wraps[at] and not parts_pages(lines[at], lines[at + 1]))

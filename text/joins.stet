@@ -1,7 +1,7 @@
 // Makes joins and undoes them. This is the only code that changes the text, so whatever the
 // heuristics decide, the worst that they can do is to join the wrong lines.
 
-import ./lines { Line, are_lines_of, is_break_at, is_hyphen }
+import ./lines { Line, are_lines_of, have_page_breaks_marked, is_break_at, is_hyphen }
 
 // A suspended hyphen, as in "pre- and post-war", is always a guess.
 pub type JoinKind =
@@ -48,6 +48,9 @@ pub fn apply(text: Str, lines: [Line], plan: [JoinKind?]) -> (Text, List<Join>) 
   }
 
   claim are_where_they_say(result.1, lines)
+  claim if have_page_breaks_marked(text, lines) {
+    every join in result.1 { removes_feed_only_before(join, lines[join.line]) }
+  }
 
   var joined = "", joins = List<Join>(), copied = 0
   for index, choice in plan {
@@ -104,6 +107,15 @@ pub spec fn Join.removes_only_a_break(self) -> Bool {
     or (@kind is :hyphen_dropped(_) and any size in 1..=3 {
       is_break_at(@removed, size, @removed.size) and is_hyphen(@removed.bytes[..size])
     })
+}
+
+// A join takes out a form feed only if it's right after the line ending, and starts a page.
+pub spec fn removes_feed_only_before(join: Join, next: Line) -> Bool {
+  every at, byte in join.removed.bytes {
+    if byte == 12 {
+      next.starts_page and join.removed.get(at - 1) is some('\r' | '\n')
+    }
+  }
 }
 
 // Each join replaced the break after the line that it names, and that line's hyphen just if it says

@@ -38,6 +38,7 @@ fn is_breaking_space(c: Char) -> Bool {
 // empty, so that each break lies between two lines.
 pub fn split(text: Str) -> List<Line> {
   claim are_lines_of(text, result) and are_single_lines(text, result)
+  claim have_page_breaks_marked(text, result)
   claim result.all(line => text.slice(line.start, line.end()) == line.body)
 
   var lines = List<Line>()
@@ -50,6 +51,11 @@ pub fn split(text: Str) -> List<Line> {
       has_one_ending(text, last.start + last.body.size, at)
     }
 
+    invariant have_page_breaks_marked(text, lines)
+    invariant if lines.last() is some(last) {
+      has_no_feed(text, last.start + last.body.size, at) and text[at - 1] is '\r' | '\n'
+    }
+
     decreases text.size - at
 
     stop = at + (text.bytes[at..].find_in(line_endings) else text.size - at)
@@ -58,6 +64,8 @@ pub fn split(text: Str) -> List<Line> {
     start = left + leading_padding(text[left..stop])
     body = text[start..stop - trailing_padding(text[start..stop])]
     indent = column_after(0, text[left..start])
+    prove is_whitespace(text.bytes[at..left]) by { unfold utf8_chars(text.bytes[at..left]) 2 }
+    proof whitespace_joins(text, at, left, start)
     proof if lines.last() is some(last) {
       whitespace_joins(text, last.start + last.body.size, at, start)
     }
@@ -80,11 +88,13 @@ fn has_page_break(line: Str) -> Bool {
 // The size in bytes of the padding that a piece of a line starts with.
 fn leading_padding(piece: Str) -> Size {
   claim piece.is_boundary(result) and is_whitespace(piece.bytes[..result])
+  claim has_no_feed(piece, 0, result)
 
   var size = 0
   loop {
     // All that has been passed over is whitespace.
     invariant piece.is_boundary(size) and is_whitespace(piece.bytes[..size])
+    invariant has_no_feed(piece, 0, size)
     decreases piece.size - size
 
     var rest = piece[size..]
@@ -98,11 +108,13 @@ fn leading_padding(piece: Str) -> Size {
 
 fn trailing_padding(piece: Str) -> Size {
   claim piece.is_boundary(piece.size - result) and is_whitespace(piece.bytes[piece.size - result..])
+  claim has_no_feed(piece, piece.size - result, piece.size)
 
   var start = piece.size
   loop {
     // All that has been passed over is whitespace.
     invariant piece.is_boundary(start) and is_whitespace(piece.bytes[start..])
+    invariant has_no_feed(piece, start, piece.size)
     decreases start
 
     var rest = piece[..start]
@@ -219,9 +231,9 @@ spec fn is_whitespace(text: [u8]) -> Bool {
   is_utf8(text) and every code in utf8_chars(text) { is_space_code(code) }
 }
 
-// Tabs, line endings and Unicode's space separators.
+// Tabs, line endings, form feeds and Unicode's space separators.
 spec fn is_space_code(code: Int) -> Bool {
-  code is 9 | 10 | 13 | 32 | 0xa0 | 0x1680 | 0x2000..=0x200a | 0x202f | 0x205f | 0x3000
+  code is 9 | 10 | 12 | 13 | 32 | 0xa0 | 0x1680 | 0x2000..=0x200a | 0x202f | 0x205f | 0x3000
 }
 
 // This part of the text is all whitespace, and has a line ending in it.
@@ -244,6 +256,22 @@ pub spec fn are_single_lines(text: [u8], lines: [Line]) -> Bool {
   (every line in lines { has_no_ending(line.body) }) and every index in 1..lines.size {
     has_one_ending(text, lines[index - 1].start + lines[index - 1].body.size, lines[index].start)
   }
+}
+
+// A form feed is only between two bodies if it's the first byte of a line that starts a page.
+pub spec fn have_page_breaks_marked(text: [u8], lines: [Line]) -> Bool {
+  every index in 1..lines.size {
+    start = lines[index - 1].start + lines[index - 1].body.size
+    every at in start..lines[index].start {
+      if text.get(at) == 12 {
+        lines[index].starts_page and at > start and text.get(at - 1) is some('\r' | '\n')
+      }
+    }
+  }
+}
+
+spec fn has_no_feed(text: [u8], start: Int, end: Int) -> Bool {
+  0 <= start and end <= text.size and every at in start..end { text[at] != 12 }
 }
 
 // The characters that aren't whitespace, as code points.

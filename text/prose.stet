@@ -31,9 +31,17 @@ fn is_enclosing(c: Char) -> Bool {
   c is '"' | '\'' | '‘' | '’' | '“' | '”' | '„' | '«' | '»' | '(' | ')' | '[' | ']' | '*' | '_'
 }
 
-fn opening(text: Str) -> Char? { first_char(unicode.split_prefix_where(text, is_enclosing).1) }
+fn opening(text: Str) -> Char? {
+  claim if text.get(0) is some(byte) and byte is 'A'..='Z' | '0'..='9' { result == Char(byte) }
 
-fn closing(text: Str) -> Char? { last_char(unicode.split_suffix_where(text, is_enclosing).0) }
+  first_char(unicode.split_prefix_where(text, is_enclosing).1)
+}
+
+fn closing(text: Str) -> Char? {
+  claim if text.bytes.last() is some(byte) and byte is '.' | '!' | '?' { result == Char(byte) }
+
+  last_char(unicode.split_suffix_where(text, is_enclosing).0)
+}
 
 pub fn starts_upper(text: Str) -> Bool { opening(text) is some(c) and unicode.is_upper(c) }
 
@@ -49,4 +57,10 @@ pub fn ends_clause(text: Str) -> Bool {
 }
 
 // Whether a sentence plainly continues from one piece of text into the next.
-pub fn runs_on(text: Str, next: Str) -> Bool { not ends_sentence(text) and starts_lower(next) }
+pub fn runs_on(text: Str, next: Str) -> Bool {
+  // So a page break is never lost after a full stop, or before a heading or a page's number.
+  claim if text.bytes.last() is some('.' | '!' | '?') { not result }
+  claim if next.get(0) is some('A'..='Z' | '0'..='9') { not result }
+
+  not ends_sentence(text) and starts_lower(next)
+}
