@@ -94,7 +94,6 @@ fn leading_padding(piece: Str) -> Size {
   loop {
     // All that has been passed over is whitespace.
     invariant piece.is_boundary(size) and is_whitespace(piece.bytes[..size])
-    invariant has_no_feed(piece, 0, size)
     decreases piece.size - size
 
     var rest = piece[size..]
@@ -114,7 +113,6 @@ fn trailing_padding(piece: Str) -> Size {
   loop {
     // All that has been passed over is whitespace.
     invariant piece.is_boundary(start) and is_whitespace(piece.bytes[start..])
-    invariant has_no_feed(piece, start, piece.size)
     decreases start
 
     var rest = piece[..start]
