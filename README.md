@@ -101,6 +101,24 @@ Finding them has limits, and giving the passages gets around each:
 each other one at a later line of the text. Otherwise the call fails with `BadPassage`, whose `index`
 (from 0) is that of the first bad one. An empty list leaves the text unchanged.
 
+## Page breaks
+
+A page break is a single form feed at the very start of a line that has text on it. It takes no columns,
+and is no part of the line's indent or first word. Here ^ stands for it, and / for a line break.
+
+In all three ways to unwrap, a sentence is carried over a page break if the line before doesn't end a
+sentence, and the new page starts in lower case. So `har-/^bor` becomes `harbor`, and the form feed is in
+what that join `removed`. Any other page break stays, with its form feed. Either way, a page's first line
+is joined to its second as any other line would be.
+
+- A sentence that goes on with a capital, such as a name, isn't carried over. Nor is one that goes on with
+  a digit, a hyphen or a script that has no case, or after a colon or an abbreviation's full stop.
+- A page break stays wherever a plain break would: after a short line, before a list item, beside a blank
+  line, a table, verse, quoted mail or a line that's far too long, and where a passage starts.
+- Running heads and page numbers aren't recognized, so a sentence isn't carried past them.
+- A page break that stays sets off a stanza of four or more lines, as a blank line would.
+- A line with a form feed anywhere else, or with nothing but a form feed, is joined on neither side.
+
 ## Calls
 
 | Call | What it does |
@@ -160,6 +178,7 @@ These hold for every text, word list, width and list of passages, in all three w
 | Unwrapping, `paragraphs`, `restore` and `WordList` always end, and never panic. | Memory may run out, and a line over 2^56 columns wide would panic. |
 | Restoring an unwrapped text gives the original, byte for byte. | |
 | The joins are the only changes, and each is at the line that it names. It removes whitespace that has one line ending in it, and at most one hyphen just before that, which is never a non-breaking one, and adds at most one space. | |
+| A join removes a form feed only if it's right after the line ending, and a sentence was found to run on there. That's never after a line that ends in `.`, `!` or `?`, or before one that starts with `A` to `Z` or `0` to `9`. | The rest of telling whether a sentence runs on is only tested. So is telling a page break from another form feed, and that sentences do get carried over. |
 | Passing the reported passages back, with the same original and word list, gives the same result. | That's for the result of a call, and not one that was saved before there were passages. |
 | Every join is inside one reported passage. | |
 | Given passages are reported as they were given. They're refused just if they don't start at line 1, don't rise, or go past the last line, and the error names the first bad one. | Whether a final line ending starts a line is only tested. |
@@ -175,9 +194,10 @@ These hold for every text, word list, width and list of passages, in all three w
 Also only tested: the estimate of the width, which width covers the most lines, that wrapped lines do
 get joined, the guesses at hyphens, that a non-breaking hyphen is closed up, saving as JSON, loading
 what an earlier version saved, and that the examples above run in a project that adds the package. A
-script runs a 20 MB mailbox of 20,000 passages, which takes about two seconds. The tests in tests/ draw
-tables, comma-separated rows, poems, list items, spellings, forms of hyphen, kinds of space, unspaced
-text and passages, and work out the right answers for themselves.
+script runs a 20 MB mailbox of 20,000 passages, with and without page breaks, which takes about two
+seconds each. The tests in tests/ draw tables, comma-separated rows, poems, list items, spellings, forms
+of hyphen, kinds of space, unspaced text, passages and books with page breaks, and work out the
+right answers for themselves.
 
 Much of what's only tested is a heuristic, and can be wrong:
 
