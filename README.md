@@ -173,31 +173,40 @@ letter.
 
 These hold for every text, word list, width and list of passages, in all three ways to unwrap.
 
+Two gaps apply to many of the rules below:
+
+- The proofs limit what a join may do, but don't say that any join is made. It's only tested that wrapped
+  lines do get joined, also over a page break.
+- The rules look at a line without its indent and trailing spaces. Trimming those is only tested, and so is
+  measuring lines, words and indents in columns.
+
 | Proved | Where the proof stops |
 |-|-|
 | Unwrapping, `paragraphs`, `restore` and `WordList` always end, and never panic. | Memory may run out, and a line over 2^56 columns wide would panic. |
-| Restoring an unwrapped text gives the original, byte for byte. | |
-| The joins are the only changes, and each is at the line that it names. It removes whitespace that has one line ending in it, and at most one hyphen just before that, which is never a non-breaking one, and adds at most one space. | |
-| A join removes a form feed only if it's right after the line ending, and a sentence was found to run on there. That's never after a line that ends in `.`, `!` or `?`, or before one that starts with `A` to `Z` or `0` to `9`. | The rest of telling whether a sentence runs on is only tested. So is telling a page break from another form feed, and that sentences do get carried over. |
-| Passing the reported passages back, with the same original and word list, gives the same result. | That's for the result of a call, and not one that was saved before there were passages. |
-| Every join is inside one reported passage. | |
-| Given passages are reported as they were given. They're refused just if they don't start at line 1, don't rise, or go past the last line, and the error names the first bad one. | Whether a final line ending starts a line is only tested. |
-| Each found passage but the first starts at a line that isn't blank, after a blank line or a change of indent. If fewer than two are reported, the result is that of `unwrap`. | Which passages are found, and their widths, is only tested. So is measuring an indent. |
+| Restoring an unwrapped text gives the original, byte for byte. | Saving the result as JSON and loading it is only tested, also if an earlier version saved it. |
+| The joins are the only changes, and each is at the line that it names. | |
+| A join removes one line ending, whitespace around it, and at most one hyphen just before that. It never removes a non-breaking hyphen, and adds at most one space. | |
+| A join removes a form feed only at the very start of a line, where a sentence was found to run on. That's never after a line that ends in `.`, `!` or `?`, or before one that starts with `A` to `Z` or `0` to `9`. | The rest of telling whether a sentence runs on is only tested. So is telling a page break from another form feed. |
 | A break is kept beside a blank line, and before a list item. | Recognizing an item is proved for `-`, `*`, `+`, and up to three digits with `.` or `)`, followed by a space or a tab. Other markers are only tested. |
-| A break is kept where the next word would have fit with a sixth of its passage's width to spare. | Measuring the line and the word is only tested. |
-| A line that was recognized as a table's row or as verse is never joined on either side. | Recognizing rows is proved for two neighboring lines in which two separators each were found. Finding separators and recognizing other rows are only tested. So is recognizing verse, except for four or more capitalized lines that would otherwise be prose, with no prose touching them. Telling a capitalized line is only tested. |
-| A join leaves out its space only after a hyphen or a dash, before an em dash, or in Chinese or Japanese text. A hyphen is dropped only if it's soft, inside a word, or repeated at the start of the next line. | Telling such text, a hyphen inside a word, and which repeats to drop, is only tested. So is keeping the space at a dash that stands apart. |
-| When a split word is joined, it gets the spelling that was counted more often in the document, or else the one in the word list. A soft hyphen always goes. | This leaves out the other hyphens that form settles. Telling those, finding the word's halves and its footnote, and counting the spellings are only tested. |
-| If neither the document nor the word list settles such a word, its join is a `:guess` or `:hyphen_suspended`. | The same parts are only tested. |
+| A break is kept where the next word would have fit with a sixth of its passage's width to spare. | Estimating the width is only tested. |
+| A line that was recognized as a table's row or as verse is never joined on either side. | Recognizing them is only tested, except in the next two cases. |
+| Two neighboring lines with two separators each are recognized as comma-separated rows. | Finding the separators is only tested. |
+| Four or more capitalized lines are recognized as verse, if they'd otherwise be prose and no prose touches them. | Telling a capitalized line is only tested. A paragraph of prose whose lines all start with capitals counts too, and keeps its breaks. |
+| A join leaves out its space only after a hyphen or a dash, before an em dash, or in Chinese or Japanese text. | Telling such text is only tested. So is keeping the space at a dash that stands apart. |
+| A hyphen is dropped only if it's soft, inside a word, or repeated at the start of the next line. A soft one always goes with its break. | Telling a hyphen inside a word from one in a number or an address is only tested, and so is which repeats to drop. A link that runs over three lines can lose a hyphen. |
+| A split word gets the spelling that was counted more often in the document, or else the one in the word list. If neither settles it, its join is a `:guess` or `:hyphen_suspended`. | This leaves out the hyphens that form settles. It's proved of the two pieces beside the hyphen, and not of the whole word. Finding those pieces and counting them is only tested, and can give a wrong spelling that isn't reported as a guess (see below). |
+| Every join is inside one reported passage. | |
+| Passing the reported passages back, with the same original and word list, gives the same result. | A result that was saved before there were passages reports none, so it doesn't hold for that. |
+| Given passages are reported as they were given. They're refused if, and only if, they don't start at line 1, are out of order, repeat a line or go past the last one. The error names the first bad one. | That a line ending at the very end of the text starts no other line is only tested. |
+| Each found passage but the first starts at a line that isn't blank, after a blank line or a change of indent. If fewer than two are reported, the result is that of `unwrap`. | Which passages are found, and their widths, is only tested. |
 | `paragraphs()` has every character of the unwrapped text but whitespace, in order. No paragraph is blank or holds a line ending. | That each is a whole line, with its spaces, is only tested. |
 
-Also only tested: the estimate of the width, which width covers the most lines, that wrapped lines do
-get joined, the guesses at hyphens, that a non-breaking hyphen is closed up, saving as JSON, loading
-what an earlier version saved, and that the examples above run in a project that adds the package. A
-script runs a 20 MB mailbox of 20,000 passages, with and without page breaks, which takes about two
-seconds each. The tests in tests/ draw tables, comma-separated rows, poems, list items, spellings, forms
-of hyphen, kinds of space, unspaced text, passages and books with page breaks, and work out the
-right answers for themselves.
+Also only tested: which width covers the most lines, the guesses at hyphens, that a non-breaking hyphen
+gets no space after it, and that the examples above run in a project that adds the package. A script runs
+a 20 MB mailbox of 20,000 passages, with and without page breaks, which takes about two seconds each. The
+tests in tests/ generate tables, comma-separated rows, poems, list items, spellings, forms of hyphen, kinds
+of space, Chinese and Japanese text, passages and books with page breaks, and work out the right answers
+for themselves.
 
 Much of what's only tested is a heuristic, and can be wrong:
 
@@ -213,6 +222,9 @@ Much of what's only tested is a heuristic, and can be wrong:
   lines also cut a poem in two, unless it's a capitalized stanza that stands apart, and the rest of it
   may then pass for prose.
 - A guess can close up two words, as when `pre-/and postwar` becomes `preand postwar`.
-- A word that's split twice is guessed at, since each hyphen is judged by the two pieces beside it.
+- Each hyphen is judged by the two pieces beside it. So a word that's split twice is usually guessed at,
+  and `day-to-/day` becomes `day-today` in a text that has "today", with no guess reported.
+- Parts of addresses and of longer words count as spellings. So "coop.org" can turn `co-/op` into `coop`,
+  and "day-to-day" can turn `to-/day` into `to-day`, with no guess reported.
 - A space is lost in `Juan/—que` and in `follows:-/That`.
 - A dash of two hyphens loses one if it's broken between them, as in `wait-/-no`.
