@@ -99,3 +99,126 @@ These follow the rules as written, or README.md or NOTES.md names them. I saw ea
 - **A word stays split at a page break before a capital,** as in `anti-⏎^American`.
 - **`restore` can give a wrong text, without failing, after an edit.** With three bytes added before its
   only join, `har-⏎bor` came back as `-⏎harbor`.
+
+## 2027-01-07, a second look at the same code
+
+The notation and the default call are as above. The code hasn't changed, so the four bugs above are still open.
+
+### What I tried
+- Layouts that the first review didn't try, built from 100 real paragraphs at 40, 60 and 72 columns: dialogue,
+  hanging and tab indents, numbered lists, doubled spaces, `fmt`'s uneven lines and proportional type. Tab
+  indents, lists that hang, and proportional type gave 98 to 100 back, and `fmt` 93 to 97. The rest is below.
+- Poems with bylines, credits and line numbers, other ways to quote mail, and other marks for a split word.
+- 466 real READMEs, release notes and mails (6 MB), at one width and with passages found. I read a sample of
+  the joins, and compared the two answers.
+- Changing one argument on a 4 MB text: a list of 500,000 words, the widths 1 and 2^63 - 1, and a passage at
+  every line. None took a second. Unwrapping the 100 paragraphs when they weren't wrapped broke none.
+
+Every text was restored exactly after a trip through JSON, and nothing panicked.
+
+### Bugs, worst first
+
+Each example gives the same wrong answer when passages are found.
+
+**1. A paragraph of one line runs into the next, though an indent parts them.** In a novel, that gives one
+speaker's words to another.
+
+      The clerk came down to the quay at dawn, and he found
+    the harbor master there, counting the boats.
+      "Did you leave the north gate open last night, Ann?"
+      "No."
+
+- Right: three paragraphs. README.md says that a full last line runs on "unless a blank line or an indent parts
+  them", and the indent does part these if the question takes two lines.
+- Got: two. The second is `"Did you leave the north gate open last night, Ann?" "No."`, by a `:spaced` join.
+
+In 300 drawn paragraphs, of which 240 were speeches, 13 or 14 ran into the next at each width. With blank lines
+between them, 299 or 300 came back whole.
+
+**2. A capitalized poem is run into one line if a byline or a credit in lower case touches it.**
+
+    by John Milton
+    Of Man's first disobedience, and the fruit
+    Of that forbidden tree whose mortal taste
+    Brought death into the World, and all our woe,
+    With loss of Eden, till one greater Man
+    Restore us, and regain the blissful seat,
+
+- Right: unchanged, as it is with "By" for "by". Verse stays as it was (SPEC.md, and rule 5 in NOTES.md). The
+  proof leaves this case out, but README.md's limits on verse name only uncapitalized or shorter stanzas.
+- Got: the five lines of verse as one line. With the poem's first twelve lines, all twelve were joined.
+
+A quatrain with `(from Sonnet 116)` under it is joined too, credit and all. So is part of a quatrain whose third
+line has a number in the right margin, as in a school edition:
+
+    Let me not to the marriage of true minds
+    Admit impediments. Love is not love
+    Which alters when it alteration finds,        5
+    Or bends with the remover to remove.
+
+- Right: unchanged, as it is without the number, or with it on any other line.
+- Got: the first two lines as one.
+
+**3. Prose with two spaces between all its words is hardly rejoined at all.** Some OCR programs write it so.
+
+    The  harbor  master  wrote  to  the  council  in  May  about  the  wall
+    and  asked  for  money  to  mend  it  before  the  winter  storms  came
+    in  from  the  west,  since  the  boats  had  no  other  shelter  along
+    that  coast.
+
+- Right: one paragraph. It's a scan of wrapped prose, no next word would have fit, and no gap runs through all
+  its lines. Neither README.md nor NOTES.md names such a limit.
+- Got: no width and no join. Giving the width 71 changes nothing.
+
+Of 100 real paragraphs, 0 came back whole from 40 columns, 1 from 60 and 5 from 72. With single spaces, 99 or
+100 did.
+
+**4. A paragraph with a hanging indent stays broken if its second line starts with a capital.**
+
+    The harbor master wrote to the council at the end of last
+        May about the wall, and asked for money to mend it
+        before the winter storms came.
+
+- Right: one paragraph. NOTES.md says that a change of indent keeps a break "unless it's a first-line or hanging
+  indent, or the sentence runs on in lower case".
+- Got: the break after line 1 is kept. With "year" for "May", it's joined.
+
+Of 100 real paragraphs in this layout, 88 to 95 came back whole.
+
+**5. A list item that's wrapped with no indent stays broken before a capital or a digit, unless it's the first.**
+A mail program wraps lists that way.
+
+    1. The clerk is to send the bill for the new north gate to
+    Ann Reed, who will pay it.
+    2. The clerk is to send the bill for the new south gate to
+    Ann Reed, who will pay it.
+
+- Right: two lines, since "a wrapped list item is rejoined" (NOTES.md), and the break is in mid-sentence after a
+  full line.
+- Got: the first item is rejoined, and the second isn't. `14th of June` stays apart in the same way, and
+  `anti-⏎American` stays split.
+
+Of 100 real items, 93 to 95 came back whole. All did when their later lines were indented.
+
+### More gaps for the owner to decide
+
+I saw each of these, and each could hurt.
+
+- **Finding passages can leave broken what `unwrap` joins.** A two-line paragraph at 60 columns, between two
+  quotations at 30, goes into their passage and keeps its break, though the rest of the text is at 60. In one
+  real file of release notes, where lists without markers passed for narrow passages, 167 of `unwrap`'s 1,807
+  joins were lost, though more were gained.
+- **Only three characters count as a hyphen that can go.** Some OCR programs mark a split with `¬`, and raw
+  quoted-printable mail does with `=`. They give `har¬ bor` and `har= bor`, and nothing marks the join.
+- **Mail that's quoted with `Ann>` or `:` is joined,** which leaves those marks in mid-sentence.
+- **Mail that was wrapped twice, into long and short lines by turns, is left as it is.** Even its full lines
+  aren't joined.
+- **Prose of two or three lines also stays broken if each starts with a capital,** when its last line is at
+  least two thirds full (and, for two, the first ends in a comma or a stop). README.md warns only of four or more.
+- **Some hyphens are wrongly settled by `:form`, so they aren't guesses.** `10-⏎to 12 ton` gives `10-to 12 ton`,
+  and `20-⏎through 30-ton` closes up too. `O'-⏎Brien` and Catalan `col·-⏎lecció` keep their hyphens, though the
+  document spells them without.
+- **A path or an option isn't an address.** `/usr/share/common-⏎licenses` loses its hyphen, as a guess.
+  `--no-⏎cache` loses it by `:document`, in a text that has "nocache".
+- **A number that's broken in Japanese gains a space,** as in `20⏎23年`.
+- **A line of prose with a `|` or five spaced dots in it is joined on neither side,** and README.md doesn't say so.
