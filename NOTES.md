@@ -58,6 +58,10 @@
   usually leave.
 - A change of indent keeps a break, unless it's a first-line or hanging indent, or the sentence runs on
   in lower case.
+- A first-line indent is one that starts a wrapped paragraph and also follows a finished sentence, between
+  the same two blank lines. It then counts in the whole text.
+- A line at such an indent starts no paragraph if it hangs from a list item, or if a sentence runs on to
+  that indent from the line above its run, as in a scan whose left margin wanders.
 - A wrapped list item is rejoined. Each item keeps its own line, marker and indent.
 - The `>` marks of quoted mail are never removed, so quoted lines aren't joined.
 - A line that starts like an item is one, even if it's "J. Smith" or a "(2)" in mid-sentence. A number

@@ -119,6 +119,20 @@ is joined to its second as any other line would be.
 - A page break that stays sets off a stanza of four or more lines, as a blank line would.
 - A line with a form feed anywhere else, or with nothing but a form feed, is joined on neither side.
 
+## What stays apart
+
+These rules hold in all three ways to unwrap. Each is simple, and has its limits.
+
+**Paragraphs that an indent parts.** Where first-line indents part the paragraphs, a line with that indent
+after a finished sentence starts a new one. But a run of full lines at that indent is a quotation, and is
+rejoined, if any of its breaks is in mid-sentence.
+
+- The text has to show the indent, by a paragraph that touches another, and whose first line is wrapped in
+  mid-sentence.
+- A quotation at that same indent keeps its breaks if every line of it ends a sentence. A paragraph of one
+  line is joined to such a quotation if the line between them is full.
+- A nearly full speech that breaks off at a dash or a comma is no finished sentence, and still runs on.
+
 ## Calls
 
 | Call | What it does |

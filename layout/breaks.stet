@@ -2,6 +2,7 @@
 
 import ../text/lines { Line }
 import ../text/prose
+import ./indents
 import ./margins { Margin, explains, leaves_a_sixth }
 import ./roles { Role, can_flow }
 
@@ -15,6 +16,12 @@ pub fn find_wraps(lines: [Line], roles: [Role], margins: [Margin?]) -> List<Bool
 
   claim result.size == lines.size - 1 and are_possible(result, lines, roles, margins)
 
+  forced = List.filled_by(margins.size, at => {
+    can_flow(roles[at], roles[at + 1])
+      and (margins[at] is some(margin) and was_forced(lines[at], lines[at + 1], margin))
+  })
+
+  partings = indents.find_partings(lines, roles, forced)
   var wraps = List<Bool>(), items = 0
   for index in 0..lines.size - 1 {
     line = lines[index]
@@ -22,11 +29,7 @@ pub fn find_wraps(lines: [Line], roles: [Role], margins: [Margin?]) -> List<Bool
     if roles[index] is :blank { items = 0 }
     if roles[index] is :item { items += 1 }
     place = place_of(roles[index], items > 1, wraps.last() == true)
-    is_wrap = can_flow(roles[index], roles[index + 1])
-      and (margins[index] is some(margin) and was_forced(line, next, margin))
-      and indent_continues(line, next, place)
-
-    wraps.push(is_wrap)
+    wraps.push(forced[index] and not partings[index] and indent_continues(line, next, place))
   }
 
   wraps

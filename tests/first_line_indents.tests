@@ -16,6 +16,51 @@ test "a nearly full paragraph of one line doesn't run into the next" {
   expect joined_lines(found) == [1] and found.paragraphs().size == 3
 }
 
+test "speeches are parted after a lead-in, a speech that breaks off, or a blank line" {
+  above = each(
+    "{opening.replace("boats.", "boats, and he said,")}\n",
+    "{opening}\n  \"I only came down to the quay this morning to ask—\"\n{question}\n",
+    "{opening}\n{opening}\n\n",
+  )
+
+  expect unwrap_at("{above}{question}\n  \"No.\"", 55).text.ends_with("\n{question}\n  \"No.\"")
+}
+
+test "a speech that starts with a dash doesn't take in the paragraph after it" {
+  speech = "  — Did you leave the north gate open last night, Ann?"
+  expect joined_lines(unwrap_each_way("{opening}\n{speech}\n  She said no.")) == [1]
+}
+
+test "a paragraph that's parted from a speech may go on with a capital" {
+  answer = "  \"No, I shut it at dusk, and I gave the key back to\nBob Reed.\""
+  expect joined_lines(unwrap_each_way("{question}\n{answer}")) == [2]
+}
+
+test "indented lines are rejoined if no first-line indents part the paragraphs" {
+  above = each("", "{opening}\n\n", "{opening.trim()}\n")
+  found =
+    unwrap_at("{above}  We have read your letter twice, and we agree with it.\n  So be it.", 55)
+  expect found.text.ends_with("with it. So be it.")
+}
+
+test "an item's hanging lines are rejoined, but a paragraph under it isn't taken in" {
+  item = "- Bring the stones by cart from the quarry on the hill."
+  (below, is_joined) = each(("  Lay them by hand.", true), (opening, false))
+  expect joined_lines(unwrap_at("{opening}\n{opening}\n{item}\n{below}", 55)).has(5) == is_joined
+}
+
+test "a scan whose left margin wanders has no paragraphs of one line" {
+  rest = """
+    and they went over the wall together, stone by stone,
+      until the tide came in and covered the lowest steps.
+      Then they went up to the office and wrote a letter to
+    the council.
+    """
+
+  text = "{opening}\n  The harbor master put down his pencil and his ledger,\n{rest}"
+  expect joined_lines(unwrap_each_way(text)) == [1, 3, 4, 5, 6]
+}
+
 type Measure = Int where 40 <= it <= 80
 type Indent = Int where 1 <= it <= 8
 
@@ -28,9 +73,10 @@ fn filler(edit rng: random.Rng, columns: Int) -> Text {
 }
 
 // A paragraph of one sentence, which would take up this many columns on one line.
-fn sentence(edit rng: random.Rng, indent: Int, columns: Int) -> Text {
-  forms = [("So ", "s."), ("\"So ", "s?\""), ("(So ", "s!)"), ("\"so ", "s.\""), ("— So ", "s.")]
-  (start, end) = forms[rng.below(forms.size)]
+fn sentence(edit rng: random.Rng, indent: Int, columns: Int, dash: Str = "") -> Text {
+  forms = [("So ", "s."), ("\"So ", "s?\""), ("(So ", "s!)"), ("\"so ", "s.\"")]
+  (opener, end) = forms[rng.below(forms.size)]
+  start = dash + opener
   words = filler(edit rng, columns - indent - start.char_count() - end.size)
   "{" ".repeat(indent)}{start}{words}{end}"
 }
@@ -55,11 +101,17 @@ test "paragraphs that only their indents part come back whole, however full thei
   after: Lengths,
   width: Measure,
   indent: Indent,
+  has_dashes: Bool,
   seed: u64,
 ) {
   var rng = random.new(seed)
   paragraphs = (before + [Length.long, :long] + after).map(length => {
-    sentence(edit rng, indent, length.lines * width - length.spare)
+    sentence(
+      edit rng,
+      indent,
+      length.lines * width - length.spare,
+      if has_dashes { "— " } else { "" },
+    )
   })
 
   text = paragraphs.map(paragraph => wrap_indented(paragraph, width)).join("\n")
