@@ -32,6 +32,8 @@
 10. Every join is inside one reported passage.
 11. Passing the reported passages back, with the same original and word list, gives the same text and joins.
 12. A form feed is only taken out at a page break that a sentence runs on over.
+13. A page number is never joined to my text. That's a line of only digits or only a Roman numeral, with
+    nothing but whitespace between it and a form feed.
 
 ## Other rules
 - A text has one width, unless passages are found or given. Lines that were wrapped over a sixth narrower
@@ -80,6 +82,10 @@
   and nor are two long links, one under the other.
 - A page break is a line's only form feed, at its very start, with more than whitespace after it. It
   takes no columns, and is no part of the line's indent or first word.
+- A page number's digits may be of any script. A Roman numeral is well formed and all of one case, so
+  "mix" and "xiiii" are numerals, and "did" and "Li" aren't.
+- A running head that starts with a page number isn't joined to the line under it either. But "I" or
+  another capital numeral, or digits, before a lower-case word are justified prose, and no head.
 - A sentence runs on if the line before doesn't end in `.`, `!`, `?`, `:` or `…`, and the next starts in
   lower case. Quotes, brackets and emphasis marks around those are passed over.
 - A full line before a page break counts toward a width and a passage's evidence, even if the break stays.

@@ -115,7 +115,7 @@ is joined to its second as any other line would be.
   a digit, a hyphen or a script that has no case, or after a colon or an abbreviation's full stop.
 - A page break stays wherever a plain break would: after a short line, before a list item, beside a blank
   line, a table, verse, quoted mail or a line that's far too long, and where a passage starts.
-- Running heads and page numbers aren't recognized, so a sentence isn't carried past them.
+- A sentence isn't carried past a page number or a running head (see below).
 - A page break that stays sets off a stanza of four or more lines, as a blank line would.
 - A line with a form feed anywhere else, or with nothing but a form feed, is joined on neither side.
 
@@ -132,6 +132,15 @@ rejoined, if any of its breaks is in mid-sentence.
 - A quotation at that same indent keeps its breaks if every line of it ends a sentence. A paragraph of one
   line is joined to such a quotation if the line between them is full.
 - A nearly full speech that breaks off at a dash or a comma is no finished sentence, and still runs on.
+
+**Page numbers.** A line of only digits, or only a Roman numeral, is joined on neither side if there's
+nothing but whitespace between it and a form feed, before or after. The form feed stays. The same goes for
+a running head that starts a page with such a number and three or more spaces.
+
+- The sentence stays broken there, and so does a split word.
+- A year, or a word such as "I" or "mix", passes for a page number if it's alone on such a line.
+- `- 12 -`, `Page 12`, a number with no form feed beside it and any other running head aren't recognized,
+  and may be joined.
 
 ## Calls
 

@@ -1,6 +1,7 @@
 // Says what part each line plays on the page.
 
 import ../text/lines { Line, blocks, form_feed }
+import ../text/pages
 import ./lists
 import ./tables
 
@@ -38,6 +39,7 @@ pub fn assign(lines: [Line]) -> List<Role> {
   claim if tables.find_rows(lines) returns rows { are_fixed(result, rows) }
 
   rows = tables.find_rows(lines)
+  page_marks = pages.find_marks(lines)
   var has_fields = List<Bool>()
   all = blocks(lines)
   for index, block in all {
@@ -47,7 +49,7 @@ pub fn assign(lines: [Line]) -> List<Role> {
     has_fields.grow_by(block.size, block.count(lists.starts_field) > 1)
   }
 
-  List.filled_by(lines.size, at => if rows[at] {
+  List.filled_by(lines.size, at => if rows[at] or page_marks[at] {
     Role.fixed
   } else {
     role_of(lines[at], has_fields[at])

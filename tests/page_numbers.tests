@@ -23,6 +23,27 @@ test "a number with no form feed beside it is still joined" {
   expect joined_lines(unwrap_at("We all agree that it was built\n1820{rest}", 30)) == [1]
 }
 
+test "a word that only has a numeral's letters is no page number" {
+  word = each("did", "mild", "civil", "vivid", "dim", "mid", "ill", "Li", "xii,", "12th")
+  expect joined_lines(unwrap_at("We all agree that it was built\n{word}\n^It stands.", 30)) == [1]
+}
+
+test "a numeral may be old-fashioned, or one character" {
+  text = "We all agree that it was built\n{each("xiiii", "MDCCCC", "ⅻ", "Ⅳ")}\n^It stands."
+  expect unwrap_at(text, 30).joins.is_empty()
+}
+
+test "a sentence is carried into a numeral that fewer than three spaces follow" {
+  gap = each(1..=4)
+  found = unwrap_at("We all agree that they have to\n^mix{" ".repeat(gap)}the lime.", 30)
+  expect found.joins.is_empty() == (gap >= 3)
+}
+
+test "a page of justified prose can start with a number and a wide space" {
+  page = "^{each("I   went to the quay at noon", "1820   was when we built the")}\nwall."
+  expect joined_lines(unwrap_at("We have read your letter twice.\n{page}", 30)) == [2]
+}
+
 type Page = Int where 1 <= it <= 3999
 type Style = digits | arabic_digits | lower_roman | upper_roman
 

@@ -1,0 +1,82 @@
+// Recognizes the page numbers and running heads that a scan leaves around its form feeds.
+
+import unicode
+import ./lines { Line, form_feed, is_padding }
+import ./prose
+
+// The fewest spaces between a running head's number and its title.
+const head_gap = 3
+
+// The letters for one, five and ten of each place, from the thousands down.
+const roman_places: List<(Text, Text, Text)> = [
+  ("m", "", ""),
+  ("c", "d", "m"),
+  ("x", "l", "c"),
+  ("i", "v", "x"),
+]
+
+// Says for each line whether it's a page number, or a running head that starts with one.
+pub fn find_marks(page: [Line]) -> List<Bool> {
+  claim result.size == page.size
+
+  var marks = List.filled(page.size, false), is_after_feed = false, is_before_feed = false
+  for at, line in page {
+    if is_after_feed or starts_with_feed(line) {
+      marks[at] = is_number(line.body) or is_running_head(line)
+    }
+
+    is_after_feed = ends_with_feed(line) or (is_after_feed and line.is_blank())
+  }
+
+  for at, line in reverse page {
+    if (is_before_feed or ends_with_feed(line)) and is_number(line.body) { marks[at] = true }
+    is_before_feed = starts_with_feed(line) or (is_before_feed and line.is_blank())
+  }
+
+  marks
+}
+
+// Whether the line has a form feed with only whitespace before it.
+fn starts_with_feed(line: Line) -> Bool {
+  line.starts_page or (line.body.cut(form_feed) is (before, some(_)) and before.is_blank())
+}
+
+fn ends_with_feed(line: Line) -> Bool {
+  line.body.has(form_feed) and line.body.cut_last(form_feed).1 is some(after) and after.is_blank()
+}
+
+fn is_number(text: Str) -> Bool {
+  word = unicode.trim(text)
+  not word.is_empty() and (unicode.trim_where(word, is_numeral).is_empty() or is_roman(word))
+}
+
+// A digit of any script, or a Roman numeral that's one character.
+fn is_numeral(c: Char) -> Bool { unicode.is_digit(c) or c is 'Ⅰ'..='ⅿ' }
+
+// The letters have to be in order and of one case, since "did", "civil" and "Li" are words. Older
+// books write "iiii" for "iv".
+fn is_roman(word: Str) -> Bool {
+  lower = word.lower_ascii()
+  var rest: Str = lower
+  for (one, five, ten) in roman_places {
+    if not five.is_empty()
+        and (rest.strip_prefix(one + five) else rest.strip_prefix(one + ten)) is some(after) {
+      rest = after
+    } else {
+      rest = rest.trim_prefix(five)
+      for _ in 0..4 { rest = rest.trim_prefix(one) }
+    }
+  }
+
+  rest.is_empty() and (word == lower or word == word.upper_ascii())
+}
+
+// Justified prose can start a page with "I   went" or "1820   was". No sentence is carried into
+// that anyway, and it has to be joined to its next line.
+fn is_running_head(line: Line) -> Bool {
+  (number, rest) = line.split_first_word()
+  (gap, title) = unicode.split_prefix_where(rest, is_padding)
+  gap.char_count() >= head_gap
+    and is_number(number)
+    and (prose.starts_lower(number) or not prose.starts_lower(title))
+}
