@@ -1,6 +1,7 @@
 // Stanzas that have a byline, a credit or line numbers.
 
-import ./ways { unwrap_each_way }
+import ../samples { harbor, wrap }
+import ./ways { fed, unwrap_at, unwrap_each_way }
 
 const sonnet = """
   Let me not to the marriage of true minds
@@ -17,4 +18,66 @@ test "a stanza is left as it was with a byline, a credit or a line number" {
   )
 
   expect unwrap_each_way(poem).text == poem
+}
+
+// None of these ends in a pause, so only its standing apart shows that a stanza is one.
+table Verse | text: Str {
+  first     | "Of Man's first disobedience, and the fruit"
+  second    | "Of that forbidden tree whose mortal taste"
+  third     | "With loss of Eden, till one greater Man"
+  quoted    | "“Restore us, and regain the blissful seat"
+}
+
+type Stanza = List<Verse> where 4 <= it.size <= 12
+
+table Note | text: Str {
+  byline   | "by John Milton"
+  nameless | "by an unknown hand"
+  long     | "by John Milton, Latin Secretary, in 1667"
+  credit   | "(from Paradise Lost)"
+  full     | "(from the first book of his Paradise Lost)."
+  square   | "[lines 1 to 12]"
+}
+
+type Side = left | right
+type Gap = Int where 1 <= it <= 10
+type Step = Int where 1 <= it <= 5
+
+// Every so many lines have their number, from the first of them on.
+type Numbering { side: Side, gap: Gap, is_tab: Bool, first: Size, step: Step }
+
+fn Numbering.apply(self, stanza: [Verse]) -> List<Text> {
+  List.filled_by(stanza.size, at => {
+    since_first = at - @first % stanza.size
+    number = if since_first >= 0 and since_first % @step == 0 { "{at + 1}" } else { "" }
+    gap = if @is_tab { "\t" } else { " ".repeat(@gap) }
+    match @side {
+      :left => "{number.pad_start(2)}{gap}{stanza[at].text}"
+      :right => "{stanza[at].text}{gap}{number}".trim_end()
+    }
+  })
+}
+
+// What's around the poem. The @ is a paragraph of prose.
+table Frame | text: Str {
+  alone     | "#"
+  set_apart | "@\n\n#\n\n@"
+  own_page  | "@\n^#\n^@"
+}
+
+test "a capitalized stanza comes out as it went in, with its notes and its numbers" (
+  stanza: Stanza,
+  above: Note?,
+  below: Note?,
+  numbering: Numbering?,
+  frame: Frame,
+) {
+  var lines =
+    numbering.map(numbers => numbers.apply(stanza)) else stanza.map(line => copy line.text)
+  if above is some(note) { lines.insert(0, note.text) }
+  if below is some(note) { lines.push(note.text) }
+  framed = frame.text.replace("#", lines.join("\n"))
+  text = framed.replace("@", wrap(harbor, 48))
+  expect unwrap_at(text, 48).text == fed(framed.replace("@", harbor))
+  expect unwrap_each_way(text).text == fed(framed.replace("@", harbor))
 }
