@@ -77,6 +77,8 @@
 - A line is capitalized if its first letter is a capital. A stanza of such lines needs no blank line
   after a colon, or beside a line with no lower case. Some of its lines may start like items, if three
   don't, and some may be comma-separated rows.
+- A byline or a credit may be above its stanza or under it, and a line number in either margin. The number
+  may be in brackets, and a credit may have a full stop after its bracket.
 - Two or more `Name: value` lines with no blank line between them, as in a mail's header, are items.
 - Rules, `#` headings, `//` comments and lines with a form feed that's no page break are never joined,
   and nor are two long links, one under the other.

@@ -142,6 +142,16 @@ a running head that starts a page with such a number and three or more spaces.
 - `- 12 -`, `Page 12`, a number with no form feed beside it and any other running head aren't recognized,
   and may be joined.
 
+**A stanza's byline, credit and numbers.** Four or more capitalized lines keep their breaks, and so does a
+byline or a credit that touches them.
+
+- A byline is one line that starts with "by". So "translated by John Dryden" isn't one. It's taken for
+  prose if the line above seems wrapped onto it, and it ends in a stop or runs on in lower case.
+- A credit is one line in round or square brackets. Any other line in lower case that touches a stanza can
+  still get it joined.
+- A line number is a number at either end of a line, two or more spaces or a tab from the text. Numbers on
+  neighboring lines are taken for a table's unless they go up by one, and the other lines may then be joined.
+
 ## Calls
 
 | Call | What it does |

@@ -2,7 +2,7 @@
 // and for a poem by itself, whose longest line could pass for a margin.
 
 import unicode
-import ../text/lines { Line }
+import ../text/lines { Line, is_padding }
 import ../text/prose
 import ./breaks
 import ./margins { Margin }
@@ -11,6 +11,28 @@ import ./tables
 
 // Fewer capitalized lines than this often come together in prose by chance.
 const quatrain = 4
+
+const brackets = ascii_set("()[]")
+
+// Fixes each byline or credit that touches four or more capitalized lines. It then sets them off,
+// as a blank line would.
+pub fn fix_notes(lines: [Line], edit roles: [Role]) {
+  require roles.size == lines.size
+
+  claim only_fixes(old roles, roles)
+  claim every at, line in lines {
+    if is_capitalized(line) { roles[at] == (old roles)[at] }
+  }
+
+  for (start, end) in runs(lines.map(is_capitalized)) {
+    if not could_be_stanza(roles[start..end]) { continue }
+    for at in [start - 1, end] {
+      if roles.get(at) == :prose and (is_credit(lines[at]) or is_byline(lines, at)) {
+        roles[at] = :fixed
+      }
+    }
+  }
+}
 
 // Fixes the verse whose lines all start with capitals. This needs no width, so it can be done
 // first, to keep such lines out of the estimate.
@@ -37,9 +59,7 @@ pub fn fix_capitalized(lines: [Line], edit roles: [Role], fewest_lines: Int = 2)
       }
     }
 
-    // The last capital may be the start of the paragraph that follows.
-    leads_on = roles.get(stop) == :prose and prose.runs_on(lines[stop - 1].body, lines[stop].body)
-    end = if leads_on { stop - 1 } else { stop }
+    end = if leads_on(lines, roles, stop - 1) { stop - 1 } else { stop }
     if end - start < fewest_lines { continue }
     if is_stanza(lines[start..end], stands_apart(lines, roles, start, end)) {
       roles[start..end].fill(:fixed)
@@ -66,8 +86,26 @@ pub fn fix_marked(lines: [Line], edit roles: [Role]) {
   }
 }
 
+// Fixes the stanzas in which a line looks like a table's row, since it has its number in the
+// margin.
+pub fn fix_numbered(lines: [Line], edit roles: [Role]) {
+  require roles.size == lines.size
+
+  claim only_fixes(old roles, roles)
+
+  for (start, stop) in runs(lines.map(is_capitalized)) {
+    end = if leads_on(lines, roles, stop - 1) { stop - 1 } else { stop }
+    if not could_be_stanza(roles[start..end]) or not has_line_numbers(lines[start..end]) {
+      continue
+    }
+
+    stanza = lines[start..end].map(line => Line { ..line, body: split_off_number(line).0 })
+    if is_stanza(stanza, stands_apart(lines, roles, start, end)) { roles[start..end].fill(:fixed) }
+  }
+}
+
 // A scan has no blank line at the top or the foot of a page, so a stanza there seems to touch the
-// prose on the other page. This looks for both kinds above again, a page at a time.
+// prose on the other page. This looks for the kinds above again, a page at a time.
 pub fn fix_at_page_breaks(lines: [Line], edit roles: [Role]) {
   require roles.size == lines.size
 
@@ -76,6 +114,7 @@ pub fn fix_at_page_breaks(lines: [Line], edit roles: [Role]) {
   for (start, end) in parted_pages(lines) {
     fix_capitalized(lines[start..end], edit roles[start..end], quatrain)
     fix_marked(lines[start..end], edit roles[start..end])
+    fix_numbered(lines[start..end], edit roles[start..end])
   }
 }
 
@@ -191,6 +230,64 @@ fn is_capitalized(line: Line) -> Bool {
 }
 
 fn has_lower_case(line: Line) -> Bool { line.body.char_list().any(unicode.is_lower) }
+
+// A list's items and a table's rows can be capitalized too.
+fn could_be_stanza(roles: [Role]) -> Bool {
+  claim if result { roles.size >= quatrain }
+
+  roles.size >= quatrain
+    and roles.has(:prose)
+    and roles.count(role => role is not :item) >= quatrain - 1
+}
+
+// Whether this capitalized line is the start of the paragraph that follows.
+fn leads_on(lines: [Line], roles: [Role], at: Size) -> Bool {
+  require roles.size == lines.size, at < lines.size
+
+  roles[at] is :prose
+    and roles.get(at + 1) == :prose
+    and prose.runs_on(lines[at].body, lines[at + 1].body)
+}
+
+fn is_credit(line: Line) -> Bool {
+  text = line.body.trim_suffix(".")
+  (text.starts_with("(") and text.ends_with(")")) or (text.starts_with("[") and text.ends_with("]"))
+}
+
+// A line of prose can start with "by" too, and a novel's speeches are capitalized lines. But such a
+// line is wrapped from the one above, and finishes its sentence or carries it on.
+fn is_byline(lines: [Line], at: Size) -> Bool {
+  require at < lines.size
+
+  line = lines[at]
+  if line.first_word() != "by" { return false }
+  is_wrapped_onto = lines.get(at - 1) is some(above) and margins.seems_wrapped(above, line)
+  runs_on = lines.get(at + 1) is some(below) and prose.runs_on(line.body, below.body)
+  not (is_wrapped_onto and (prose.ends_sentence(line.body) or runs_on))
+}
+
+// Numbers on neighboring lines are a table's column, unless they count the lines.
+fn has_line_numbers(stanza: [Line]) -> Bool {
+  numbers = stanza.map(line => split_off_number(line).1)
+  numbers.any(number => number is not none) and not any at in 1..numbers.size {
+    numbers[at - 1] is some(above) and numbers[at] is some(below) and below - 1 != above
+  }
+}
+
+// A line's text, and the number that a gap parts from its end or its start.
+fn split_off_number(line: Line) -> (Str, Size?) {
+  (before_last, last) = unicode.split_suffix_where(line.body, c => not is_padding(c))
+  (text, right_gap) = unicode.split_suffix_where(before_last, is_padding)
+  if is_gap(right_gap) and line_number(last) is some(number) { return (text, number) }
+  (first, after_first) = line.split_first_word()
+  (left_gap, rest) = unicode.split_prefix_where(after_first, is_padding)
+  if is_gap(left_gap) and line_number(first) is some(number) { return (rest, number) }
+  (line.body, none)
+}
+
+fn is_gap(space: Str) -> Bool { space.has('\t') or unicode.display_width(space) > 1 }
+
+fn line_number(word: Str) -> Size? { Size.of(try word.trim_chars(brackets).to_int()) }
 
 // Whether these lines are no part of a paragraph above or below them.
 fn stands_apart(lines: [Line], roles: [Role], start: Int, end: Int) -> Bool {

@@ -1,7 +1,7 @@
 // Stanzas that have a byline, a credit or line numbers.
 
 import ../samples { harbor, wrap }
-import ./ways { fed, unwrap_at, unwrap_each_way }
+import ./ways { fed, joined_lines, unwrap_at, unwrap_each_way }
 
 const sonnet = """
   Let me not to the marriage of true minds
@@ -18,6 +18,35 @@ test "a stanza is left as it was with a byline, a credit or a line number" {
   )
 
   expect unwrap_each_way(poem).text == poem
+}
+
+test "a byline isn't joined to a title or to prose above it" {
+  above = each(
+    "Sonnet 116",
+    "On the Marriage of True Minds, and Love",
+    "So it was that he wrote this for them all.",
+  )
+  text = "{above}\nby William Shakespeare\n{sonnet}"
+  expect unwrap_at(text, 42).text == text
+}
+
+test "a numbered stanza whose lines pause needs no blank line to set it off" {
+  poem = sonnet.replace("not love", "not love,").replace("finds,", "finds,      115")
+  prose = wrap(harbor, 48)
+  expect unwrap_each_way("{prose}\n{poem}\n{prose}").text == "{harbor}\n{poem}\n{harbor}"
+}
+
+test "a line of prose that starts with by is no byline, though speeches touch it" {
+  speeches = "  \"Is it open?\"\n  \"No.\"\n  \"Why not?\"\n  \"It froze.\""
+  rest = each("by the north gate.", "by the north gate for the whole of the long\nday.")
+  paragraph = "  The clerk came down to the quay and stood\n{rest}"
+  text = "{paragraph}\n{speeches}\n{paragraph}"
+  expect unwrap_at(text, 44).text == text.replace(paragraph, paragraph.replace("\n", " "))
+}
+
+test "a column of figures doesn't make verse of the prose above it" {
+  text = "This is all that was brought to market by\nAnn Reed:\nHerring      12\nCod           7"
+  expect joined_lines(unwrap_at(text, 42)) == [1]
 }
 
 // None of these ends in a pause, so only its standing apart shows that a stanza is one.
