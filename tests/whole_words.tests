@@ -1,6 +1,7 @@
 // A split word is settled only by a spelling of that whole word.
 
-import ./ways { unwrap_each_way }
+import hardwrap { Evidence, JoinKind }
+import ./ways { unwrap_at, unwrap_each_way }
 
 const split_compound =
   "The clerk told us today that he will look after the day-to-\nday running of the harbor."
@@ -23,4 +24,103 @@ test "a guess may go by the parts" {
   found =
     unwrap_each_way("The town was established in 1820, and it has a long-estab-\nlished fleet.")
   expect found.text.contains("long-established") and found.joins[0].kind == :hyphen_dropped(:guess)
+}
+
+// With so few syllables, one drawn word is often a part of another.
+type Syllable = day | to
+type Link { has_hyphen: Bool, syllable: Syllable }
+type Word { first: Syllable, links: List<Link> }
+
+fn Word.text(self) -> Text {
+  @first.name
+    + @links.map(link => "{if link.has_hyphen { "-" } else { "" }}{link.syllable.name}").join("")
+}
+
+// Whether this is the split word, with or without a hyphen at each of its breaks.
+fn Word.spells(self, split: Word, breaks: [Bool]) -> Bool {
+  @first == split.first and @links.size == split.links.size and every at, link in @links {
+    link.syllable == split.links[at].syllable
+      and (breaks[at] or link.has_hyphen == split.links[at].has_hyphen)
+  }
+}
+
+// A change to the split word, which gives a word that's easily taken for it.
+type Change = flip(Size) | drop_first | drop_last | prefix(Link) | suffix(Link)
+type Changes = List<Change> where it.size <= 2
+
+fn Word.changed(self, changes: [Change]) -> Word {
+  var first = @first, links: List<Link> = copy @links
+  for change in changes {
+    match change {
+      :flip(at) => if not links.is_empty() {
+        edit link = links[at % links.size]
+        link.has_hyphen = not link.has_hyphen
+      }
+      :drop_first => if not links.is_empty() { first = links.remove(0).syllable }
+      :drop_last => _ = links.pop()
+      :prefix(link) => {
+        links.insert(0, Link { has_hyphen: link.has_hyphen, syllable: first })
+        first = link.syllable
+      }
+      :suffix(link) => links.push(link)
+    }
+  }
+
+  Word { first, links }
+}
+
+// How much commoner the commonest spelling with a hyphen at this break is than the commonest
+// without.
+fn lead(words: [Word], split: Word, breaks: [Bool], at: Int) -> Int {
+  spellings = words.filter(word => word.spells(split, breaks))
+  [with_hyphen, without] = [true, false].map(has_hyphen => {
+    alike = spellings.filter(word => word.links[at].has_hyphen == has_hyphen)
+    alike.map(word => alike.count(other => other == word)).max() else 0
+  }) else panic("there are two")
+
+  with_hyphen - without
+}
+
+type Cuts = List<(Link, Bool)> where 1 <= it.size <= 3
+
+test "each hyphen of a split word is settled by that whole word, or else is a guess" (
+  first: Syllable,
+  cuts: Cuts,
+  mentions: [Changes],
+  entries: [Changes],
+) {
+  split = Word { first, links: cuts.map(cut => cut.0) }
+  breaks = List.filled_by(cuts.size, at => cuts[at].1 or (at == 0 and not cuts.any(cut => cut.1)))
+  var text = "{first.name}"
+  for at, link in split.links {
+    text.add(if breaks[at] { "-\n" } else if link.has_hyphen { "-" } else { "" })
+    text.add(link.syllable.name)
+  }
+
+  written = mentions.map(changes => split.changed(changes))
+  var listed = List<Word>()
+  for changes in entries { listed.push_unique(split.changed(changes)) }
+  document = "{text}.\n\n{written.map(word => word.text()).join(" ")}"
+
+  // At this width a line of one word is full, and never too long.
+  found = unwrap_at(document, 1, listed.map(word => word.text()).join("\n").lines())
+  broken = List.filled_by(breaks.size, at => at).filter(at => breaks[at])
+  expect found.joins.size == broken.size
+  for index, at in broken {
+    in_document = lead(written, split, breaks, at)
+    in_list = lead(listed, split, breaks, at)
+    (evidence, votes): (Evidence, Int) = if in_document != 0 {
+      (:document, in_document)
+    } else {
+      (:word_list, in_list)
+    }
+
+    kind = found.joins[index].kind
+    if votes == 0 {
+      expect kind is :hyphen_kept(:guess) | :hyphen_dropped(:guess)
+    } else {
+      expect kind
+        == if votes > 0 { JoinKind.hyphen_kept(evidence) } else { :hyphen_dropped(evidence) }
+    }
+  }
 }
