@@ -18,17 +18,17 @@
 4. A break stays if a blank line or a list item follows it.
 5. My tables and verse come out as they went in, within the limits that README.md gives. Two neighboring
    lines that each have two or more separators are rows, at any width.
-6. A split word is spelled the way the rest of my document spells it, leaving aside a footnote's number
-   at its end. The exceptions are those that its form decides:
+6. A split word is spelled the way the rest of my document spells that whole word, leaving aside a
+   footnote's number at its end. The exceptions are those that its form decides:
    - A soft hyphen always goes, and a non-breaking one never does.
-   - A hyphen stays in an address, in any other word with a digit, and beside a Chinese, Japanese or
-     Korean letter.
+   - A hyphen stays in an address, beside any other part of a word that has a digit, and beside a Chinese,
+     Japanese or Korean letter.
    - But outside an address, a hyphen after a letter goes if the next line repeats it before a lower-case
      letter.
 7. Two words are never run together, except at a hyphen or a dash, or in Chinese or Japanese.
 8. The paragraphs hold all of my text but whitespace, in order.
-9. If neither its form, my document nor my word list settles a split word's hyphen, its join is reported
-   as a guess.
+9. A split word's join is reported as a guess unless its form, or that whole word in my document or word
+   list, settles it. A part of a longer word is no spelling.
 10. Every join is inside one reported passage.
 11. Passing the reported passages back, with the same original and word list, gives the same text and joins.
 12. A form feed is only taken out at a page break that a sentence runs on over.
@@ -99,7 +99,11 @@
   line without a letter or a digit on both sides, the break becomes a space.
 - A word with any hyphen but a soft one can suspend the hyphen before it, as in "10-/and 12‑ton".
 - A word with a footnote's number, such as "information2", doesn't count as a spelling of that word.
-- The words on both sides of a line-end hyphen don't count as spellings, even if that break is kept.
+- A whole word is all the parts that single hyphens join. A dash, an apostrophe or any other mark ends it.
+- No piece of a word that a line-end hyphen splits counts as a spelling, even if that break is kept. The
+  word goes on past blank lines, a page number and a running head.
+- A word that's split more than once gets its commonest spelling. A hyphen that the commonest ones
+  disagree on isn't settled.
 - An address has "://", "www." or "@" in it, or a host and a slash, as "example.org/" has.
 - Chinese and Japanese lines are joined with no space, also at quotes, ellipses and fullwidth stops.
   Between one of their letters and a digit or a foreign word, the break becomes a space.

@@ -178,6 +178,10 @@ text, what it `removed`, and a `kind`:
 The evidence is the first of these that settles it: `:form`, `:document` (the commoner spelling
 elsewhere), `:word_list`, or `:guess`. The guesses are the ones to proofread.
 
+The document or the word list settles a split word only by spelling that whole word, with all its parts,
+however many lines it's split over. So "today" doesn't settle `day-to-/day`, nor "day-to-day" `to-/day`.
+The guess may still go by the parts, which gives `long-established` for `long-estab-/lished`.
+
 A `:hyphen_suspended` join is always a guess to proofread too. A hyphen is taken to be suspended before
 "and", "or" or "to" and a hyphenated word, if no spelling says otherwise, and that turns
 `in-/to well-known` into `in- to well-known`.
@@ -227,7 +231,7 @@ Two gaps apply to many of the rules below:
 | Four or more capitalized lines are recognized as verse, if they'd otherwise be prose and no prose touches them. | Telling a capitalized line is only tested. A paragraph of prose whose lines all start with capitals counts too, and keeps its breaks. |
 | A join leaves out its space only after a hyphen or a dash, before an em dash, or in Chinese or Japanese text. | Telling such text is only tested. So is keeping the space at a dash that stands apart. |
 | A hyphen is dropped only if it's soft, inside a word, or repeated at the start of the next line. A soft one always goes with its break. | Telling a hyphen inside a word from one in a number or an address is only tested, and so is which repeats to drop. A link that runs over three lines can lose a hyphen. |
-| A split word gets the spelling that was counted more often in the document, or else the one in the word list. If neither settles it, its join is a `:guess` or `:hyphen_suspended`. | This leaves out the hyphens that form settles. It's proved of the two pieces beside the hyphen, and not of the whole word. Finding those pieces and counting them is only tested, and can give a wrong spelling that isn't reported as a guess (see below). |
+| A split word gets the spelling that was counted more often for that whole word in the document, or else the one in the word list. If neither settles it, its join is a `:guess` or `:hyphen_suspended`. | This leaves out the hyphens that form settles. Finding the whole word and counting its spellings is only tested. |
 | Every join is inside one reported passage. | |
 | Passing the reported passages back, with the same original and word list, gives the same result. | A result that was saved before there were passages reports none, so it doesn't hold for that. |
 | Given passages are reported as they were given. They're refused if, and only if, they don't start at line 1, are out of order, repeat a line or go past the last one. The error names the first bad one. | That a line ending at the very end of the text starts no other line is only tested. |
@@ -255,9 +259,9 @@ Much of what's only tested is a heuristic, and can be wrong:
   lines also cut a poem in two, unless it's a capitalized stanza that stands apart, and the rest of it
   may then pass for prose.
 - A guess can close up two words, as when `pre-/and postwar` becomes `preand postwar`.
-- Each hyphen is judged by the two pieces beside it. So a word that's split twice is usually guessed at,
-  and `day-to-/day` becomes `day-today` in a text that has "today", with no guess reported.
-- Parts of addresses and of longer words count as spellings. So "coop.org" can turn `co-/op` into `coop`,
-  and "day-to-day" can turn `to-/day` into `to-day`, with no guess reported.
+- A guess that goes by the parts can be wrong. `day-to-/day` becomes `day-today` if the text has "today"
+  and nothing spells "day-to-day".
+- The words in an address count as spellings. So "coop.org" can turn `co-/op` into `coop`, with no guess
+  reported.
 - A space is lost in `Juan/—que` and in `follows:-/That`.
 - A dash of two hyphens loses one if it's broken between them, as in `wait-/-no`.

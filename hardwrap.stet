@@ -18,7 +18,7 @@ import ./text/joins
 import ./text/lines { Line }
 import ./text/prose
 import ./words/seams
-import ./words/spellings { Spellings }
+import ./words/spellings { Spellings, Tally }
 
 pub type Evidence = joins.Evidence
 
@@ -162,17 +162,20 @@ pub fn unwrap_with_passages(
     }
   }
 
-  // A split word is spelled as the rest of the document spells it.
+  // A split word is spelled as the rest of the document spells that whole word.
   claim if succeeds
       and lines.split(text) returns all
-      and Spellings.of_document(all) returns document {
+      and spellings.find_split_words(all) returns split_words
+      and Spellings.of_document(all, split_words) returns document
+      and document.tally_all(split_words) returns in_document
+      and words.spellings.tally_all(split_words) returns in_list {
     every join in result.joins {
       seams.follows_spelling(
         join.kind,
         all[join.line - 1],
         all[join.line],
-        document,
-        words.spellings,
+        in_document.get(join.line - 1) else Tally {},
+        in_list.get(join.line - 1) else Tally {},
       )
     }
   }

@@ -81,16 +81,27 @@ test "a split word is spelled as the document spells it, or else as the word lis
     width: unicode.display_width(opening) + 1,
   )
 
-  written = mentions.filter(mention => mention.halves.word() == split.word())
+  // A compound is another word than its part, and a number inside it is no footnote.
+  is_compound = setting is :compound
+  related = mentions.filter(mention => mention.halves.word() == split.word())
+  written = related.filter(mention => {
+    (mention.setting is :compound) == is_compound and (not is_compound or footnote.is_empty())
+  })
+
   hyphenated = written.count(mention => mention.joint.is_hyphenated)
   solid = written.size - hyphenated
-  entries = listed.filter(entry => entry.0.word() == split.word()).map(entry => entry.1)
+  related_entries = listed.filter(entry => entry.0.word() == split.word())
+  entries = related_entries.filter(_ => not is_compound).map(entry => entry.1)
   lists_hyphenated = entries.any(joint => joint.is_hyphenated)
   lists_solid = entries.any(joint => not joint.is_hyphenated)
 
   [join] = found.joins else panic("only the split word is joined")
   if hyphenated == solid and lists_hyphenated == lists_solid {
-    if not footnote.is_empty() {
+    may_go_by_parts = related.size > written.size or related_entries.size > entries.size
+    if may_go_by_parts {
+      expect join.kind is :hyphen_kept(:guess) | :hyphen_dropped(:guess)
+        or (closing == "and well-to-do" and join.kind == :hyphen_suspended)
+    } else if not footnote.is_empty() {
       expect join.kind == :hyphen_kept(:guess)
     } else if closing == "and well-to-do" {
       expect join.kind == :hyphen_suspended

@@ -26,6 +26,14 @@ test "a guess may go by the parts" {
   expect found.text.contains("long-established") and found.joins[0].kind == :hyphen_dropped(:guess)
 }
 
+test "a word that's split around a page number is still one word" {
+  above = "The clerk said that he would look after the day-\n\n12\n^"
+  rest = each("to-day costs, and so he wrote to the council to-", "to-")
+  found = unwrap_at("{above}{rest}\nday.", rest.size, ["today", "day-to-day"])
+  expect found.joins.map(join => join.kind)
+    == [if rest == "to-" { JoinKind.hyphen_kept(:word_list) } else { :hyphen_dropped(:word_list) }]
+}
+
 // With so few syllables, one drawn word is often a part of another.
 type Syllable = day | to
 type Link { has_hyphen: Bool, syllable: Syllable }

@@ -196,6 +196,11 @@ pub fn Line.hyphen_size(self) -> Size {
 
 pub fn Line.without_hyphen(self) -> Str { @body[..@body.size - @hyphen_size()] }
 
+// The body up to its final hyphen, even if that's a non-breaking one. It's none if there's none.
+pub fn Line.before_hyphen(self) -> Str? {
+  if @hyphen_size() > 0 { @without_hyphen() } else { @body.strip_suffix(non_breaking_hyphen) }
+}
+
 pub fn Line.is_blank(self) -> Bool { @body.is_blank() }
 
 // The first word, and the rest.

@@ -4,7 +4,7 @@ import unicode
 import ../text/joins { Evidence, JoinKind }
 import ../text/lines { Line, ends_in_hyphen, non_breaking_hyphen, soft_hyphen, typeset_hyphen }
 import ../text/prose
-import ./spellings { Spellings }
+import ./spellings { Spellings, Tally, without_footnote }
 
 // Shorter words, such as "in" and "to", are too often just syllables.
 const shortest_compound_part = 3
@@ -19,24 +19,37 @@ pub fn plan(lines: [Line], wraps: [Bool], listed: Spellings) -> List<JoinKind?> 
     if choice is some(kind) { is_allowed(kind, lines[index], lines[index + 1]) }
   }
 
-  claim if Spellings.of_document(lines) returns counted {
+  claim if spellings.find_split_words(lines) returns words
+      and Spellings.of_document(lines, words) returns counted
+      and counted.tally_all(words) returns in_counted
+      and listed.tally_all(words) returns in_listed {
     every index, choice in result {
       if choice is some(kind) {
-        follows_spelling(kind, lines[index], lines[index + 1], counted, listed)
+        follows_spelling(
+          kind,
+          lines[index],
+          lines[index + 1],
+          in_counted.get(index) else Tally {},
+          in_listed.get(index) else Tally {},
+        )
       }
     }
   }
 
-  document = Spellings.of_document(lines)
+  split_words = spellings.find_split_words(lines)
+  document = Spellings.of_document(lines, split_words)
+  (in_document, in_list) = (document.tally_all(split_words), listed.tally_all(split_words))
   kinds = List.filled_by(wraps.size, index => {
-    if wraps[index] {
-      some(join_kind(lines[index], lines[index + 1], document, listed))
-    } else {
-      none
-    }
+    if not wraps[index] { return none }
+    (line, next) = (lines[index], lines[index + 1])
+    some(
+      by_form(line, next)
+        else by_spelling(in_document.get(index) else Tally {}, in_list.get(index) else Tally {})
+        else guess(line, next, document, listed)
+    )
   })
 
-  if not breaks_only_at_real_hyphens(kinds) { return kinds }
+  if not breaks_only_at_real_hyphens(lines, kinds, document, listed) { return kinds }
   kinds.map(kind => if kind == :hyphen_dropped(:guess) {
     some(verdict(true, :guess))
   } else {
@@ -62,22 +75,20 @@ pub spec fn is_allowed(kind: JoinKind, line: Line, next: Line) -> Bool {
   }
 }
 
-// A split word gets the spelling that the document has more often, or if that's a tie, the one that
-// the word list has. If neither settles it, the join is reported as a guess. A soft hyphen always
-// goes, since keeping it wouldn't show.
+// A split word gets the spelling that the document has more often for that whole word, or if that's
+// a tie, the one that the word list has. If neither settles it, the join is reported as a guess. A
+// soft hyphen always goes, since keeping it wouldn't show.
 pub spec fn follows_spelling(
   kind: JoinKind,
   line: Line,
   next: Line,
-  document: Spellings,
-  listed: Spellings,
+  document: Tally,
+  listed: Tally,
 ) -> Bool {
   if line.body.ends_with("\u{ad}") { return kind == :hyphen_dropped(:form) }
   if not splits_word(line, next) { return true }
-  head = spellings.head(line)
-  tail = without_footnote(spellings.tail(next))
-  in_document = document.count_hyphenated(head, tail) - document.count_solid(head, tail)
-  in_list = listed.count_hyphenated(head, tail) - listed.count_solid(head, tail)
+  in_document = document.hyphenated - document.solid
+  in_list = listed.hyphenated - listed.solid
   match kind {
     :hyphen_kept(:document) => in_document > 0
     :hyphen_dropped(:document) => in_document < 0
@@ -90,17 +101,35 @@ pub spec fn follows_spelling(
 }
 
 // A typesetter splits words, but a mail program only breaks at hyphens that were there already. The
-// hyphens that needed no guess show which of them wrapped this text.
-fn breaks_only_at_real_hyphens(kinds: [JoinKind?]) -> Bool {
-  kinds.count(kind => kind is some(:hyphen_kept(:document | :word_list))) > 1
-    and not kinds.any(kind => kind is some(:hyphen_dropped(:document | :word_list)))
+// hyphens that had a spelling to go by, if only of their parts, show which of them wrapped this
+// text.
+fn breaks_only_at_real_hyphens(
+  lines: [Line],
+  kinds: [JoinKind?],
+  document: Spellings,
+  listed: Spellings,
+) -> Bool {
+  require kinds.size == lines.size - 1
+
+  are_real = List.filled_by(kinds.size, at => match kinds[at] {
+    some(:hyphen_kept(:document | :word_list)) => some(true)
+    some(:hyphen_dropped(:document | :word_list)) => some(false)
+    some(:hyphen_kept(:guess) | :hyphen_dropped(:guess)) =>
+      by_parts(lines[at], lines[at + 1], document, listed)
+    else => none
+  })
+
+  are_real.count(is_real => is_real == true) > 1 and not are_real.has(false)
 }
 
-fn join_kind(line: Line, next: Line, document: Spellings, listed: Spellings) -> JoinKind {
-  claim is_allowed(result, line, next) and follows_spelling(result, line, next, document, listed)
+// It's none for a split word, whose hyphen may or may not be real.
+fn by_form(line: Line, next: Line) -> JoinKind? {
+  claim (result is none) == (splits_word(line, next) and not line.body.ends_with(soft_hyphen))
+  claim if result is some(kind) { is_allowed(kind, line, next) }
+  claim if line.body.ends_with(soft_hyphen) { result == :hyphen_dropped(:form) }
 
   if line.body.ends_with(soft_hyphen) { return :hyphen_dropped(:form) }
-  if splits_word(line, next) { return mend_word(line, next, document, listed) }
+  if splits_word(line, next) { return none }
   if repeats_hyphen(line, next) { return :hyphen_dropped(:form) }
   if is_at_closed_dash(line, next) or is_in_unspaced_text(line, next) { return :closed_up }
   if not is_at_hyphen(line, next) { return :spaced }
@@ -128,21 +157,34 @@ pub fn splits_word(line: Line, next: Line) -> Bool {
     and not is_address(line.last_word() + next.first_word())
 }
 
-fn mend_word(line: Line, next: Line, document: Spellings, listed: Spellings) -> JoinKind {
-  head = spellings.head(line)
-  whole_tail = spellings.tail(next)
-  tail = without_footnote(whole_tail)
-  if document.prefers_hyphen(head, tail) is some(is_real) { return verdict(is_real, :document) }
-  if listed.prefers_hyphen(head, tail) is some(is_real) { return verdict(is_real, :word_list) }
+fn by_spelling(document: Tally, listed: Tally) -> JoinKind? {
+  if document.prefers_hyphen() is some(is_real) { return verdict(is_real, :document) }
+  verdict(try listed.prefers_hyphen(), :word_list)
+}
+
+fn guess(line: Line, next: Line, document: Spellings, listed: Spellings) -> JoinKind {
+  claim result is :hyphen_kept(:guess) | :hyphen_dropped(:guess) | :hyphen_suspended
+
+  if by_parts(line, next, document, listed) is some(is_real) { return verdict(is_real, :guess) }
   if is_suspended(next) { return :hyphen_suspended }
 
   // The digits may be no footnote, but part of a name, as in "anti-mp3".
-  if tail != whole_tail { return :hyphen_kept(:guess) }
-  are_both_words = [head, tail].all(half => {
-    half.char_count() >= shortest_compound_part and (document.has(half) or listed.has(half))
+  tail = spellings.tail(next)
+  if tail != without_footnote(tail) { return :hyphen_kept(:guess) }
+  are_both_words = [spellings.head(line), tail].all(half => {
+    half.char_count() >= shortest_compound_part
+      and (document.has_part(half) or listed.has_part(half))
   })
 
   verdict(are_both_words or looks_like_compound(line, next), :guess)
+}
+
+// Whether the two parts beside the hyphen are usually written with one, in whatever word.
+fn by_parts(line: Line, next: Line, document: Spellings, listed: Spellings) -> Bool? {
+  head = spellings.head(line)
+  tail = without_footnote(spellings.tail(next))
+  document.tally_parts(head, tail).prefers_hyphen()
+    else listed.tally_parts(head, tail).prefers_hyphen()
 }
 
 // Portuguese starts the next line with the same hyphen again, as in "guarda-/-chuva".
@@ -194,9 +236,6 @@ fn is_word(half: Str) -> Bool {
   chars = half.char_list()
   chars.any(unicode.is_letter) and not chars.any(unicode.is_digit)
 }
-
-// Digits at the end of a word may be a footnote's number.
-fn without_footnote(tail: Str) -> Str { unicode.split_suffix_where(tail, unicode.is_digit).0 }
 
 fn is_address(word: Str) -> Bool {
   word.contains("://") or word.contains("www.") or word.has('@') or starts_with_host(word)

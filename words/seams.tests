@@ -9,7 +9,8 @@ test "the document's own spelling decides" {
   expect seam("to co-\noperate\nWe cooperate.") == :hyphen_dropped(:document)
   expect seam("to co-\noperate\n(Co-Operate!)") == :hyphen_kept(:document)
   expect seam("old Mc-\nDonald\nMcDonald's farm") == :hyphen_dropped(:document)
-  expect seam("her mother-in-\nlaw\na son-in-law") == :hyphen_kept(:document)
+  expect seam("her mother-in-\nlaw\na mother-in-law") == :hyphen_kept(:document)
+  expect seam("her mother-in-\nlaw\na son-in-law") == :hyphen_kept(:guess)
 }
 
 test "the commoner spelling wins, and a tie decides nothing" {
@@ -34,6 +35,23 @@ test "a non-breaking hyphen is a hyphen, and an unused soft hyphen is nothing" {
 
 test "split words aren't evidence for themselves or each other" {
   expect seam("car-\npet and car-\npet") == :hyphen_dropped(:guess)
+}
+
+test "no part of a split word is a spelling, whatever kind of hyphen splits it" {
+  other = each(
+    "today-ish-\nly",
+    "ever-\nso-today",
+    "today\u{2011}\nish",
+    "so-\n-today",
+    "so\u{ad}\ntoday",
+  )
+  expect seam("to-\nday\n{other}") == :hyphen_dropped(:guess)
+}
+
+test "a dash ends a word, and a footnote's number is no part of it" {
+  split = each("so--day-to-\nday--so", "day-to-\nday12", "day\u{2011}to\u{2010}\nday")
+  expect seam("{split}\ntoday so--day-to-day--so") == :hyphen_kept(:document)
+  expect seam("anti-\nCOVID-19\nanti-COVID-19") == :hyphen_kept(:document)
 }
 
 test "a soft hyphen always goes" {
@@ -90,6 +108,7 @@ test "in a text that only breaks at real hyphens, an unknown one is guessed to b
   text = "salt-\nstained co-\nop sea-\nwall\nco-op sea-wall"
   expect seam(text) == :hyphen_kept(:guess)
   expect seam("{text} harbor har-\nbor") == :hyphen_dropped(:guess)
+  expect seam("long-estab-\nlished {text} established") == :hyphen_dropped(:guess)
 }
 
 test "a dash that follows a full stop isn't closed up to it" {
