@@ -1,6 +1,6 @@
 // Addresses that are split over more than two lines.
 
-import ./ways { unwrap_each_way }
+import ./ways { unwrap_at, unwrap_each_way }
 
 test "a link that runs over three lines keeps its hyphens" {
   text = """
@@ -12,4 +12,32 @@ test "a link that runs over three lines keeps its hyphens" {
   found = unwrap_each_way(text)
   expect found.text == text.replace("\n", "")
   expect found.joins.map(join => join.kind) == [:hyphen_kept(:form), :hyphen_kept(:form)]
+}
+
+// What shows that each is an address is at its start, in its middle or at its end.
+table Address | text: Str {
+  scheme      | "https://sea-wall.org/north-east/co-op/how-to"
+  www         | "(www.sea-wall.org/north-east--side/co-op)."
+  host        | "old-sea-wall.org/north-east/co-op.html"
+  mail        | "<north-east-co-op@sea-wall.org>"
+  typeset     | "https://sea\u{2010}wall.org/north-east/co\u{2010}op"
+}
+
+test "an address comes back as it was, at however many of its hyphens it was broken" (
+  address: Address,
+  choices: u8,
+) {
+  var text = "", hyphens = 0
+  for c in address.text.chars {
+    text.push_char(c)
+    if c is not '-' | '\u{2010}' or text.ends_with("--") { continue }
+    if (choices >> hyphens) % 2 == 1 { text.add("\n") }
+    hyphens += 1
+  }
+
+  // At this width every line is full, and one word is never too long.
+  spellings = "\n\nseawall northeast coop howto eastside oldsea eastco"
+  found = unwrap_at(text + spellings, 1)
+  expect found.text == address.text + spellings
+  expect found.joins.all(join => join.kind == :hyphen_kept(:form))
 }
