@@ -104,6 +104,7 @@
   word goes on past blank lines, a page number and a running head.
 - A word that's split more than once gets its commonest spelling. A hyphen that the commonest ones
   disagree on isn't settled.
-- An address has "://", "www." or "@" in it, or a host and a slash, as "example.org/" has.
+- An address has "://", "www." or "@" in it, or a host and a slash, as "example.org/" has. That may be on
+  any of the lines that it's split over at hyphens. Its hyphens are never taken to be suspended.
 - Chinese and Japanese lines are joined with no space, also at quotes, ellipses and fullwidth stops.
   Between one of their letters and a digit or a foreign word, the break becomes a space.

@@ -190,7 +190,7 @@ Form settles these:
 
 - A soft hyphen goes.
 - A hyphen stays in a number, an address or a word with digits, and beside a Chinese, Japanese or Korean
-  letter.
+  letter. An address may be split at hyphens over any number of lines.
 - A non-breaking hyphen (U+2011) stays. Between letters or digits it gets no space, unless it's suspended.
 - A hyphen after a letter goes if the next line repeats it before a lower-case letter, so Portuguese
   `guarda-/-chuva` becomes `guarda-chuva`. An address keeps both.
@@ -230,7 +230,7 @@ Two gaps apply to many of the rules below:
 | Two neighboring lines with two separators each are recognized as comma-separated rows. | Finding the separators is only tested. |
 | Four or more capitalized lines are recognized as verse, if they'd otherwise be prose and no prose touches them. | Telling a capitalized line is only tested. A paragraph of prose whose lines all start with capitals counts too, and keeps its breaks. |
 | A join leaves out its space only after a hyphen or a dash, before an em dash, or in Chinese or Japanese text. | Telling such text is only tested. So is keeping the space at a dash that stands apart. |
-| A hyphen is dropped only if it's soft, inside a word, or repeated at the start of the next line. A soft one always goes with its break. | Telling a hyphen inside a word from one in a number or an address is only tested, and so is which repeats to drop. A link that runs over three lines can lose a hyphen. |
+| A hyphen is dropped only if it's soft, inside a word, or repeated at the start of the next line. A soft one always goes with its break, and no other is dropped from an address that was found. | Finding addresses is only tested. So is telling a hyphen inside a word from one in a number, and which repeats to drop. |
 | A split word gets the spelling that was counted more often for that whole word in the document, or else the one in the word list. If neither settles it, its join is a `:guess` or `:hyphen_suspended`. | This leaves out the hyphens that form settles. Finding the whole word and counting its spellings is only tested. |
 | Every join is inside one reported passage. | |
 | Passing the reported passages back, with the same original and word list, gives the same result. | A result that was saved before there were passages reports none, so it doesn't hold for that. |

@@ -17,6 +17,7 @@ import ./layout/tables
 import ./text/joins
 import ./text/lines { Line }
 import ./text/prose
+import ./words/addresses
 import ./words/seams
 import ./words/spellings { Spellings, Tally }
 
@@ -155,10 +156,13 @@ pub fn unwrap_with_passages(
     }
   }
 
-  // Words are only run together at a hyphen or a dash, or in Chinese or Japanese.
-  claim if succeeds and lines.split(text) returns all {
+  // Words are only run together at a hyphen or a dash, or in Chinese or Japanese. An address
+  // loses no hyphen but a soft one.
+  claim if succeeds
+      and lines.split(text) returns all
+      and addresses.find_splits(all) returns addressed {
     every join in result.joins {
-      seams.is_allowed(join.kind, all[join.line - 1], all[join.line])
+      seams.is_allowed(join.kind, all[join.line - 1], all[join.line], addressed.has(join.line - 1))
     }
   }
 
@@ -168,12 +172,14 @@ pub fn unwrap_with_passages(
       and spellings.find_split_words(all) returns split_words
       and Spellings.of_document(all, split_words) returns document
       and document.tally_all(split_words) returns in_document
-      and words.spellings.tally_all(split_words) returns in_list {
+      and words.spellings.tally_all(split_words) returns in_list
+      and addresses.find_splits(all) returns addressed {
     every join in result.joins {
       seams.follows_spelling(
         join.kind,
         all[join.line - 1],
         all[join.line],
+        addressed.has(join.line - 1),
         in_document.get(join.line - 1) else Tally {},
         in_list.get(join.line - 1) else Tally {},
       )

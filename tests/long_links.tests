@@ -1,5 +1,6 @@
 // Addresses that are split over more than two lines.
 
+import hardwrap { JoinKind }
 import ./ways { unwrap_at, unwrap_each_way }
 
 test "a link that runs over three lines keeps its hyphens" {
@@ -12,6 +13,22 @@ test "a link that runs over three lines keeps its hyphens" {
   found = unwrap_each_way(text)
   expect found.text == text.replace("\n", "")
   expect found.joins.map(join => join.kind) == [:hyphen_kept(:form), :hyphen_kept(:form)]
+}
+
+test "a link goes on past a non-breaking hyphen or a page number, but not past a space" {
+  (middle, kind): (Str, JoinKind) = each(
+    ("\u{2011}\nplans/archive/nineteen/final/north", :hyphen_kept(:form)),
+    ("-\n12\n^plans/archive/nineteen/final/north", :hyphen_kept(:form)),
+    ("-\nplans, and they show the whole north", :hyphen_dropped(:document)),
+  )
+
+  text = "They are at https://example.org/wall{middle}-\neast side.\n\nnortheast"
+  expect unwrap_at(text, 37).joins.last()?.kind == kind
+}
+
+test "a link's hyphen isn't taken to be suspended" {
+  text = "See https://example.org/{each("how", "2")}-\nto well-known ports."
+  expect unwrap_at(text, 28).joins.map(join => join.kind) == [:hyphen_kept(:form)]
 }
 
 // What shows that each is an address is at its start, in its middle or at its end.
@@ -30,7 +47,9 @@ test "an address comes back as it was, at however many of its hyphens it was bro
   var text = "", hyphens = 0
   for c in address.text.chars {
     text.push_char(c)
-    if c is not '-' | '\u{2010}' or text.ends_with("--") { continue }
+
+    // A second hyphen could be left on a line by itself, which is a rule.
+    if c is not '-' | '\u{2010}' or text.replace("\n", "").ends_with("--") { continue }
     if (choices >> hyphens) % 2 == 1 { text.add("\n") }
     hyphens += 1
   }

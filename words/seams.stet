@@ -4,6 +4,7 @@ import unicode
 import ../text/joins { Evidence, JoinKind }
 import ../text/lines { Line, ends_in_hyphen, non_breaking_hyphen, soft_hyphen, typeset_hyphen }
 import ../text/prose
+import ./addresses
 import ./spellings { Spellings, Tally, without_footnote }
 
 // Shorter words, such as "in" and "to", are too often just syllables.
@@ -15,20 +16,26 @@ pub fn plan(lines: [Line], wraps: [Bool], listed: Spellings) -> List<JoinKind?> 
 
   claim result.size == wraps.size
   claim every index, kind in result { (kind is not none) == wraps[index] }
-  claim every index, choice in result {
-    if choice is some(kind) { is_allowed(kind, lines[index], lines[index + 1]) }
+  claim if addresses.find_splits(lines) returns addressed {
+    every index, choice in result {
+      if choice is some(kind) {
+        is_allowed(kind, lines[index], lines[index + 1], addressed.has(index))
+      }
+    }
   }
 
   claim if spellings.find_split_words(lines) returns words
       and Spellings.of_document(lines, words) returns counted
       and counted.tally_all(words) returns in_counted
-      and listed.tally_all(words) returns in_listed {
+      and listed.tally_all(words) returns in_listed
+      and addresses.find_splits(lines) returns addressed {
     every index, choice in result {
       if choice is some(kind) {
         follows_spelling(
           kind,
           lines[index],
           lines[index + 1],
+          addressed.has(index),
           in_counted.get(index) else Tally {},
           in_listed.get(index) else Tally {},
         )
@@ -39,11 +46,12 @@ pub fn plan(lines: [Line], wraps: [Bool], listed: Spellings) -> List<JoinKind?> 
   split_words = spellings.find_split_words(lines)
   document = Spellings.of_document(lines, split_words)
   (in_document, in_list) = (document.tally_all(split_words), listed.tally_all(split_words))
+  in_addresses = addresses.find_splits(lines)
   kinds = List.filled_by(wraps.size, index => {
     if not wraps[index] { return none }
     (line, next) = (lines[index], lines[index + 1])
     some(
-      by_form(line, next)
+      by_form(line, next, in_addresses.has(index))
         else by_spelling(in_document.get(index) else Tally {}, in_list.get(index) else Tally {})
         else guess(line, next, document, listed)
     )
@@ -58,15 +66,17 @@ pub fn plan(lines: [Line], wraps: [Bool], listed: Spellings) -> List<JoinKind?> 
 }
 
 // A join leaves out the space only at a hyphen or a dash, or in Chinese or Japanese. It drops a
-// hyphen only if that's soft, has part of a word on both sides, or is repeated on the next line. A
-// space after a hyphen is reported, unless that's non-breaking, or a dash that stands apart.
-pub spec fn is_allowed(kind: JoinKind, line: Line, next: Line) -> Bool {
+// hyphen only if that's soft, or is outside an address and either has part of a word on both sides
+// or is repeated on the next line. A space after a hyphen is reported, unless that's non-breaking,
+// or a dash that stands apart.
+pub spec fn is_allowed(kind: JoinKind, line: Line, next: Line, is_in_address: Bool) -> Bool {
   match kind {
     :spaced => not ends_in_hyphen(line.body) or is_open_dash(line.last_word())
     :hyphen_kept(_) | :hyphen_suspended =>
       ends_in_hyphen(line.body) or line.body.ends_with("\u{2011}")
     :hyphen_dropped(_) => ends_in_hyphen(line.body)
-      and (line.body.ends_with("\u{ad}") or splits_word(line, next) or repeats_hyphen(line, next))
+      and (line.body.ends_with("\u{ad}")
+        or (not is_in_address and (splits_word(line, next) or repeats_hyphen(line, next))))
     :closed_up => line.body.ends_with("—")
       or line.body.ends_with("–")
       or line.body.ends_with("--")
@@ -82,11 +92,13 @@ pub spec fn follows_spelling(
   kind: JoinKind,
   line: Line,
   next: Line,
+  is_in_address: Bool,
   document: Tally,
   listed: Tally,
 ) -> Bool {
   if line.body.ends_with("\u{ad}") { return kind == :hyphen_dropped(:form) }
   if not splits_word(line, next) { return true }
+  if is_in_address { return kind == :hyphen_kept(:form) }
   in_document = document.hyphenated - document.solid
   in_list = listed.hyphenated - listed.solid
   match kind {
@@ -123,17 +135,16 @@ fn breaks_only_at_real_hyphens(
 }
 
 // It's none for a split word, whose hyphen may or may not be real.
-fn by_form(line: Line, next: Line) -> JoinKind? {
-  claim (result is none) == (splits_word(line, next) and not line.body.ends_with(soft_hyphen))
-  claim if result is some(kind) { is_allowed(kind, line, next) }
-  claim if line.body.ends_with(soft_hyphen) { result == :hyphen_dropped(:form) }
-
+fn by_form(line: Line, next: Line, is_in_address: Bool) -> JoinKind? {
   if line.body.ends_with(soft_hyphen) { return :hyphen_dropped(:form) }
-  if splits_word(line, next) { return none }
-  if repeats_hyphen(line, next) { return :hyphen_dropped(:form) }
+  if splits_word(line, next) {
+    return if is_in_address { :hyphen_kept(:form) } else { none }
+  }
+
+  if repeats_hyphen(line, next) and not is_in_address { return :hyphen_dropped(:form) }
   if is_at_closed_dash(line, next) or is_in_unspaced_text(line, next) { return :closed_up }
   if not is_at_hyphen(line, next) { return :spaced }
-  if is_suspended(next) { :hyphen_suspended } else { :hyphen_kept(:form) }
+  if is_suspended(next) and not is_in_address { :hyphen_suspended } else { :hyphen_kept(:form) }
 }
 
 // Whether the line ends in a hyphen that doesn't stand for a dash.
@@ -146,7 +157,7 @@ fn is_at_hyphen(line: Line, next: Line) -> Bool {
   line.hyphen_size() > 0 and not is_open_dash(line.last_word())
 }
 
-// Whether the line ends in a hyphen that's inside a word, and not in a number or an address.
+// Whether the line ends in a hyphen that's inside a word, and not in a number.
 pub fn splits_word(line: Line, next: Line) -> Bool {
   claim terminates
   claim never panics
@@ -154,7 +165,6 @@ pub fn splits_word(line: Line, next: Line) -> Bool {
   line.hyphen_size() > 0
     and is_word(spellings.head(line))
     and is_word(without_footnote(spellings.tail(next)))
-    and not is_address(line.last_word() + next.first_word())
 }
 
 fn by_spelling(document: Tally, listed: Tally) -> JoinKind? {
@@ -197,7 +207,6 @@ fn repeats_hyphen(line: Line, next: Line) -> Bool {
   line.hyphen_size() > 0
     and (prose.last_base_char(line.without_hyphen()) is some(last) and unicode.is_letter(last))
     and (prose.first_char(after) is some(first) and unicode.is_lower(first))
-    and not is_address(line.last_word() + next.first_word())
 }
 
 fn verdict(is_real: Bool, evidence: Evidence) -> JoinKind {
@@ -235,18 +244,6 @@ fn is_hyphen(c: Char) -> Bool { c is '-' | '\u{2010}' }
 fn is_word(half: Str) -> Bool {
   chars = half.char_list()
   chars.any(unicode.is_letter) and not chars.any(unicode.is_digit)
-}
-
-fn is_address(word: Str) -> Bool {
-  word.contains("://") or word.contains("www.") or word.has('@') or starts_with_host(word)
-}
-
-// Such as "example.org/" or "example.org:80/". Without the slash, it may be a split name.
-fn starts_with_host(word: Str) -> Bool {
-  (host, path) = word.cut('/')
-  last_label = host.cut_last('.').1 else return false
-  domain = last_label.cut(':').0
-  path is not none and domain.size >= 2 and domain.bytes.all(byte => byte is 'a'..='z')
 }
 
 // Such as the first hyphen of "pre- and post-war".
