@@ -80,6 +80,7 @@
 - A byline or a credit may be above its stanza or under it, and a line number in either margin. The number
   may be in brackets, and a credit may have a full stop after its bracket.
 - Two or more `Name: value` lines with no blank line between them, as in a mail's header, are items.
+- A fence may start a page. Any fence closes the one above it, whatever follows its backticks.
 - Rules, `#` headings, `//` comments and lines with a form feed that's no page break are never joined,
   and nor are two long links, one under the other.
 - A page break is a line's only form feed, at its very start, with more than whitespace after it. It

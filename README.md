@@ -152,6 +152,13 @@ byline or a credit that touches them.
 - A line number is a number at either end of a line, two or more spaces or a tab from the text. Numbers on
   neighboring lines are taken for a table's unless they go up by one, and the other lines may then be joined.
 
+**Code between fences.** A fence is a line that starts with three backticks, after any indent. Fences pair
+off from the top, and a pair and the lines between them are joined on neither side.
+
+- A last fence with no partner keeps only its own line.
+- A stray fence, or one that's shown inside another pair, shifts every later pair, so that prose stays broken
+  and code may be joined. `~~~` is no fence.
+
 ## Calls
 
 | Call | What it does |
@@ -249,7 +256,7 @@ Much of what's only tested is a heuristic, and can be wrong:
 
 - A paragraph whose last line is full runs into the next, unless a blank line or an indent parts them.
 - Uncapitalized verse with even lines passes for prose, and so can a stanza of two or three lines.
-- So can source code, an address, and a list that has no markers or rare ones, such as `(aa)`.
+- So can source code that has no fences, an address, and a list that has no markers or rare ones, such as `(aa)`.
 - A table isn't recognized if its only gaps could all follow a list marker or end a sentence. Nor are
   rows whose cells are parted by single spaces, as in a file listing.
 - Comma-separated rows pass for prose if they have only two columns, or a space after each comma. So

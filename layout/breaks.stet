@@ -26,7 +26,7 @@ pub fn find_wraps(lines: [Line], roles: [Role], margins: [Margin?]) -> List<Bool
   for index in 0..lines.size - 1 {
     line = lines[index]
     next = lines[index + 1]
-    if roles[index] is :blank { items = 0 }
+    if line.is_blank() { items = 0 }
     if roles[index] is :item { items += 1 }
     place = place_of(roles[index], items > 1, wraps.last() == true)
     wraps.push(forced[index] and not partings[index] and indent_continues(line, next, place))

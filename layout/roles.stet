@@ -2,6 +2,7 @@
 
 import ../text/lines { Line, blocks, form_feed }
 import ../text/pages
+import ./fences
 import ./lists
 import ./tables
 
@@ -40,6 +41,7 @@ pub fn assign(lines: [Line]) -> List<Role> {
 
   rows = tables.find_rows(lines)
   page_marks = pages.find_marks(lines)
+  code = fences.find_code(lines)
   var has_fields = List<Bool>()
   all = blocks(lines)
   for index, block in all {
@@ -49,7 +51,7 @@ pub fn assign(lines: [Line]) -> List<Role> {
     has_fields.grow_by(block.size, block.count(lists.starts_field) > 1)
   }
 
-  List.filled_by(lines.size, at => if rows[at] or page_marks[at] {
+  List.filled_by(lines.size, at => if rows[at] or page_marks[at] or code[at] {
     Role.fixed
   } else {
     role_of(lines[at], has_fields[at])
