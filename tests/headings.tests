@@ -13,3 +13,40 @@ test "a full-width heading doesn't run into its paragraph" {
 test "a paragraph that's all in capitals is still rejoined" {
   expect unwrap_at(wide.upper_ascii(), 60).text == rejoined(wide).upper_ascii()
 }
+
+// Each of these is full at a width of 30.
+table Upper    | is_heading: Bool | text: Str {
+  capitals     | true             | "THE STATE OF THE HARBOR WALL"
+  with_stop    | true             | "THE STATE OF THE WALL, 1820."
+  cyrillic     | true             | "ОТЧЁТ О СОСТОЯНИИ СТЕНЫ ПОРТА"
+  one_lower    | false            | "THE STATE OF McDONALD'S WALL"
+  no_letters   | false            | "1820, 1821, 1822, 1823, 1824,"
+  hyphen       | false            | "THE STATE OF THE WALL OF ANTI-"
+  soft         | false            | "THE STATE OF THE WALL OF ANTI\u{ad}"
+  non_breaking | false            | "THE STATE OF THE WALL OF ANTI\u{2011}"
+}
+
+table Lower  | opens_paragraph: Bool | text: Str {
+  sentence   | true                  | "We have read your letter twice"
+  quoted     | true                  | "“Éowyn has read the letter and"
+  lower_case | false                 | "we have read your letter twice"
+  capitals   | false                 | "WE HAVE READ YOUR LETTER TWICE"
+  figure     | false                 | "12 of us have read your letter"
+}
+
+table Above | ends_paragraph: Bool | text: Str {
+  nothing   | true                 | ""
+  blank     | true                 | "so it was said to the council\n\n"
+  short     | true                 | "so it was.\n"
+  rule      | true                 | "=====\n"
+  page      | true                 | "so it was said to the council.\n^"
+  full      | false                | "so it was said to the council\n"
+}
+
+test "a line in capitals stays apart just if it's a paragraph's first, above a new sentence" {
+  (above, upper, lower) = (each(Above.all), each(Upper.all), each(Lower.all))
+  line = above.text.count("\n") + 1
+  joined = joined_lines(unwrap_at("{above.text}{upper.text}\n{lower.text}\nand so on.", 30))
+  expect joined.has(line) != (above.ends_paragraph and upper.is_heading and lower.opens_paragraph)
+  expect joined.has(line + 1)
+}
