@@ -80,6 +80,8 @@
 - A byline or a credit may be above its stanza or under it, and a line number in either margin. The number
   may be in brackets, and a credit may have a full stop after its bracket.
 - Two or more `Name: value` lines with no blank line between them, as in a mail's header, are items.
+- A list item's first line, or the first after a page break that stays, is a paragraph's first line, and so
+  can be a heading in capitals. Quotes and brackets before the next line's capital are passed over.
 - A fence may start a page. Any fence closes the one above it, whatever follows its backticks.
 - Rules, `#` headings, `//` comments and lines with a form feed that's no page break are never joined,
   and nor are two long links, one under the other.

@@ -159,6 +159,12 @@ off from the top, and a pair and the lines between them are joined on neither si
 - A stray fence, or one that's shown inside another pair, shifts every later pair, so that prose stays broken
   and code may be joined. `~~~` is no fence.
 
+**Headings.** A paragraph's first line stays apart if it has capitals, no lower case and no hyphen at its
+end, and the next line starts with a capital and has lower case.
+
+- A full heading still runs on if it has any lower case, takes two lines, or is joined to a full line above.
+- Prose keeps its first break if it starts with a whole line of capitals, and goes on with a capital.
+
 ## Calls
 
 | Call | What it does |

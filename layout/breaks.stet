@@ -2,6 +2,7 @@
 
 import ../text/lines { Line }
 import ../text/prose
+import ./headings
 import ./indents
 import ./margins { Margin, explains, leaves_a_sixth }
 import ./roles { Role, can_flow }
@@ -29,7 +30,13 @@ pub fn find_wraps(lines: [Line], roles: [Role], margins: [Margin?]) -> List<Bool
     if line.is_blank() { items = 0 }
     if roles[index] is :item { items += 1 }
     place = place_of(roles[index], items > 1, wraps.last() == true)
-    wraps.push(forced[index] and not partings[index] and indent_continues(line, next, place))
+    starts_paragraph = index == 0 or not wraps[index - 1] or parts_pages(lines[index - 1], line)
+    is_wrap = forced[index]
+      and not partings[index]
+      and not (starts_paragraph and headings.could_head(line, next))
+      and indent_continues(line, next, place)
+
+    wraps.push(is_wrap)
   }
 
   wraps

@@ -3,6 +3,7 @@
 
 import ../text/lines { Line }
 import ../text/prose
+import ./headings
 import ./roles { Role }
 
 // Says for each break whether it's before a first-line indent that starts a new paragraph.
@@ -90,6 +91,7 @@ fn hangs_from_item(lines: [Line], roles: [Role], at: Size) -> Bool {
 
 // A speech that breaks off at a dash doesn't count, though it's no finished sentence either.
 fn is_mid_sentence(line: Line, next: Line) -> Bool {
+  if headings.could_head(line, next) { return false }
   prose.runs_on(line.body, next.body)
     or (prose.last_base_char(line.without_hyphen()) is some(c)
       and (prose.is_letter_or_digit(c) or c == ','))

@@ -226,10 +226,8 @@ fn runs(passes: [Bool]) -> List<(Size, Size)> {
 // Whether the first letter is a capital. In text that is all capitals, that means nothing.
 fn is_capitalized(line: Line) -> Bool {
   from_first_letter = unicode.split_prefix_where(line.body, c => not unicode.is_letter(c)).1
-  prose.starts_upper(from_first_letter) and has_lower_case(line)
+  prose.starts_upper(from_first_letter) and prose.has_lower_case(line.body)
 }
-
-fn has_lower_case(line: Line) -> Bool { line.body.char_list().any(unicode.is_lower) }
 
 // A list's items and a table's rows can be capitalized too.
 fn could_be_stanza(roles: [Role]) -> Bool {
@@ -302,7 +300,7 @@ fn is_edge(lines: [Line], roles: [Role], inside: Int, outside: Int) -> Bool {
   require roles.size == lines.size, 0 <= inside < lines.size
 
   roles.get(outside) is not some(:prose)
-    or not has_lower_case(lines[outside])
+    or not prose.has_lower_case(lines[outside].body)
     or lines[outside].indent + 2 <= lines[inside].indent
 }
 

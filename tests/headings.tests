@@ -14,6 +14,16 @@ test "a paragraph that's all in capitals is still rejoined" {
   expect unwrap_at(wide.upper_ascii(), 60).text == rejoined(wide).upper_ascii()
 }
 
+test "a heading doesn't make a quotation of the speeches under it" {
+  text = """
+      "Did you leave the north gate open all last night, Ann?"
+      "No, I shut it at dusk, and then I gave the key back to
+    the clerk."
+    """
+
+  expect joined_lines(unwrap_at("{each("  ", "    ")}{heading}\n{text}", 60)) == [3]
+}
+
 // Each of these is full at a width of 30.
 table Upper    | is_heading: Bool | text: Str {
   capitals     | true             | "THE STATE OF THE HARBOR WALL"
