@@ -78,7 +78,8 @@
   after a colon, or beside a line with no lower case. Some of its lines may start like items, if three
   don't, and some may be comma-separated rows.
 - A byline or a credit may be above its stanza or under it, and a line number in either margin. The number
-  may be in brackets, and a credit may have a full stop after its bracket.
+  may be in brackets, and a credit may have a full stop after its bracket. Lines are a list, and no such
+  stanza, if over a quarter of them start like items.
 - Two or more `Name: value` lines with no blank line between them, as in a mail's header, are items.
 - A list item's first line, or the first after a page break that stays, is a paragraph's first line, and so
   can be a heading in capitals. Quotes and brackets before the next line's capital are passed over.

@@ -229,13 +229,12 @@ fn is_capitalized(line: Line) -> Bool {
   prose.starts_upper(from_first_letter) and prose.has_lower_case(line.body)
 }
 
-// A list's items and a table's rows can be capitalized too.
+// A list's items and a table's rows can be capitalized too. A quatrain may have one line like an
+// item.
 fn could_be_stanza(roles: [Role]) -> Bool {
-  claim if result { roles.size >= quatrain }
-
   roles.size >= quatrain
     and roles.has(:prose)
-    and roles.count(role => role is not :item) >= quatrain - 1
+    and roles.count(role => role is :item) <= roles.size / quatrain
 }
 
 // Whether this capitalized line is the start of the paragraph that follows.

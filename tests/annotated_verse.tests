@@ -44,6 +44,14 @@ test "a line of prose that starts with by is no byline, though speeches touch it
   expect unwrap_at(text, 44).text == text.replace(paragraph, paragraph.replace("\n", " "))
 }
 
+test "a stanza that starts like an item may have a credit, but a list of capitalized items may not" {
+  hymn = "1. {sonnet}\n(from Sonnet 116)"
+  expect unwrap_each_way(hymn).text == hymn
+  list = "- Send the bill for the new north gate to\n  Ann Reed\n".repeat(3)
+  last = "- Mend the wall before the winter storms\n  (see the plans)"
+  expect joined_lines(unwrap_at(list + last, 42)).has(7)
+}
+
 test "a column of figures doesn't make verse of the prose above it" {
   text = "This is all that was brought to market by\nAnn Reed:\nHerring      12\nCod           7"
   expect joined_lines(unwrap_at(text, 42)) == [1]
