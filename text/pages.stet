@@ -15,34 +15,40 @@ const roman_places: List<(Text, Text, Text)> = [
   ("i", "v", "x"),
 ]
 
+// Whether a line has a form feed with only whitespace before it, or with only whitespace after it.
+type Feeds { is_at_start: Bool, is_at_end: Bool }
+
 // Says for each line whether it's a page number, or a running head that starts with one.
 pub fn find_marks(page: [Line]) -> List<Bool> {
   claim result.size == page.size
 
+  feeds = page.map(feeds_of)
   var marks = List.filled(page.size, false), is_after_feed = false, is_before_feed = false
   for at, line in page {
-    if is_after_feed or starts_with_feed(line) {
+    if is_after_feed or feeds[at].is_at_start {
       marks[at] = is_number(line.body) or is_running_head(line)
     }
 
-    is_after_feed = ends_with_feed(line) or (is_after_feed and line.is_blank())
+    is_after_feed = feeds[at].is_at_end or (is_after_feed and line.is_blank())
   }
 
   for at, line in reverse page {
-    if (is_before_feed or ends_with_feed(line)) and is_number(line.body) { marks[at] = true }
-    is_before_feed = starts_with_feed(line) or (is_before_feed and line.is_blank())
+    if (is_before_feed or feeds[at].is_at_end) and is_number(line.body) { marks[at] = true }
+    is_before_feed = feeds[at].is_at_start or (is_before_feed and line.is_blank())
   }
 
   marks
 }
 
-// Whether the line has a form feed with only whitespace before it.
-fn starts_with_feed(line: Line) -> Bool {
-  line.starts_page or (line.body.cut(form_feed) is (before, some(_)) and before.is_blank())
-}
+fn feeds_of(line: Line) -> Feeds {
+  if not line.body.has(form_feed) {
+    return Feeds { is_at_start: line.starts_page, is_at_end: false }
+  }
 
-fn ends_with_feed(line: Line) -> Bool {
-  line.body.has(form_feed) and line.body.cut_last(form_feed).1 is some(after) and after.is_blank()
+  Feeds {
+    is_at_start: line.starts_page or line.body.cut(form_feed).0.is_blank(),
+    is_at_end: line.body.cut_last(form_feed).1 is some(after) and after.is_blank(),
+  }
 }
 
 fn is_number(text: Str) -> Bool {

@@ -47,7 +47,13 @@ pub fn starts_upper(text: Str) -> Bool { opening(text) is some(c) and unicode.is
 
 pub fn starts_lower(text: Str) -> Bool { opening(text) is some(c) and unicode.is_lower(c) }
 
-pub fn has_lower_case(text: Str) -> Bool { text.char_list().any(unicode.is_lower) }
+pub fn has_lower_case(text: Str) -> Bool {
+  for c in text.chars {
+    if unicode.is_lower(c) { return true }
+  }
+
+  false
+}
 
 // A colon counts, since a paragraph can end with one.
 pub fn ends_sentence(text: Str) -> Bool {
