@@ -107,7 +107,7 @@
 - No piece of a word that a line-end hyphen splits counts as a spelling, even if that break is kept. The
   word goes on past blank lines, a page number and a running head.
 - A word that's split more than once gets its commonest spelling. A hyphen that the commonest ones
-  disagree on isn't settled.
+  disagree on isn't settled. Nor does a text settle any if it hyphenates those letters in over 16 ways.
 - An address has "://", "www." or "@" in it, or a host and a slash, as "example.org/" has. That may be on
   any of the lines that it's split over at hyphens. Its hyphens are never taken to be suspended.
 - Chinese and Japanese lines are joined with no space, also at quotes, ellipses and fullwidth stops.

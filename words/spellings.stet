@@ -5,6 +5,10 @@ import ../text/lines { Line, non_breaking_hyphen, soft_hyphen, typeset_hyphen }
 import ../text/prose
 import ./chains
 
+// No real word is hyphenated in this many ways. Trying any number of them at each split word would
+// let a text of 2 MB take half a minute.
+const most_hyphenations = 16
+
 pub type Spellings {
   // Whole words, each with all its parts. Only these settle a split word.
   words: Map<Text, Int> = Map(),
@@ -98,11 +102,14 @@ fn Spellings.tally(self, pieces: [Text]) -> List<Tally> {
   folded = pieces.map(piece => fold(piece))
   letters = folded.join("").replace("-", "")
   var tallies = List.filled(max(pieces.size - 1, 0), Tally {})
-  for spelling in [letters] + (@compounds.get(letters) else []) {
+  compounds = @compounds.get(letters) else []
+  if compounds.size > most_hyphenations { return tallies }
+  for spelling in [letters] + compounds {
     hyphens = hyphens_between(folded, spelling) else continue
+    count = @count(spelling)
     for at, edit tally in tallies {
       edit commonest = if hyphens[at] { tally.hyphenated } else { tally.solid }
-      commonest = max(commonest, @count(spelling))
+      commonest = max(commonest, count)
     }
   }
 
