@@ -240,6 +240,8 @@ Two gaps apply to many of the rules below:
 | A break is kept beside a blank line, and before a list item. | Recognizing an item is proved for `-`, `*`, `+`, and up to three digits with `.` or `)`, followed by a space or a tab. Other markers are only tested. |
 | A break is kept where the next word would have fit with a sixth of its passage's width to spare. | Estimating the width is only tested. |
 | A line that was recognized as a table's row or as verse is never joined on either side. | Recognizing them is only tested, except in the next two cases. |
+| A line that was recognized as a page number or a running head is never joined on either side. | Recognizing one is proved for a line of the digits `0` to `9` that starts a page, or that only blank lines part from a page break below or from a form feed on a line by itself. Roman numerals, running heads and other form feeds are only tested. |
+| A pair of fences, and every line between them, is joined on neither side. | |
 | Two neighboring lines with two separators each are recognized as comma-separated rows. | Finding the separators is only tested. |
 | Four or more capitalized lines are recognized as verse, if they'd otherwise be prose and no prose touches them. | Telling a capitalized line is only tested. A paragraph of prose whose lines all start with capitals counts too, and keeps its breaks. |
 | A join leaves out its space only after a hyphen or a dash, before an em dash, or in Chinese or Japanese text. | Telling such text is only tested. So is keeping the space at a dash that stands apart. |

@@ -8,6 +8,7 @@ must only panic explicitly
 import json { Json }
 import ./layout/breaks
 import ./layout/division
+import ./layout/fences
 import ./layout/lists
 import ./layout/margins
 import ./layout/passages { are_valid, has_break, last_line, main_width }
@@ -16,6 +17,7 @@ import ./layout/survey { Survey }
 import ./layout/tables
 import ./text/joins
 import ./text/lines { Line }
+import ./text/pages
 import ./text/prose
 import ./words/addresses
 import ./words/seams
@@ -153,6 +155,23 @@ pub fn unwrap_with_passages(
       and Survey.of(all, first, given) returns found {
     every join in result.joins {
       found.roles[join.line - 1] is not :fixed and found.roles[join.line] is not :fixed
+    }
+  }
+
+  // A page number or a running head is joined on neither side.
+  claim if succeeds and lines.split(text) returns all and pages.find_marks(all) returns marks {
+    every join in result.joins {
+      not marks[join.line - 1]
+        and not marks[join.line]
+        and not pages.is_plain_page_number(all, join.line - 1)
+        and not pages.is_plain_page_number(all, join.line)
+    }
+  }
+
+  // Nor is a pair of fences, or any line between them.
+  claim if succeeds and lines.split(text) returns all {
+    every join in result.joins {
+      not fences.is_in_pair(all, join.line - 1) and not fences.is_in_pair(all, join.line)
     }
   }
 

@@ -38,6 +38,8 @@ pub spec fn are_fixed(roles: [Role], marks: [Bool]) -> Bool {
 pub fn assign(lines: [Line]) -> List<Role> {
   claim suit(result, lines)
   claim if tables.find_rows(lines) returns rows { are_fixed(result, rows) }
+  claim if pages.find_marks(lines) returns marks { are_fixed(result, marks) }
+  claim if fences.find_code(lines) returns code { are_fixed(result, code) }
 
   rows = tables.find_rows(lines)
   page_marks = pages.find_marks(lines)

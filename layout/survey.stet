@@ -1,6 +1,8 @@
 // Works out all that has to be known about a page before any break is judged.
 
 import ../text/lines { Line }
+import ../text/pages
+import ./fences
 import ./margins { Margin }
 import ./passages { Passage, are_valid, end_of, has_break }
 import ./roles { Role }
@@ -15,6 +17,8 @@ pub data Survey { roles: List<Role>, margins: List<Margin?> }
 pub fn first_roles(page: [Line]) -> List<Role> {
   claim roles.suit(result, page)
   claim if tables.find_rows(page) returns rows { roles.are_fixed(result, rows) }
+  claim if pages.find_marks(page) returns marks { roles.are_fixed(result, marks) }
+  claim if fences.find_code(page) returns code { roles.are_fixed(result, code) }
   claim if roles.assign(page) returns assigned { verse.fixes_stanzas(page, assigned, result) }
 
   var parts = roles.assign(page)

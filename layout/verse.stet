@@ -26,11 +26,8 @@ pub fn fix_notes(lines: [Line], edit roles: [Role]) {
 
   for (start, end) in runs(lines.map(is_capitalized)) {
     if not could_be_stanza(roles[start..end]) { continue }
-    for at in [start - 1, end] {
-      if roles.get(at) == :prose and (is_credit(lines[at]) or is_byline(lines, at)) {
-        roles[at] = :fixed
-      }
-    }
+    if roles.get(start - 1) == :prose and is_note(lines, start - 1) { roles[start - 1] = :fixed }
+    if roles.get(end) == :prose and is_note(lines, end) { roles[end] = :fixed }
   }
 }
 
@@ -193,6 +190,7 @@ spec fn is_run(passes: [Bool], start: Int, end: Int) -> Bool {
 // The start and end of each longest run of true values.
 fn runs(passes: [Bool]) -> List<(Size, Size)> {
   claim result.all(run => run.0 < run.1 <= passes.size)
+  claim every run in result { is_run(passes, run.0, run.1) }
   claim every first in 0..passes.size {
     every past in 0..=passes.size {
       if is_run(passes, first, past) {
@@ -244,6 +242,12 @@ fn leads_on(lines: [Line], roles: [Role], at: Size) -> Bool {
   roles[at] is :prose
     and roles.get(at + 1) == :prose
     and prose.runs_on(lines[at].body, lines[at + 1].body)
+}
+
+fn is_note(lines: [Line], at: Size) -> Bool {
+  require at < lines.size
+
+  is_credit(lines[at]) or is_byline(lines, at)
 }
 
 fn is_credit(line: Line) -> Bool {

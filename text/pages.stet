@@ -21,10 +21,22 @@ type Feeds { is_at_start: Bool, is_at_end: Bool }
 // Says for each line whether it's a page number, or a running head that starts with one.
 pub fn find_marks(page: [Line]) -> List<Bool> {
   claim result.size == page.size
+  claim every at, is_mark in result {
+    if is_plain_page_number(page, at) { is_mark }
+  }
 
   feeds = page.map(feeds_of)
   var marks = List.filled(page.size, false), is_after_feed = false, is_before_feed = false
   for at, line in page {
+    invariant marks.size == page.size
+    invariant if follows_page_break(page, at) { is_after_feed }
+    invariant every done in 0..at {
+      if is_all_digits(page[done].body)
+          and (page[done].starts_page or follows_page_break(page, done)) {
+        marks[done]
+      }
+    }
+
     if is_after_feed or feeds[at].is_at_start {
       marks[at] = is_number(line.body) or is_running_head(line)
     }
@@ -33,6 +45,19 @@ pub fn find_marks(page: [Line]) -> List<Bool> {
   }
 
   for at, line in reverse page {
+    invariant marks.size == page.size
+    invariant if precedes_page_break(page, at - 1) { is_before_feed }
+    invariant every done in 0..page.size {
+      if is_all_digits(page[done].body)
+          and (page[done].starts_page or follows_page_break(page, done)) {
+        marks[done]
+      }
+    }
+
+    invariant every done in at..page.size {
+      if is_plain_page_number(page, done) { marks[done] }
+    }
+
     if (is_before_feed or feeds[at].is_at_end) and is_number(line.body) { marks[at] = true }
     is_before_feed = feeds[at].is_at_start or (is_before_feed and line.is_blank())
   }
@@ -52,6 +77,8 @@ fn feeds_of(line: Line) -> Feeds {
 }
 
 fn is_number(text: Str) -> Bool {
+  claim if is_all_digits(text) { result }
+
   word = unicode.trim(text)
   not word.is_empty() and (unicode.trim_where(word, is_numeral).is_empty() or is_roman(word))
 }
@@ -85,4 +112,33 @@ fn is_running_head(line: Line) -> Bool {
   gap.char_count() >= head_gap
     and is_number(number)
     and (prose.starts_lower(number) or not prose.starts_lower(title))
+}
+
+// The commonest page numbers, in terms that share nothing with the code.
+pub spec fn is_plain_page_number(page: [Line], at: Int) -> Bool {
+  0 <= at < page.size
+    and is_all_digits(page[at].body)
+    and (page[at].starts_page or follows_page_break(page, at) or precedes_page_break(page, at))
+}
+
+spec fn is_all_digits(body: [u8]) -> Bool {
+  body.size > 0 and every byte in body { byte is '0'..='9' }
+}
+
+// Only blank lines are between this line and a form feed on a line by itself above.
+spec fn follows_page_break(page: [Line], at: Int) -> Bool {
+  at <= page.size
+    and any feed in 0..at { page[feed].body == "\u{c}" and are_blank(page, feed + 1, at) }
+}
+
+// Only blank lines are between this line and a form feed below, which starts a page or is by
+// itself.
+spec fn precedes_page_break(page: [Line], at: Int) -> Bool {
+  at >= -1 and any feed in at + 1..page.size {
+    (page[feed].starts_page or page[feed].body == "\u{c}") and are_blank(page, at + 1, feed)
+  }
+}
+
+spec fn are_blank(page: [Line], start: Int, end: Int) -> Bool {
+  0 <= start and end <= page.size and every at in start..end { page[at].body.is_blank() }
 }

@@ -96,9 +96,11 @@ pub fn Spellings.tally_all(self, split_words: [SplitWord]) -> Map<Int, Tally> {
 // kind, so that the breaks agree on one.
 fn Spellings.tally(self, pieces: [Text]) -> List<Tally> {
   claim result.size == max(pieces.size - 1, 0)
-  claim if pieces is [first, second] { result[0] == @tally_halves(first, second) }
 
-  if pieces is [first, second] { return [@tally_halves(first, second)] }
+  if pieces is [first, second] {
+    return [Tally { hyphenated: @count("{first}-{second}"), solid: @count("{first}{second}") }]
+  }
+
   folded = pieces.map(piece => fold(piece))
   letters = folded.join("").replace("-", "")
   var tallies = List.filled(max(pieces.size - 1, 0), Tally {})
@@ -114,10 +116,6 @@ fn Spellings.tally(self, pieces: [Text]) -> List<Tally> {
   }
 
   tallies
-}
-
-fn Spellings.tally_halves(self, first: Str, second: Str) -> Tally {
-  Tally { hyphenated: @count("{first}-{second}"), solid: @count("{first}{second}") }
 }
 
 // Says for each piece whether the spelling has a hyphen after it. It's none if the pieces don't
