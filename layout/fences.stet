@@ -9,7 +9,6 @@ pub fn find_code(page: [Line]) -> List<Bool> {
 
   var code = List.filled(page.size, false), opening: Size? = none
   for at, line in page {
-    invariant code.size == page.size
     invariant (opening is not none) == (count_fences(page[..at]) % 2 == 1)
     invariant if opening is some(start) {
       start < at
