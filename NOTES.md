@@ -1,13 +1,10 @@
 # Notes
 
 ## Open questions
-- **Should a sentence be carried over a page break after a short line?** The ticket's rule 2 says so, but
-  rule 3 below keeps a break where the next word would clearly have fit, so I kept it. Rules 4, 5 and 10
-  win in the same way: before a list item such as "b)", beside a blank line, a row or verse, and where a
-  passage starts.
-- **Should a page break be joined where a plain break wouldn't be?** I took it that it shouldn't. So it
-  stays beside a quoted line, a heading or a comment, between two long links, and beside a line that's
-  over a sixth too long, which may be wide verse or a row.
+- **Is a word inside an address "a part of a longer word"?** I took it that it isn't, since the ticket
+  accepts the reviews' other findings as limits, and that's one of them. So "coop.org" still spells "coop".
+- **Does a digit anywhere in a compound keep its hyphen by form?** I took it that only a digit in the two
+  parts beside the hyphen does, as before. So `COVID-19-re-/lated` is looked up whole, or else guessed at.
 
 ## Rules that must always hold
 1. However I unwrap, the record of joins gives me back my original text, byte for byte, form feeds and
@@ -21,8 +18,8 @@
 6. A split word is spelled the way the rest of my document spells that whole word, leaving aside a
    footnote's number at its end. The exceptions are those that its form decides:
    - A soft hyphen always goes, and a non-breaking one never does.
-   - A hyphen stays in an address, beside any other part of a word that has a digit, and beside a Chinese,
-     Japanese or Korean letter.
+   - A hyphen stays in an address, however many lines that's split over at hyphens. It also stays beside a
+     part of a word that has a digit, beside punctuation, and beside a Chinese, Japanese or Korean letter.
    - But outside an address, a hyphen after a letter goes if the next line repeats it before a lower-case
      letter.
 7. Two words are never run together, except at a hyphen or a dash, or in Chinese or Japanese.
@@ -44,7 +41,8 @@
   55 and 72 are two passages, though a given width of 64 would be within a sixth of both.
 - A line ending at the very end of a text starts no other line. So no passage can be given there, and it
   counts toward no width. An empty text has one line.
-- A first-line or hanging indent doesn't start a passage in the middle of its paragraph.
+- A first-line indent doesn't start a passage in the middle of its paragraph. Nor does a hanging one in a
+  list item, or where the sentence runs on in lower case.
 - A break is in mid-sentence if the sentence runs on in lower case, or if it would count toward an
   estimate of the width. So the one after "Dear Ann," usually isn't.
 - Passages can't interleave. If the paragraphs without evidence between two of them pull both ways, the
@@ -58,13 +56,14 @@
 - A width under 20 is only estimated from lines that end in a split word. A caller may give any width.
 - Between two sentences, a break is kept if there was any more room than its passage's wrapped lines
   usually leave.
-- A change of indent keeps a break, unless it's a first-line or hanging indent, or the sentence runs on
-  in lower case.
+- A change of indent keeps a break, unless it's after a first-line indent or an item's first line, or the
+  sentence runs on in lower case.
 - A first-line indent is one that starts a wrapped paragraph and also follows a finished sentence, between
   the same two blank lines. It then counts in the whole text.
 - A line at such an indent starts no paragraph if it hangs from a list item, or if a sentence runs on to
   that indent from the line above its run, as in a scan whose left margin wanders.
-- A wrapped list item is rejoined. Each item keeps its own line, marker and indent.
+- A wrapped list item is rejoined if its later lines hang, if it's the first since a blank line, or where its
+  sentence runs on in lower case. Each item keeps its own line, marker and indent.
 - The `>` marks of quoted mail are never removed, so quoted lines aren't joined.
 - A line that starts like an item is one, even if it's "J. Smith" or a "(2)" in mid-sentence. A number
   of four digits or more isn't a marker. An arrow, a shape or a dingbat is one.
@@ -86,6 +85,8 @@
 - A fence may start a page. Any fence closes the one above it, whatever follows its backticks.
 - Rules, `#` headings, `//` comments and lines with a form feed that's no page break are never joined,
   and nor are two long links, one under the other.
+- The rules that must always hold win over carrying a sentence across a page break, and a page break stays
+  wherever a plain break would.
 - A page break is a line's only form feed, at its very start, with more than whitespace after it. It
   takes no columns, and is no part of the line's indent or first word.
 - A page number's digits may be of any script. A Roman numeral is well formed and all of one case, so
@@ -102,6 +103,7 @@
   non-breaking U+2011 counts as a hyphen in a spelling, but not in estimating the width. If it ends a
   line without a letter or a digit on both sides, the break becomes a space.
 - A word with any hyphen but a soft one can suspend the hyphen before it, as in "10-/and 12‑ton".
+- The words in an address count as spellings.
 - A word with a footnote's number, such as "information2", doesn't count as a spelling of that word.
 - A whole word is all the parts that single hyphens join. A dash, an apostrophe or any other mark ends it.
 - No piece of a word that a line-end hyphen splits counts as a spelling, even if that break is kept. The

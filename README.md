@@ -94,6 +94,8 @@ Finding them has limits, and giving the passages gets around each:
   no word, or that has neither a blank line nor an indent to set it off.
 - Even, uncapitalized verse may pass for a narrow passage, and is then joined. So may a list that has no
   markers.
+- A short paragraph between two narrower quotations goes into their passage, and keeps breaks that `unwrap`
+  would take out.
 - If a paragraph's first line is indented just like the quotation that it touches above, the passage can
   only start at its second line, so the first keeps its break.
 
@@ -111,8 +113,9 @@ sentence, and the new page starts in lower case. So `har-/^bor` becomes `harbor`
 what that join `removed`. Any other page break stays, with its form feed. Either way, a page's first line
 is joined to its second as any other line would be.
 
-- A sentence that goes on with a capital, such as a name, isn't carried over. Nor is one that goes on with
-  a digit, a hyphen or a script that has no case, or after a colon or an abbreviation's full stop.
+- A sentence that goes on with a capital, such as a name, isn't carried over, so `anti-/^American` stays
+  split. Nor is one that goes on with a digit, a hyphen or a script that has no case, or after a colon or an
+  abbreviation's full stop.
 - A page break stays wherever a plain break would: after a short line, before a list item, beside a blank
   line, a table, verse, quoted mail or a line that's far too long, and where a passage starts.
 - A sentence isn't carried past a page number or a running head (see below).
@@ -175,7 +178,7 @@ end, and the next line starts with a capital and has lower case.
 | `unwrap_with_passages(text, passages, words)` | The same, with the passages that you give. It fails with `BadPassage` if they're out of place. |
 | `WordList(words)` | Makes a word list, which you can use for many texts. |
 | `found.paragraphs()` | The lines of the new text that aren't blank. A list item, a row or a line of verse is one each. |
-| `restore(text, joins)` | Returns the original. Pass it the unwrapped text unedited. It fails with `BadJoin` if a join can't be placed, but doesn't notice every edit. |
+| `restore(text, joins)` | Returns the original. Pass it the unwrapped text unedited. It fails with `BadJoin` if a join can't be placed, but after an edit it may give a wrong text without failing. |
 
 A `Join` has the `line` of the original that it followed (from 1), its byte offset `at` in the new
 text, what it `removed`, and a `kind`:
@@ -253,30 +256,58 @@ Two gaps apply to many of the rules below:
 | Each found passage but the first starts at a line that isn't blank, after a blank line or a change of indent. If fewer than two are reported, the result is that of `unwrap`. | Which passages are found, and their widths, is only tested. |
 | `paragraphs()` has every character of the unwrapped text but whitespace, in order. No paragraph is blank or holds a line ending. | That each is a whole line, with its spaces, is only tested. |
 
-Also only tested: which width covers the most lines, the guesses at hyphens, that a non-breaking hyphen
-gets no space after it, and that the examples above run in a project that adds the package. A script runs
-a 20 MB mailbox of 20,000 passages, with and without page breaks, which takes about two seconds each. The
-tests in tests/ generate tables, comma-separated rows, poems, list items, spellings, forms of hyphen, kinds
-of space, Chinese and Japanese text, passages and books with page breaks, and work out the right answers
-for themselves.
+Also only tested: the rules for first-line indents, headings, and a stanza's byline, credit and numbers, which
+width covers the most lines, the guesses at hyphens, that a non-breaking hyphen gets no space after it, and
+that the examples above run in a project that adds the package. A script runs a 20 MB mailbox of 20,000
+passages, with and without page breaks, which takes about two seconds each. Another runs a word that's split
+over 300,000 lines. The tests in tests/ generate tables, comma-separated rows, poems, list items, spellings,
+addresses, forms of hyphen, kinds of space, Chinese and Japanese text, novels, fences, page numbers, passages
+and books with page breaks, and work out the right answers for themselves.
 
-Much of what's only tested is a heuristic, and can be wrong:
+## Other limits
+
+Much of what's only tested is a heuristic, and can be wrong.
+
+Lines can be joined that belong apart:
 
 - A paragraph whose last line is full runs into the next, unless a blank line or an indent parts them.
 - Uncapitalized verse with even lines passes for prose, and so can a stanza of two or three lines.
-- So can source code that has no fences, an address, and a list that has no markers or rare ones, such as `(aa)`.
+- So can source code that has no fences, an address, and a list that has no markers or rare ones, such as
+  `(aa)`.
+- Mail that's quoted with `Ann>` or `:` is joined, which leaves those marks in mid-sentence.
 - A table isn't recognized if its only gaps could all follow a list marker or end a sentence. Nor are
   rows whose cells are parted by single spaces, as in a file listing.
 - Comma-separated rows pass for prose if they have only two columns, or a space after each comma. So
   does a row by itself, and one that's left with under two separators because its cells are numbers
   (`1,2,3`), are empty, start with a sign such as `-` or `$`, or are unquoted Chinese or Japanese.
+
+Prose can stay broken:
+
+- Justified prose isn't rejoined well if only indents part its paragraphs. Prose with two spaces between all
+  its words is hardly rejoined at all, and nor is mail that was wrapped twice, into long and short lines.
+- A paragraph with a hanging indent keeps its first break if its second line starts with a capital.
+- A list item that's wrapped with no indent stays broken before a capital or a digit, unless it's the first.
+- Prose passes for verse if four or more lines in a row start with capitals, and two or three can if the last
+  is nearly full.
+- A line with a `|` or five dots in it passes for a table's row.
 - Prose passes for rows if two neighboring lines each leave out the space after two commas. Such
   lines also cut a poem in two, unless it's a capitalized stanza that stands apart, and the rest of it
   may then pass for prose.
-- A guess can close up two words, as when `pre-/and postwar` becomes `preand postwar`.
-- A guess that goes by the parts can be wrong. `day-to-/day` becomes `day-today` if the text has "today"
-  and nothing spells "day-to-day".
-- The words in an address count as spellings. So "coop.org" can turn `co-/op` into `coop`, with no guess
-  reported.
-- A space is lost in `Juan/—que` and in `follows:-/That`.
+
+A guess can be wrong:
+
+- It can close up two words, as when `pre-/and postwar` becomes `preand postwar`, and in German
+  `Ein-/und Ausfahrt`.
+- It may go by the parts, so `day-to-/day` becomes `day-today` if the text has "today" and nothing spells
+  "day-to-day".
+
+So can these joins, with no guess reported:
+
+- The words in an address count as spellings, so "coop.org" can turn `co-/op` into `coop`.
+- A path or an option is no address, so `--no-/cache` loses a hyphen in a text that has "nocache". Without
+  such a spelling it may still lose it, as a guess.
+- Form keeps the hyphen of `O'-/Brien` and Catalan `col·-/lecció`, and closes up `10-/to 12 ton`.
+- Scanners' `¬` and quoted-printable's `=` aren't taken for hyphens, which gives `har¬ bor`.
+- A space is gained in a link that's broken after a slash, in a Thai phrase, and in a number in Japanese text.
+- A space is lost in `Juan/—que`, `follows:-/That` and `Mr. B——/of`.
 - A dash of two hyphens loses one if it's broken between them, as in `wait-/-no`.
