@@ -225,6 +225,14 @@ fn rejoin(
   proved require lines.split(text) == page and survey.first_roles(page) == parts
   proved require are_valid(passages, last_line(page))
 
+  // This is quicker to prove here than among all the claims of `unwrap_with_passages`.
+  claim every join in result.joins {
+    1 <= join.line < page.size and any index, passage in passages {
+      has_break(passages, index, join.line)
+        and not must_keep(page[join.line - 1], page[join.line], passage.width)
+    }
+  }
+
   if passages.is_empty() { return Unwrapped { text, joins: [], width: none } }
   found = Survey.of(page, parts, passages)
   wraps = breaks.find_joins(page, found.roles, found.margins)
