@@ -20,6 +20,11 @@ test "a stanza is left as it was with a byline, a credit or a line number" {
   expect unwrap_each_way(poem).text == poem
 }
 
+test "a line number may be in brackets" {
+  poem = sonnet.replace("finds,", "finds,    {each("[5]", "(5)")}")
+  expect unwrap_each_way(poem).text == poem
+}
+
 test "a byline isn't joined to a title or to prose above it" {
   above = each(
     "Sonnet 116",

@@ -13,6 +13,10 @@ test "a fence with no partner sets nothing apart" {
   expect joined_lines(unwrap_at("```\n{code}", 60)) == [2]
 }
 
+test "three tildes are no fence" {
+  expect joined_lines(unwrap_at("~~~\n{code}\n~~~", 60)) == [2]
+}
+
 const full_line = "and the boats were all tied up along the quay by"
 
 // The lines that only look a little like a fence are full, and are joined as any prose is.

@@ -24,6 +24,12 @@ test "a heading doesn't make a quotation of the speeches under it" {
   expect joined_lines(unwrap_at("{each("  ", "    ")}{heading}\n{text}", 60)) == [3]
 }
 
+test "a list item's first line can be a heading" {
+  below = "We have read your letter twice\nand we agree."
+  expect joined_lines(unwrap_at("1. THE STATE OF THE HARBOR WALL\n{below}", 31)) == [2]
+  expect joined_lines(unwrap_at("1. The state of the harbor wall\n{below}", 31)) == [1, 2]
+}
+
 // Each of these is full at a width of 30.
 table Upper    | is_heading: Bool | text: Str {
   capitals     | true             | "THE STATE OF THE HARBOR WALL"

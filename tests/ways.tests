@@ -1,6 +1,6 @@
 // Lets a test ask the same of all three ways to unwrap.
 
-import hardwrap { Unwrapped, Width, WordList }
+import hardwrap { JoinKind, Unwrapped, Width, WordList }
 
 // Unwraps the text in each way, and expects that they agree and that the result restores. A ^
 // stands for a form feed.
@@ -25,3 +25,5 @@ pub fn unwrap_at(marked: Str, width: Width?, listed: [Str] = []) -> Unwrapped {
 pub fn fed(marked: Str) -> Text { marked.replace("^", "\u{c}") }
 
 pub fn joined_lines(found: Unwrapped) -> List<Int> { found.joins.map(join => join.line) }
+
+pub fn kinds(found: Unwrapped) -> List<JoinKind> { found.joins.map(join => join.kind) }

@@ -1,7 +1,7 @@
 // A split word is settled only by a spelling of that whole word.
 
 import hardwrap { Evidence, JoinKind }
-import ./ways { unwrap_at, unwrap_each_way }
+import ./ways { kinds, unwrap_at, unwrap_each_way }
 
 const split_compound =
   "The clerk told us today that he will look after the day-to-\nday running of the harbor."
@@ -32,6 +32,34 @@ test "a word that's split around a page number is still one word" {
   found = unwrap_at("{above}{rest}\nday.", rest.size, ["today", "day-to-day"])
   expect found.joins.map(join => join.kind)
     == [if rest == "to-" { JoinKind.hyphen_kept(:word_list) } else { :hyphen_dropped(:word_list) }]
+}
+
+test "a digit in another part of a compound doesn't keep its hyphen by form" {
+  text = "The clerk wrote down all of the COVID-19-re-\nlated costs."
+  expect kinds(unwrap_each_way(text)) == [:hyphen_kept(:guess)]
+  expect kinds(unwrap_each_way("{text} COVID-19-related costs are low."))
+    == [:hyphen_dropped(:document)]
+}
+
+test "a word in an address counts as a spelling" {
+  found = unwrap_each_way("Write to info@coop.org if you are in the co-\nop this year.", ["co-op"])
+  expect found.text == "Write to info@coop.org if you are in the coop this year."
+  expect kinds(found) == [:hyphen_dropped(:document)]
+}
+
+test "a text that hyphenates its letters in over 16 ways doesn't settle a word that's split twice" {
+  var others = List<Text>()
+  for first in ["a-bc", "ab-c", "a-b-c"] {
+    for rest in ["defghi", "d-efghi", "de-fghi", "d-e-fghi", "defg-hi", "defgh-i"] {
+      others.push(first + rest)
+    }
+  }
+
+  text = "abc-\ndef-\nghi\n\nabcdefghi"
+  expect kinds(unwrap_at("{text} {others[..16].join(" ")}", 4))
+    == [:hyphen_dropped(:document), :hyphen_dropped(:document)]
+  expect kinds(unwrap_at("{text} {others[..17].join(" ")}", 4))
+    == [:hyphen_kept(:guess), :hyphen_dropped(:guess)]
 }
 
 // With so few syllables, one drawn word is often a part of another.
