@@ -1,5 +1,6 @@
 // Decides which line breaks were made by wrapping, and which by the author.
 
+import ../text/hyphens
 import ../text/lines { Line }
 import ../text/prose
 import ./headings
@@ -92,7 +93,9 @@ fn was_forced(line: Line, next: Line, margin: Margin) -> Bool {
 }
 
 fn is_one_long_word(line: Line, margin: Margin) -> Bool {
-  line.is_one_word() and line.hyphen_size() == 0 and line.width - line.indent > margin.width / 2
+  line.is_one_word()
+    and hyphens.removable_size(line.body) == 0
+    and line.width - line.indent > margin.width / 2
 }
 
 fn is_between_sentences(line: Line, next: Line) -> Bool {

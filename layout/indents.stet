@@ -1,6 +1,7 @@
 // Finds the paragraphs that only a first-line indent parts from a full line above. Throughout,
 // `forced` says for each break whether wrapping could have made it, indents aside.
 
+import ../text/hyphens
 import ../text/lines { Line }
 import ../text/prose
 import ./headings
@@ -92,7 +93,7 @@ fn hangs_from_item(lines: [Line], roles: [Role], at: Size) -> Bool {
 // A speech that breaks off at a dash doesn't count, though it's no finished sentence either.
 fn is_mid_sentence(line: Line, next: Line) -> Bool {
   if headings.could_head(line, next) { return false }
+  stem = hyphens.strip_final_removable(line.body) else line.body
   prose.runs_on(line.body, next.body)
-    or (prose.last_base_char(line.without_hyphen()) is some(c)
-      and (prose.is_letter_or_digit(c) or c == ','))
+    or (prose.last_base_char(stem) is some(c) and (prose.is_letter_or_digit(c) or c == ','))
 }

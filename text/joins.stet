@@ -1,7 +1,8 @@
 // Makes joins and undoes them. This is the only code that changes the text, so whatever the
 // heuristics decide, the worst that they can do is to join the wrong lines.
 
-import ./lines { Line, are_lines_of, have_page_breaks_marked, is_break_at, is_hyphen }
+import ./hyphens { is_removable, removable_size }
+import ./lines { Line, are_lines_of, have_page_breaks_marked, is_break_at }
 
 // A suspended hyphen, as in "pre- and post-war", is always a guess.
 pub type JoinKind =
@@ -64,7 +65,7 @@ pub fn apply(text: Str, lines: [Line], plan: [JoinKind?]) -> (Text, List<Join>) 
 
     kind = choice else continue
     line = lines[index]
-    cut = if kind is :hyphen_dropped(_) { line.end() - line.hyphen_size() } else { line.end() }
+    cut = line.end() - if kind is :hyphen_dropped(_) { removable_size(line.body) } else { 0 }
     resume = lines[index + 1].start
     joined.add(text[copied..cut])
     prove matches(joined, joins) and restored(joined, joins) == text.bytes[..cut]
@@ -105,7 +106,7 @@ spec fn Join.end(self) -> Int {
 pub spec fn Join.removes_only_a_break(self) -> Bool {
   is_break_at(@removed, 0, @removed.size)
     or (@kind is :hyphen_dropped(_) and any size in 1..=3 {
-      is_break_at(@removed, size, @removed.size) and is_hyphen(@removed.bytes[..size])
+      is_break_at(@removed, size, @removed.size) and is_removable(@removed.bytes[..size])
     })
 }
 
@@ -123,7 +124,7 @@ pub spec fn removes_feed_only_before(join: Join, next: Line) -> Bool {
 pub spec fn are_where_they_say(joins: [Join], lines: [Line]) -> Bool {
   (every join in joins { 1 <= join.line < lines.size }) and every index, join in joins {
     line = lines[join.line - 1]
-    dropped = if join.kind is :hyphen_dropped(_) { line.hyphen_size() } else { 0 }
+    dropped = if join.kind is :hyphen_dropped(_) { removable_size(line.body) } else { 0 }
     cut = line.start + line.body.size - dropped
 
     // This is how far the joins before this one have moved the text.

@@ -8,11 +8,6 @@ const byte_order_mark = "\u{feff}"
 const ascii_padding = ascii_set(" \t")
 const line_endings = ascii_set("\r\n")
 pub const form_feed = '\u{c}'
-pub const soft_hyphen = "\u{ad}"
-pub const typeset_hyphen = "\u{2010}"
-
-// No wrapper adds this one, so it's never removed, and `hyphen_size` leaves it out.
-pub const non_breaking_hyphen = "\u{2011}"
 
 // The body is the line without its page break, its ending, or the padding on either side.
 pub data Line {
@@ -183,24 +178,6 @@ pub fn too_wide() -> never { panic("no line is over 2^56 columns wide") }
 // The byte offset just past the body.
 pub fn Line.end(self) -> Int { @start + @body.size }
 
-// The size in bytes of the hyphen that ends the body, or 0 if it doesn't end with one.
-pub fn Line.hyphen_size(self) -> Size {
-  claim result <= @body.size
-  claim result == 0 or is_hyphen(@body.bytes[@body.size - result..])
-  claim (result > 0) == ends_in_hyphen(@body)
-
-  if @body.ends_with("-") { return 1 }
-  if @body.ends_with(soft_hyphen) { return soft_hyphen.size }
-  if @body.ends_with(typeset_hyphen) { typeset_hyphen.size } else { 0 }
-}
-
-pub fn Line.without_hyphen(self) -> Str { @body[..@body.size - @hyphen_size()] }
-
-// The body up to its final hyphen, even if that's a non-breaking one. It's none if there's none.
-pub fn Line.before_hyphen(self) -> Str? {
-  if @hyphen_size() > 0 { @without_hyphen() } else { @body.strip_suffix(non_breaking_hyphen) }
-}
-
 pub fn Line.is_blank(self) -> Bool { @body.is_blank() }
 
 // The first word, and the rest.
@@ -221,14 +198,6 @@ pub fn Line.unbreakable_start(self) -> Str {
 }
 
 pub fn Line.is_one_word(self) -> Bool { @unbreakable_start().size == @body.size }
-
-pub spec fn is_hyphen(bytes: [u8]) -> Bool {
-  bytes == "-" or bytes == "\u{ad}" or bytes == "\u{2010}"
-}
-
-pub spec fn ends_in_hyphen(bytes: [u8]) -> Bool {
-  bytes.ends_with("-") or bytes.ends_with("\u{ad}") or bytes.ends_with("\u{2010}")
-}
 
 spec fn is_whitespace(text: [u8]) -> Bool {
   is_utf8(text) and every code in utf8_chars(text) { is_space_code(code) }

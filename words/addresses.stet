@@ -1,5 +1,6 @@
 // Recognizes the links and mail addresses that are split at hyphens.
 
+import ../text/hyphens
 import ../text/lines { Line }
 import ./chains
 
@@ -7,7 +8,7 @@ import ./chains
 // on any of the lines that it runs over.
 pub fn find_splits(page: [Line]) -> Set<Int> {
   var splits = Set<Int>()
-  for chain in chains.find(page, line => line.before_hyphen() is not none, is_one_piece) {
+  for chain in chains.find(page, ends_in_hyphen, is_one_piece) {
     pieces = List.filled_by(chain.size, index => {
       if index == 0 { page[chain[index]].last_word() } else { page[chain[index]].first_word() }
     })
@@ -18,6 +19,8 @@ pub fn find_splits(page: [Line]) -> Set<Int> {
 
   splits
 }
+
+fn ends_in_hyphen(line: Line) -> Bool { hyphens.strip_final_any(line.body) is not none }
 
 fn is_one_piece(line: Line) -> Bool { line.last_word().size == line.body.size }
 

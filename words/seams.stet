@@ -1,8 +1,9 @@
 // Decides how the two sides of a wrapped break fit together, and whether a hyphen there is real.
 
 import unicode
+import ../text/hyphens { ends_in_removable }
 import ../text/joins { Evidence, JoinKind }
-import ../text/lines { Line, ends_in_hyphen, non_breaking_hyphen, soft_hyphen, typeset_hyphen }
+import ../text/lines { Line }
 import ../text/prose
 import ./addresses
 import ./spellings { Spellings, Tally, without_footnote }
@@ -71,10 +72,10 @@ pub fn plan(lines: [Line], wraps: [Bool], listed: Spellings) -> List<JoinKind?> 
 // or a dash that stands apart.
 pub spec fn is_allowed(kind: JoinKind, line: Line, next: Line, is_in_address: Bool) -> Bool {
   match kind {
-    :spaced => not ends_in_hyphen(line.body) or is_open_dash(line.last_word())
+    :spaced => not ends_in_removable(line.body) or is_open_dash(line.last_word())
     :hyphen_kept(_) | :hyphen_suspended =>
-      ends_in_hyphen(line.body) or line.body.ends_with("\u{2011}")
-    :hyphen_dropped(_) => ends_in_hyphen(line.body)
+      ends_in_removable(line.body) or line.body.ends_with("\u{2011}")
+    :hyphen_dropped(_) => ends_in_removable(line.body)
       and (line.body.ends_with("\u{ad}")
         or (not is_in_address and (splits_word(line, next) or repeats_hyphen(line, next))))
     :closed_up => line.body.ends_with("—")
@@ -136,7 +137,7 @@ fn breaks_only_at_real_hyphens(
 
 // It's none for a split word, whose hyphen may or may not be real.
 fn by_form(line: Line, next: Line, is_in_address: Bool) -> JoinKind? {
-  if line.body.ends_with(soft_hyphen) { return :hyphen_dropped(:form) }
+  if line.body.ends_with(hyphens.soft) { return :hyphen_dropped(:form) }
   if splits_word(line, next) {
     return if is_in_address { :hyphen_kept(:form) } else { none }
   }
@@ -149,12 +150,12 @@ fn by_form(line: Line, next: Line, is_in_address: Bool) -> JoinKind? {
 
 // Whether the line ends in a hyphen that doesn't stand for a dash.
 fn is_at_hyphen(line: Line, next: Line) -> Bool {
-  if line.body.strip_suffix(non_breaking_hyphen) is some(before) {
+  if line.body.strip_suffix(hyphens.non_breaking) is some(before) {
     sides = [prose.last_base_char(before), prose.first_char(next.body)]
     return sides.all(side => side is some(c) and prose.is_letter_or_digit(c))
   }
 
-  line.hyphen_size() > 0 and not is_open_dash(line.last_word())
+  hyphens.removable_size(line.body) > 0 and not is_open_dash(line.last_word())
 }
 
 // Whether the line ends in a hyphen that's inside a word, and not in a number.
@@ -162,7 +163,7 @@ pub fn splits_word(line: Line, next: Line) -> Bool {
   claim terminates
   claim never panics
 
-  line.hyphen_size() > 0
+  hyphens.removable_size(line.body) > 0
     and is_word(spellings.head(line))
     and is_word(without_footnote(spellings.tail(next)))
 }
@@ -203,9 +204,9 @@ fn repeats_hyphen(line: Line, next: Line) -> Bool {
     next.body.starts_with("-") or next.body.starts_with("\u{2010}")
   }
 
-  after = next.body.strip_prefix("-") else next.body.strip_prefix(typeset_hyphen) else return false
-  line.hyphen_size() > 0
-    and (prose.last_base_char(line.without_hyphen()) is some(last) and unicode.is_letter(last))
+  after = hyphens.strip_leading_plain(next.body) else return false
+  before = hyphens.strip_final_removable(line.body) else return false
+  (prose.last_base_char(before) is some(last) and unicode.is_letter(last))
     and (prose.first_char(after) is some(first) and unicode.is_lower(first))
 }
 
@@ -237,9 +238,7 @@ fn is_in_unspaced_text(line: Line, next: Line) -> Bool {
 
 fn is_shared_punctuation(c: Char) -> Bool { c is '“' | '”' | '‘' | '’' | '…' | '—' | '―' }
 
-fn is_open_dash(word: Str) -> Bool { word.char_list().all(is_hyphen) }
-
-fn is_hyphen(c: Char) -> Bool { c is '-' | '\u{2010}' }
+fn is_open_dash(word: Str) -> Bool { word.char_list().all(hyphens.is_plain) }
 
 fn is_word(half: Str) -> Bool {
   chars = half.char_list()
@@ -249,8 +248,7 @@ fn is_word(half: Str) -> Bool {
 // Such as the first hyphen of "pre- and post-war".
 fn is_suspended(next: Line) -> Bool {
   [conjunction, word, ..] = unicode.words(next.body) else return false
-  conjunction is "and" | "or" | "to"
-    and (word.char_list().any(is_hyphen) or word.contains(non_breaking_hyphen))
+  conjunction is "and" | "or" | "to" and word.char_list().any(hyphens.is_visible)
 }
 
 // Such as "anti-American", or "out-of-date", since typesetters avoid splitting a word that has a
@@ -258,13 +256,13 @@ fn is_suspended(next: Line) -> Bool {
 fn looks_like_compound(line: Line, next: Line) -> Bool {
   head = spellings.head(line)
   tail = spellings.tail(next)
-  before_head = line.without_hyphen().trim_suffix(head)
+  before_head = (hyphens.strip_final_removable(line.body) else line.body).trim_suffix(head)
   after_tail = next.body.trim_prefix(tail)
   head.char_count() == 1
     or (prose.starts_upper(tail) and not is_capitals(head + tail))
     or (is_capitals(head) and not is_capitals(tail))
-    or prose.last_char(before_head) is some('-' | '\u{2010}')
-    or prose.first_char(after_tail) is some('-' | '\u{2010}')
+    or (prose.last_char(before_head) is some(c) and hyphens.is_plain(c))
+    or (prose.first_char(after_tail) is some(c) and hyphens.is_plain(c))
 }
 
 fn is_capitals(word: Str) -> Bool { not word.char_list().any(unicode.is_lower) }

@@ -1,7 +1,8 @@
 // Counts how words are spelled, whatever their case.
 
 import unicode
-import ../text/lines { Line, non_breaking_hyphen, soft_hyphen, typeset_hyphen }
+import ../text/hyphens
+import ../text/lines { Line }
 import ../text/prose
 import ./chains
 
@@ -107,10 +108,10 @@ fn Spellings.tally(self, pieces: [Text]) -> List<Tally> {
   compounds = @compounds.get(letters) else []
   if compounds.size > most_hyphenations { return tallies }
   for spelling in [letters] + compounds {
-    hyphens = hyphens_between(folded, spelling) else continue
+    has_hyphen = hyphens_between(folded, spelling) else continue
     count = @count(spelling)
     for at, edit tally in tallies {
-      edit commonest = if hyphens[at] { tally.hyphenated } else { tally.solid }
+      edit commonest = if has_hyphen[at] { tally.hyphenated } else { tally.solid }
       commonest = max(commonest, count)
     }
   }
@@ -121,16 +122,16 @@ fn Spellings.tally(self, pieces: [Text]) -> List<Tally> {
 // Says for each piece whether the spelling has a hyphen after it. It's none if the pieces don't
 // make that spelling, as when it has a hyphen where they have none.
 fn hyphens_between(pieces: [Text], spelling: Str) -> List<Bool>? {
-  claim if result is some(hyphens) { hyphens.size == pieces.size }
+  claim if result is some(has_hyphen) { has_hyphen.size == pieces.size }
 
-  var hyphens = List<Bool>(), rest = spelling
+  var has_hyphen = List<Bool>(), rest = spelling
   for piece in pieces {
     rest = try rest.strip_prefix(piece)
-    hyphens.push(rest.starts_with("-"))
+    has_hyphen.push(rest.starts_with("-"))
     rest = rest.trim_prefix("-")
   }
 
-  hyphens
+  has_hyphen
 }
 
 fn Spellings.count(self, word: Str) -> Int { @words.get(fold(word)) else 0 }
@@ -146,8 +147,7 @@ fn Spellings.count_part(self, part: Str) -> Int { max(@count(part), @parts.get(f
 
 fn fold(text: Str) -> Text {
   if text.bytes.is_ascii() { return text.lower_ascii() }
-  visible = text.replace(soft_hyphen, "")
-  unicode.name_key(visible.replace(typeset_hyphen, "-").replace(non_breaking_hyphen, "-"))
+  unicode.name_key(hyphens.normalize(text))
 }
 
 // A soft hyphen that wasn't used for a break is still inside its word. Chinese, Japanese and Korean
@@ -162,8 +162,8 @@ fn is_word_char(c: Char) -> Bool {
 
 // The part of a word that stands before a line's final hyphen. It's empty if there's none.
 pub fn head(line: Line) -> Str {
-  if line.hyphen_size() == 0 { return "" }
-  unicode.split_suffix_where(line.without_hyphen(), is_word_char).1
+  stem = hyphens.strip_final_removable(line.body) else return ""
+  unicode.split_suffix_where(stem, is_word_char).1
 }
 
 // The part of a word that starts a line.
@@ -194,21 +194,19 @@ fn word_ending(line: Line) -> Str {
 
 // Cuts a line before the word that its final hyphen splits. Unlike `head`, that has all its parts.
 fn cut_last_piece(line: Line) -> (Str, Str) {
-  stem = line.before_hyphen() else return (line.body, "")
-  run = unicode.split_suffix_where(stem, c => is_word_char(c) or is_any_hyphen(c)).1
-  piece = unicode.trim_where(run.cut_last_text("--").1 else run, is_any_hyphen)
+  stem = hyphens.strip_final_any(line.body) else return (line.body, "")
+  run = unicode.split_suffix_where(stem, c => is_word_char(c) or hyphens.is_visible(c)).1
+  piece = unicode.trim_where(run.cut_last_text("--").1 else run, hyphens.is_visible)
   if stem.strip_suffix(piece) is some(before) { (before, piece) } else { (stem, "") }
 }
 
 // Cuts a line after the word that it starts with. Unlike `tail`, that has all its parts.
 fn cut_first_piece(text: Str) -> (Str, Str) {
   start = without_repeat(text)
-  run = unicode.split_prefix_where(start, c => is_word_char(c) or is_any_hyphen(c)).0
-  piece = unicode.trim_where(run.cut_text("--").0, is_any_hyphen)
+  run = unicode.split_prefix_where(start, c => is_word_char(c) or hyphens.is_visible(c)).0
+  piece = unicode.trim_where(run.cut_text("--").0, hyphens.is_visible)
   if start.strip_prefix(piece) is some(after) { (piece, after) } else { ("", text) }
 }
 
 // A line may start by repeating the hyphen that ended the one above.
-fn without_repeat(text: Str) -> Str { text.strip_prefix("-") else text.trim_prefix(typeset_hyphen) }
-
-fn is_any_hyphen(c: Char) -> Bool { c is '-' | '\u{2010}' | '\u{2011}' }
+fn without_repeat(text: Str) -> Str { hyphens.strip_leading_plain(text) else text }
