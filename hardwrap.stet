@@ -20,6 +20,7 @@ import ./text/lines { Line }
 import ./text/pages
 import ./text/prose
 import ./words/addresses
+import ./words/pieces
 import ./words/seams
 import ./words/spellings { Spellings, Tally }
 
@@ -188,10 +189,10 @@ pub fn unwrap_with_passages(
   // A split word is spelled as the rest of the document spells that whole word.
   claim if succeeds
       and lines.split(text) returns all
-      and spellings.find_split_words(all) returns split_words
-      and Spellings.of_document(all, split_words) returns document
-      and document.tally_all(split_words) returns in_document
-      and words.spellings.tally_all(split_words) returns in_list
+      and pieces.cut(all) returns cut
+      and Spellings.of_document(cut.rests) returns document
+      and document.tally_all(cut.split_words) returns in_document
+      and words.spellings.tally_all(cut.split_words) returns in_list
       and addresses.find_splits(all) returns addressed {
     every join in result.joins {
       seams.follows_spelling(

@@ -3,7 +3,7 @@
 import unicode
 import ../text/lines { Line }
 import ../text/prose
-import ../words/spellings
+import ../words/pieces
 import ./roles { Role, can_flow }
 
 pub type Width = Int where it >= 1
@@ -100,7 +100,7 @@ fn samples(lines: [Line], roles: [Role]) -> List<Sample> {
 }
 
 pub fn seems_wrapped(line: Line, next: Line) -> Bool {
-  if not spellings.head(line).is_empty() and prose.starts_lower(next.body) { return true }
+  if pieces.could_split(line) and prose.starts_lower(next.body) { return true }
   if line.width < narrowest_usual or line.is_one_word() { return false }
   if prose.ends_sentence(line.body) or overruns(next, reach(line, next)) { return false }
   line.width <= widest_usual or prose.starts_lower(next.body)

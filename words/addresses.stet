@@ -8,7 +8,7 @@ import ./chains
 // on any of the lines that it runs over.
 pub fn find_splits(page: [Line]) -> Set<Int> {
   var splits = Set<Int>()
-  for chain in chains.find(page, ends_in_hyphen, is_one_piece) {
+  for chain in chains.find(page, at => ends_in_hyphen(page[at]), at => is_one_piece(page[at])) {
     pieces = List.filled_by(chain.size, index => {
       if index == 0 { page[chain[index]].last_word() } else { page[chain[index]].first_word() }
     })

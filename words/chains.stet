@@ -4,11 +4,12 @@ import ../text/lines { Line }
 import ../text/pages
 
 // Returns the indexes of the lines that each one runs over. It goes on past blank lines, page
-// numbers and running heads, though no break is taken out there.
+// numbers and running heads, though no break is taken out there. The two tests are given a line's
+// index, and say whether it ends in a piece, and whether that piece is all that it has.
 pub fn find(
   page: [Line],
-  ends_in_piece: fn(Line) -> Bool,
-  is_one_piece: fn(Line) -> Bool,
+  ends_in_piece: fn(Size) -> Bool,
+  is_one_piece: fn(Size) -> Bool,
 ) -> List<List<Size>> {
   claim every chain in result {
     chain.size >= 2 and every at in chain { at < page.size }
@@ -18,8 +19,8 @@ pub fn find(
   var chains = List<List<Size>>(), chain = List<Size>()
   for at, line in page {
     if page_marks[at] or line.is_blank() { continue }
-    goes_on = ends_in_piece(line)
-    if not chain.is_empty() and not (goes_on and is_one_piece(line)) {
+    goes_on = ends_in_piece(at)
+    if not chain.is_empty() and not (goes_on and is_one_piece(at)) {
       chain.push(at)
       chains.push(replace(edit chain, []))
     }

@@ -6,7 +6,8 @@ import ../text/joins { Evidence, JoinKind }
 import ../text/lines { Line }
 import ../text/prose
 import ./addresses
-import ./spellings { Spellings, Tally, without_footnote }
+import ./pieces { Cut, Split, repeats_hyphen }
+import ./spellings { Spellings, Tally }
 
 // Shorter words, such as "in" and "to", are too often just syllables.
 const shortest_compound_part = 3
@@ -25,10 +26,10 @@ pub fn plan(lines: [Line], wraps: [Bool], listed: Spellings) -> List<JoinKind?> 
     }
   }
 
-  claim if spellings.find_split_words(lines) returns words
-      and Spellings.of_document(lines, words) returns counted
-      and counted.tally_all(words) returns in_counted
-      and listed.tally_all(words) returns in_listed
+  claim if pieces.cut(lines) returns found
+      and Spellings.of_document(found.rests) returns counted
+      and counted.tally_all(found.split_words) returns in_counted
+      and listed.tally_all(found.split_words) returns in_listed
       and addresses.find_splits(lines) returns addressed {
     every index, choice in result {
       if choice is some(kind) {
@@ -44,8 +45,8 @@ pub fn plan(lines: [Line], wraps: [Bool], listed: Spellings) -> List<JoinKind?> 
     }
   }
 
-  split_words = spellings.find_split_words(lines)
-  document = Spellings.of_document(lines, split_words)
+  Cut { split_words, rests } = pieces.cut(lines)
+  document = Spellings.of_document(rests)
   (in_document, in_list) = (document.tally_all(split_words), listed.tally_all(split_words))
   in_addresses = addresses.find_splits(lines)
   kinds = List.filled_by(wraps.size, index => {
@@ -54,7 +55,7 @@ pub fn plan(lines: [Line], wraps: [Bool], listed: Spellings) -> List<JoinKind?> 
     some(
       by_form(line, next, in_addresses.has(index))
         else by_spelling(in_document.get(index) else Tally {}, in_list.get(index) else Tally {})
-        else guess(line, next, document, listed)
+        else guess(Split.of(line, next) else panic("form settles the rest"), next, document, listed)
     )
   })
 
@@ -77,7 +78,7 @@ pub spec fn is_allowed(kind: JoinKind, line: Line, next: Line, is_in_address: Bo
       ends_in_removable(line.body) or line.body.ends_with("\u{2011}")
     :hyphen_dropped(_) => ends_in_removable(line.body)
       and (line.body.ends_with("\u{ad}")
-        or (not is_in_address and (splits_word(line, next) or repeats_hyphen(line, next))))
+        or (not is_in_address and (Split.of(line, next) is not none or repeats_hyphen(line, next))))
     :closed_up => line.body.ends_with("—")
       or line.body.ends_with("–")
       or line.body.ends_with("--")
@@ -98,7 +99,7 @@ pub spec fn follows_spelling(
   listed: Tally,
 ) -> Bool {
   if line.body.ends_with("\u{ad}") { return kind == :hyphen_dropped(:form) }
-  if not splits_word(line, next) { return true }
+  if Split.of(line, next) is none { return true }
   if is_in_address { return kind == :hyphen_kept(:form) }
   in_document = document.hyphenated - document.solid
   in_list = listed.hyphenated - listed.solid
@@ -128,7 +129,7 @@ fn breaks_only_at_real_hyphens(
     some(:hyphen_kept(:document | :word_list)) => some(true)
     some(:hyphen_dropped(:document | :word_list)) => some(false)
     some(:hyphen_kept(:guess) | :hyphen_dropped(:guess)) =>
-      by_parts(lines[at], lines[at + 1], document, listed)
+      by_parts(try Split.of(lines[at], lines[at + 1]), document, listed)
     else => none
   })
 
@@ -138,7 +139,7 @@ fn breaks_only_at_real_hyphens(
 // It's none for a split word, whose hyphen may or may not be real.
 fn by_form(line: Line, next: Line, is_in_address: Bool) -> JoinKind? {
   if line.body.ends_with(hyphens.soft) { return :hyphen_dropped(:form) }
-  if splits_word(line, next) {
+  if Split.of(line, next) is not none {
     return if is_in_address { :hyphen_kept(:form) } else { none }
   }
 
@@ -158,56 +159,32 @@ fn is_at_hyphen(line: Line, next: Line) -> Bool {
   hyphens.removable_size(line.body) > 0 and not is_open_dash(line.last_word())
 }
 
-// Whether the line ends in a hyphen that's inside a word, and not in a number.
-pub fn splits_word(line: Line, next: Line) -> Bool {
-  claim terminates
-  claim never panics
-
-  hyphens.removable_size(line.body) > 0
-    and is_word(spellings.head(line))
-    and is_word(without_footnote(spellings.tail(next)))
-}
-
 fn by_spelling(document: Tally, listed: Tally) -> JoinKind? {
   if document.prefers_hyphen() is some(is_real) { return verdict(is_real, :document) }
   verdict(try listed.prefers_hyphen(), :word_list)
 }
 
-fn guess(line: Line, next: Line, document: Spellings, listed: Spellings) -> JoinKind {
+fn guess(split: Split, next: Line, document: Spellings, listed: Spellings) -> JoinKind {
   claim result is :hyphen_kept(:guess) | :hyphen_dropped(:guess) | :hyphen_suspended
 
-  if by_parts(line, next, document, listed) is some(is_real) { return verdict(is_real, :guess) }
+  if by_parts(split, document, listed) is some(is_real) { return verdict(is_real, :guess) }
   if is_suspended(next) { return :hyphen_suspended }
 
   // The digits may be no footnote, but part of a name, as in "anti-mp3".
-  tail = spellings.tail(next)
-  if tail != without_footnote(tail) { return :hyphen_kept(:guess) }
-  are_both_words = [spellings.head(line), tail].all(half => {
-    half.char_count() >= shortest_compound_part
-      and (document.has_part(half) or listed.has_part(half))
+  if split.tail.has_footnote { return :hyphen_kept(:guess) }
+  are_both_words = [split.head.part, split.tail.part].all(part => {
+    part.char_count() >= shortest_compound_part
+      and (document.has_part(part) or listed.has_part(part))
   })
 
-  verdict(are_both_words or looks_like_compound(line, next), :guess)
+  verdict(are_both_words or looks_like_compound(split), :guess)
 }
 
 // Whether the two parts beside the hyphen are usually written with one, in whatever word.
-fn by_parts(line: Line, next: Line, document: Spellings, listed: Spellings) -> Bool? {
-  head = spellings.head(line)
-  tail = without_footnote(spellings.tail(next))
+fn by_parts(split: Split, document: Spellings, listed: Spellings) -> Bool? {
+  (head, tail) = (split.head.part, split.tail.part)
   document.tally_parts(head, tail).prefers_hyphen()
     else listed.tally_parts(head, tail).prefers_hyphen()
-}
-
-// Portuguese starts the next line with the same hyphen again, as in "guarda-/-chuva".
-fn repeats_hyphen(line: Line, next: Line) -> Bool {
-  claim if result {
-    next.body.starts_with("-") or next.body.starts_with("\u{2010}")
-  }
-
-  after = hyphens.strip_leading_plain(next.body) else return false
-  before = hyphens.strip_final_removable(line.body) else return false
-  (prose.last_base_char(before) is some(last) and unicode.is_letter(last))
-    and (prose.first_char(after) is some(first) and unicode.is_lower(first))
 }
 
 fn verdict(is_real: Bool, evidence: Evidence) -> JoinKind {
@@ -240,11 +217,6 @@ fn is_shared_punctuation(c: Char) -> Bool { c is '“' | '”' | '‘' | '’' |
 
 fn is_open_dash(word: Str) -> Bool { word.char_list().all(hyphens.is_plain) }
 
-fn is_word(half: Str) -> Bool {
-  chars = half.char_list()
-  chars.any(unicode.is_letter) and not chars.any(unicode.is_digit)
-}
-
 // Such as the first hyphen of "pre- and post-war".
 fn is_suspended(next: Line) -> Bool {
   [conjunction, word, ..] = unicode.words(next.body) else return false
@@ -253,16 +225,13 @@ fn is_suspended(next: Line) -> Bool {
 
 // Such as "anti-American", or "out-of-date", since typesetters avoid splitting a word that has a
 // hyphen anywhere else.
-fn looks_like_compound(line: Line, next: Line) -> Bool {
-  head = spellings.head(line)
-  tail = spellings.tail(next)
-  before_head = (hyphens.strip_final_removable(line.body) else line.body).trim_suffix(head)
-  after_tail = next.body.trim_prefix(tail)
+fn looks_like_compound(split: Split) -> Bool {
+  (head, tail) = (split.head.part, split.tail.part)
   head.char_count() == 1
     or (prose.starts_upper(tail) and not is_capitals(head + tail))
     or (is_capitals(head) and not is_capitals(tail))
-    or (prose.last_char(before_head) is some(c) and hyphens.is_plain(c))
-    or (prose.first_char(after_tail) is some(c) and hyphens.is_plain(c))
+    or split.head.touches_hyphen
+    or split.tail.touches_hyphen
 }
 
 fn is_capitals(word: Str) -> Bool { not word.char_list().any(unicode.is_lower) }
