@@ -19,10 +19,9 @@ import ./text/joins
 import ./text/lines { Line }
 import ./text/pages
 import ./text/prose
-import ./words/addresses
-import ./words/pieces
+import ./words/clues { Clues }
 import ./words/seams
-import ./words/spellings { Spellings, Tally }
+import ./words/spellings { Spellings }
 
 pub type Evidence = joins.Evidence
 
@@ -180,28 +179,22 @@ pub fn unwrap_with_passages(
   // loses no hyphen but a soft one.
   claim if succeeds
       and lines.split(text) returns all
-      and addresses.find_splits(all) returns addressed {
+      and Clues.of(all, words.spellings) returns clues {
     every join in result.joins {
-      seams.is_allowed(join.kind, all[join.line - 1], all[join.line], addressed.has(join.line - 1))
+      seams.is_allowed(join.kind, all[join.line - 1], all[join.line], clues.after(join.line - 1))
     }
   }
 
   // A split word is spelled as the rest of the document spells that whole word.
   claim if succeeds
       and lines.split(text) returns all
-      and pieces.cut(all) returns cut
-      and Spellings.of_document(cut.rests) returns document
-      and document.tally_all(cut.split_words) returns in_document
-      and words.spellings.tally_all(cut.split_words) returns in_list
-      and addresses.find_splits(all) returns addressed {
+      and Clues.of(all, words.spellings) returns clues {
     every join in result.joins {
       seams.follows_spelling(
         join.kind,
         all[join.line - 1],
         all[join.line],
-        addressed.has(join.line - 1),
-        in_document.get(join.line - 1) else Tally {},
-        in_list.get(join.line - 1) else Tally {},
+        clues.after(join.line - 1),
       )
     }
   }

@@ -5,144 +5,66 @@ import ../text/hyphens { ends_in_removable }
 import ../text/joins { Evidence, JoinKind }
 import ../text/lines { Line }
 import ../text/prose
-import ./addresses
-import ./pieces { Cut, Split, repeats_hyphen }
-import ./spellings { Spellings, Tally }
+import ./clues { Clue, Clues }
+import ./pieces { Split, repeats_hyphen }
+import ./spellings { Spellings }
 
 // Shorter words, such as "in" and "to", are too often just syllables.
 const shortest_compound_part = 3
+
+// How one break is joined, and whether that went by a spelling, if only of the parts beside it.
+type Seam { kind: JoinKind, is_by_spelling: Bool = false }
 
 // Says how to make each join. It's none where a break isn't a wrap.
 pub fn plan(lines: [Line], wraps: [Bool], listed: Spellings) -> List<JoinKind?> {
   require wraps.size == lines.size - 1
 
   claim result.size == wraps.size
-  claim every index, kind in result { (kind is not none) == wraps[index] }
-  claim if addresses.find_splits(lines) returns addressed {
-    every index, choice in result {
+  claim every at, kind in result { (kind is not none) == wraps[at] }
+  claim if Clues.of(lines, listed) returns clues {
+    every at, choice in result {
       if choice is some(kind) {
-        is_allowed(kind, lines[index], lines[index + 1], addressed.has(index))
+        is_allowed(kind, lines[at], lines[at + 1], clues.after(at))
+          and follows_spelling(kind, lines[at], lines[at + 1], clues.after(at))
       }
     }
   }
 
-  claim if pieces.cut(lines) returns found
-      and Spellings.of_document(found.rests) returns counted
-      and counted.tally_all(found.split_words) returns in_counted
-      and listed.tally_all(found.split_words) returns in_listed
-      and addresses.find_splits(lines) returns addressed {
-    every index, choice in result {
-      if choice is some(kind) {
-        follows_spelling(
-          kind,
-          lines[index],
-          lines[index + 1],
-          addressed.has(index),
-          in_counted.get(index) else Tally {},
-          in_listed.get(index) else Tally {},
-        )
-      }
+  clues = Clues.of(lines, listed)
+  seams = List.filled_by(wraps.size, at => {
+    if wraps[at] {
+      some(Seam.of(lines[at], lines[at + 1], clues.after(at), clues))
+    } else {
+      none
     }
-  }
-
-  Cut { split_words, rests } = pieces.cut(lines)
-  document = Spellings.of_document(rests)
-  (in_document, in_list) = (document.tally_all(split_words), listed.tally_all(split_words))
-  in_addresses = addresses.find_splits(lines)
-  kinds = List.filled_by(wraps.size, index => {
-    if not wraps[index] { return none }
-    (line, next) = (lines[index], lines[index + 1])
-    some(
-      by_form(line, next, in_addresses.has(index))
-        else by_spelling(in_document.get(index) else Tally {}, in_list.get(index) else Tally {})
-        else guess(Split.of(line, next) else panic("form settles the rest"), next, document, listed)
-    )
   })
 
-  if not breaks_only_at_real_hyphens(lines, kinds, document, listed) { return kinds }
-  kinds.map(kind => if kind == :hyphen_dropped(:guess) {
+  are_all_real = breaks_only_at_real_hyphens(seams)
+  seams.map(seam => if are_all_real and seam?.kind == :hyphen_dropped(:guess) {
     some(verdict(true, :guess))
   } else {
-    kind
+    seam?.kind
   })
 }
 
-// A join leaves out the space only at a hyphen or a dash, or in Chinese or Japanese. It drops a
-// hyphen only if that's soft, or is outside an address and either has part of a word on both sides
-// or is repeated on the next line. A space after a hyphen is reported, unless that's non-breaking,
-// or a dash that stands apart.
-pub spec fn is_allowed(kind: JoinKind, line: Line, next: Line, is_in_address: Bool) -> Bool {
-  match kind {
-    :spaced => not ends_in_removable(line.body) or is_open_dash(line.last_word())
-    :hyphen_kept(_) | :hyphen_suspended =>
-      ends_in_removable(line.body) or line.body.ends_with("\u{2011}")
-    :hyphen_dropped(_) => ends_in_removable(line.body)
-      and (line.body.ends_with("\u{ad}")
-        or (not is_in_address and (Split.of(line, next) is not none or repeats_hyphen(line, next))))
-    :closed_up => line.body.ends_with("—")
-      or line.body.ends_with("–")
-      or line.body.ends_with("--")
-      or next.body.starts_with("—")
-      or is_in_unspaced_text(line, next)
-  }
-}
-
-// A split word gets the spelling that the document has more often for that whole word, or if that's
-// a tie, the one that the word list has. If neither settles it, the join is reported as a guess. A
-// soft hyphen always goes, since keeping it wouldn't show.
-pub spec fn follows_spelling(
-  kind: JoinKind,
-  line: Line,
-  next: Line,
-  is_in_address: Bool,
-  document: Tally,
-  listed: Tally,
-) -> Bool {
-  if line.body.ends_with("\u{ad}") { return kind == :hyphen_dropped(:form) }
-  if Split.of(line, next) is none { return true }
-  if is_in_address { return kind == :hyphen_kept(:form) }
-  in_document = document.hyphenated - document.solid
-  in_list = listed.hyphenated - listed.solid
-  match kind {
-    :hyphen_kept(:document) => in_document > 0
-    :hyphen_dropped(:document) => in_document < 0
-    :hyphen_kept(:word_list) => in_document == 0 and in_list > 0
-    :hyphen_dropped(:word_list) => in_document == 0 and in_list < 0
-    :hyphen_kept(:guess) | :hyphen_dropped(:guess) | :hyphen_suspended =>
-      in_document == 0 and in_list == 0
-    :hyphen_kept(:form) | :hyphen_dropped(:form) | :spaced | :closed_up => false
-  }
+// Goes by form, then by the whole word's spellings, then by its parts', and only then guesses.
+fn Seam.of(line: Line, next: Line, clue: Clue, clues: Clues) -> Seam {
+  if line.body.ends_with(hyphens.soft) { return Seam { kind: :hyphen_dropped(:form) } }
+  split = Split.of(line, next) else return Seam { kind: by_form(line, next, clue.is_in_address) }
+  if clue.is_in_address { return Seam { kind: :hyphen_kept(:form) } }
+  spelled = by_whole_word(clue) else by_parts(split, clues)
+  Seam { kind: spelled else guess(split, next, clues), is_by_spelling: spelled is not none }
 }
 
 // A typesetter splits words, but a mail program only breaks at hyphens that were there already. The
-// hyphens that had a spelling to go by, if only of their parts, show which of them wrapped this
-// text.
-fn breaks_only_at_real_hyphens(
-  lines: [Line],
-  kinds: [JoinKind?],
-  document: Spellings,
-  listed: Spellings,
-) -> Bool {
-  require kinds.size == lines.size - 1
-
-  are_real = List.filled_by(kinds.size, at => match kinds[at] {
-    some(:hyphen_kept(:document | :word_list)) => some(true)
-    some(:hyphen_dropped(:document | :word_list)) => some(false)
-    some(:hyphen_kept(:guess) | :hyphen_dropped(:guess)) =>
-      by_parts(try Split.of(lines[at], lines[at + 1]), document, listed)
-    else => none
-  })
-
-  are_real.count(is_real => is_real == true) > 1 and not are_real.has(false)
+// hyphens that had a spelling to go by show which of them wrapped this text.
+fn breaks_only_at_real_hyphens(seams: [Seam?]) -> Bool {
+  spelled = seams.filter(seam => seam?.is_by_spelling == true)
+  spelled.size > 1 and spelled.all(seam => seam?.kind is some(:hyphen_kept(_)))
 }
 
-// It's none for a split word, whose hyphen may or may not be real.
-fn by_form(line: Line, next: Line, is_in_address: Bool) -> JoinKind? {
-  if line.body.ends_with(hyphens.soft) { return :hyphen_dropped(:form) }
-  if Split.of(line, next) is not none {
-    return if is_in_address { :hyphen_kept(:form) } else { none }
-  }
-
+// This is for a break that splits no word.
+fn by_form(line: Line, next: Line, is_in_address: Bool) -> JoinKind {
   if repeats_hyphen(line, next) and not is_in_address { return :hyphen_dropped(:form) }
   if is_at_closed_dash(line, next) or is_in_unspaced_text(line, next) { return :closed_up }
   if not is_at_hyphen(line, next) { return :spaced }
@@ -159,32 +81,28 @@ fn is_at_hyphen(line: Line, next: Line) -> Bool {
   hyphens.removable_size(line.body) > 0 and not is_open_dash(line.last_word())
 }
 
-fn by_spelling(document: Tally, listed: Tally) -> JoinKind? {
-  if document.prefers_hyphen() is some(is_real) { return verdict(is_real, :document) }
-  verdict(try listed.prefers_hyphen(), :word_list)
+fn by_whole_word(clue: Clue) -> JoinKind? {
+  if clue.in_document.prefers_hyphen() is some(is_real) { return verdict(is_real, :document) }
+  verdict(try clue.in_list.prefers_hyphen(), :word_list)
 }
 
-fn guess(split: Split, next: Line, document: Spellings, listed: Spellings) -> JoinKind {
+// The parts may belong to another word, so this is still a guess.
+fn by_parts(split: Split, clues: Clues) -> JoinKind? {
+  verdict(try clues.parts_prefer_hyphen(split), :guess)
+}
+
+fn guess(split: Split, next: Line, clues: Clues) -> JoinKind {
   claim result is :hyphen_kept(:guess) | :hyphen_dropped(:guess) | :hyphen_suspended
 
-  if by_parts(split, document, listed) is some(is_real) { return verdict(is_real, :guess) }
   if is_suspended(next) { return :hyphen_suspended }
 
   // The digits may be no footnote, but part of a name, as in "anti-mp3".
   if split.tail.has_footnote { return :hyphen_kept(:guess) }
   are_both_words = [split.head.part, split.tail.part].all(part => {
-    part.char_count() >= shortest_compound_part
-      and (document.has_part(part) or listed.has_part(part))
+    part.char_count() >= shortest_compound_part and clues.has_part(part)
   })
 
   verdict(are_both_words or looks_like_compound(split), :guess)
-}
-
-// Whether the two parts beside the hyphen are usually written with one, in whatever word.
-fn by_parts(split: Split, document: Spellings, listed: Spellings) -> Bool? {
-  (head, tail) = (split.head.part, split.tail.part)
-  document.tally_parts(head, tail).prefers_hyphen()
-    else listed.tally_parts(head, tail).prefers_hyphen()
 }
 
 fn verdict(is_real: Bool, evidence: Evidence) -> JoinKind {
@@ -235,3 +153,44 @@ fn looks_like_compound(split: Split) -> Bool {
 }
 
 fn is_capitals(word: Str) -> Bool { not word.char_list().any(unicode.is_lower) }
+
+// A join leaves out the space only at a hyphen or a dash, or in Chinese or Japanese. It drops a
+// hyphen only if that's soft, or is outside an address and either has part of a word on both sides
+// or is repeated on the next line. A space after a hyphen is reported, unless that's non-breaking,
+// or a dash that stands apart.
+pub spec fn is_allowed(kind: JoinKind, line: Line, next: Line, clue: Clue) -> Bool {
+  match kind {
+    :spaced => not ends_in_removable(line.body) or is_open_dash(line.last_word())
+    :hyphen_kept(_) | :hyphen_suspended =>
+      ends_in_removable(line.body) or line.body.ends_with("\u{2011}")
+    :hyphen_dropped(_) => ends_in_removable(line.body)
+      and (line.body.ends_with("\u{ad}")
+        or (not clue.is_in_address
+          and (Split.of(line, next) is not none or repeats_hyphen(line, next))))
+    :closed_up => line.body.ends_with("—")
+      or line.body.ends_with("–")
+      or line.body.ends_with("--")
+      or next.body.starts_with("—")
+      or is_in_unspaced_text(line, next)
+  }
+}
+
+// A split word gets the spelling that the document has more often for that whole word, or if that's
+// a tie, the one that the word list has. If neither settles it, the join is reported as a guess. A
+// soft hyphen always goes, since keeping it wouldn't show.
+pub spec fn follows_spelling(kind: JoinKind, line: Line, next: Line, clue: Clue) -> Bool {
+  if line.body.ends_with("\u{ad}") { return kind == :hyphen_dropped(:form) }
+  if Split.of(line, next) is none { return true }
+  if clue.is_in_address { return kind == :hyphen_kept(:form) }
+  in_document = clue.in_document.hyphenated - clue.in_document.solid
+  in_list = clue.in_list.hyphenated - clue.in_list.solid
+  match kind {
+    :hyphen_kept(:document) => in_document > 0
+    :hyphen_dropped(:document) => in_document < 0
+    :hyphen_kept(:word_list) => in_document == 0 and in_list > 0
+    :hyphen_dropped(:word_list) => in_document == 0 and in_list < 0
+    :hyphen_kept(:guess) | :hyphen_dropped(:guess) | :hyphen_suspended =>
+      in_document == 0 and in_list == 0
+    :hyphen_kept(:form) | :hyphen_dropped(:form) | :spaced | :closed_up => false
+  }
+}
