@@ -7,6 +7,7 @@ import ../text/prose
 import ./breaks
 import ./margins { Margin }
 import ./roles { Role }
+import ./runs { is_run }
 import ./tables
 
 // Fewer capitalized lines than this often come together in prose by chance.
@@ -24,7 +25,7 @@ pub fn fix_notes(lines: [Line], edit roles: [Role]) {
     if is_capitalized(line) { roles[at] == (old roles)[at] }
   }
 
-  for (start, end) in runs(lines.map(is_capitalized)) {
+  for (start, end) in runs.find(lines.map(is_capitalized)) {
     if not could_be_stanza(roles[start..end]) { continue }
     if roles.get(start - 1) == :prose and is_note(lines, start - 1) { roles[start - 1] = :fixed }
     if roles.get(end) == :prose and is_note(lines, end) { roles[end] = :fixed }
@@ -41,7 +42,7 @@ pub fn fix_capitalized(lines: [Line], edit roles: [Role], fewest_lines: Int = 2)
 
   spec before = roles
   candidates = List.filled_by(lines.size, at => roles[at] is :prose and is_capitalized(lines[at]))
-  found = runs(candidates)
+  found = runs.find(candidates)
   prove every first in 0..lines.size {
     every past in first + 4..=lines.size {
       if is_capitalized_block(lines, before, first, past) { is_run(candidates, first, past) }
@@ -72,7 +73,7 @@ pub fn fix_marked(lines: [Line], edit roles: [Role]) {
   claim only_fixes(old roles, roles)
 
   candidates = List.filled_by(lines.size, at => is_capitalized(lines[at]))
-  for (start, end) in runs(candidates) {
+  for (start, end) in runs.find(candidates) {
     items = roles[start..end].count(role => role is :item)
     has_rows = any at in start..end { tables.is_among_separated(lines, at) }
     if (items > 0 or has_rows)
@@ -90,7 +91,7 @@ pub fn fix_numbered(lines: [Line], edit roles: [Role]) {
 
   claim only_fixes(old roles, roles)
 
-  for (start, stop) in runs(lines.map(is_capitalized)) {
+  for (start, stop) in runs.find(lines.map(is_capitalized)) {
     end = if leads_on(lines, roles, stop - 1) { stop - 1 } else { stop }
     if not could_be_stanza(roles[start..end]) or not has_line_numbers(lines[start..end]) {
       continue
@@ -124,7 +125,7 @@ pub fn fix_ragged(lines: [Line], edit roles: [Role], margin: Margin) {
   // A line that ends with a colon leads into a poem or a list, and parts it from the prose above.
   candidates =
     List.filled_by(lines.size, at => roles[at] is :prose and not lines[at].body.ends_with(":"))
-  for (start, end) in runs(candidates) {
+  for (start, end) in runs.find(candidates) {
     run = lines[start..end]
     if is_ragged(run, margin) { roles[start..end].fill(:fixed) }
 
@@ -178,47 +179,6 @@ spec fn is_capitalized_block(lines: [Line], roles: [Role], start: Int, end: Int)
 
 spec fn are_fixed_in(roles: [Role], start: Int, end: Int) -> Bool {
   0 <= start and end <= roles.size and every at in start..end { roles[at] is :fixed }
-}
-
-spec fn is_run(passes: [Bool], start: Int, end: Int) -> Bool {
-  0 <= start < end <= passes.size
-    and (start == 0 or not passes[start - 1])
-    and (end == passes.size or not passes[end])
-    and every at in start..end { passes[at] }
-}
-
-// The start and end of each longest run of true values.
-fn runs(passes: [Bool]) -> List<(Size, Size)> {
-  claim result.all(run => run.0 < run.1 <= passes.size)
-  claim every run in result { is_run(passes, run.0, run.1) }
-  claim every first in 0..passes.size {
-    every past in 0..=passes.size {
-      if is_run(passes, first, past) {
-        any run in result { run.0 == first and run.1 == past }
-      }
-    }
-  }
-
-  var found = List<(Size, Size)>(), start = 0
-  for at in 0..passes.size + 1 {
-    invariant start <= at and (start == 0 or start > passes.size or not passes[start - 1])
-    invariant every between in start..at { between < passes.size and passes[between] }
-
-    // Every run that has ended so far has been found.
-    invariant every first in 0..passes.size {
-      every past in 0..at {
-        if is_run(passes, first, past) {
-          any run in found { run.0 == first and run.1 == past }
-        }
-      }
-    }
-
-    if at < passes.size and passes[at] { continue }
-    if start < at { found.push((start, at)) }
-    start = at + 1
-  }
-
-  found
 }
 
 // Whether the first letter is a capital. In text that is all capitals, that means nothing.
