@@ -22,11 +22,7 @@ pub fn first_roles(page: [Line]) -> List<Role> {
   claim if roles.assign(page) returns assigned { verse.fixes_stanzas(page, assigned, result) }
 
   var parts = roles.assign(page)
-  verse.fix_notes(page, edit parts)
   verse.fix_capitalized(page, edit parts)
-  verse.fix_marked(page, edit parts)
-  verse.fix_numbered(page, edit parts)
-  verse.fix_at_page_breaks(page, edit parts)
   parts
 }
 
