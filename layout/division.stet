@@ -44,12 +44,12 @@ pub fn find_passages(page: [Line], roles: [Role]) -> List<Passage> {
 // Each passage but the first starts at an edge.
 pub spec fn start_at_edges(passages: [Passage], page: [Line]) -> Bool {
   every passage in passages {
-    passage.first_line == 1 or is_edge(page, passage.first_line - 1)
+    passage.first_line == 1 or is_passage_edge(page, passage.first_line - 1)
   }
 }
 
 // The line at this index isn't blank, and follows a blank line or one with another indent.
-spec fn is_edge(page: [Line], at: Int) -> Bool {
+spec fn is_passage_edge(page: [Line], at: Int) -> Bool {
   0 < at < page.size
     and not page[at].body.is_blank()
     and (page[at - 1].body.is_blank() or page[at - 1].indent != page[at].indent)
@@ -59,7 +59,7 @@ spec fn is_edge(page: [Line], at: Int) -> Bool {
 spec fn divide(sections: [Section], page: [Line]) -> Bool {
   every index, section in sections {
     section.start == (if index == 0 { 0 } else { sections[index - 1].end })
-      and (section.end == page.size or is_edge(page, section.end))
+      and (section.end == page.size or is_passage_edge(page, section.end))
       and every above in 0..index { sections[above].end <= section.start }
   }
 }
@@ -217,12 +217,13 @@ fn is_explained(lines: [Line], roles: [Role], width: Width) -> Bool {
 
   not any at in 1..lines.size {
     can_flow(roles[at - 1], roles[at])
-      and is_mid_sentence(lines[at - 1], lines[at])
+      and needs_explaining(lines[at - 1], lines[at])
       and not explains(width, lines[at - 1], lines[at])
   }
 }
 
-// A greeting or a signature doesn't end with a stop either, but it's short, and a capital follows.
-fn is_mid_sentence(line: Line, next: Line) -> Bool {
+// Whether the break is in mid-sentence, and so says something about the width. A greeting or a
+// signature doesn't end with a stop either, but it's short, and a capital follows.
+fn needs_explaining(line: Line, next: Line) -> Bool {
   prose.runs_on(line.body, next.body) or margins.seems_wrapped(line, next)
 }

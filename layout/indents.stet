@@ -19,10 +19,10 @@ pub fn find_partings(lines: [Line], roles: [Role], forced: [Bool]) -> List<Bool>
     // Each run of full lines at one indent is judged together.
     if forced.get(last) == true and lines[last + 1].indent == line.indent { continue }
     if indents.has(line.indent) and not is_led_into(lines, forced, first) {
-      is_one_piece = is_quotation(lines[first..last + 1]) or hangs_from_item(lines, roles, first)
+      stays_together = is_quotation(lines[first..last + 1]) or hangs_from_item(lines, roles, first)
       for at in max(first, 1)..last + 1 {
         partings[at - 1] = prose.ends_sentence(lines[at - 1].body)
-          and (not is_one_piece or wraps_outward(lines, forced, at))
+          and (not stays_together or wraps_outward(lines, forced, at))
       }
     }
 
@@ -67,7 +67,7 @@ fn wraps_outward(lines: [Line], forced: [Bool], at: Size) -> Bool {
 fn continues_sentence(lines: [Line], forced: [Bool], at: Size) -> Bool {
   require forced.size == lines.size - 1
 
-  forced.get(at - 1) == true and is_mid_sentence(lines[at - 1], lines[at])
+  forced.get(at - 1) == true and leaves_sentence_open(lines[at - 1], lines[at])
 }
 
 // Whether this line has its indent in the middle of a paragraph, as where a scan's margin wanders.
@@ -81,7 +81,7 @@ fn is_led_into(lines: [Line], forced: [Bool], at: Size) -> Bool {
 
 // Paragraphs of one line each would have no break in mid-sentence.
 fn is_quotation(run: [Line]) -> Bool {
-  any at in 1..run.size { is_mid_sentence(run[at - 1], run[at]) }
+  any at in 1..run.size { leaves_sentence_open(run[at - 1], run[at]) }
 }
 
 fn hangs_from_item(lines: [Line], roles: [Role], at: Size) -> Bool {
@@ -91,7 +91,7 @@ fn hangs_from_item(lines: [Line], roles: [Role], at: Size) -> Bool {
 }
 
 // A speech that breaks off at a dash doesn't count, though it's no finished sentence either.
-fn is_mid_sentence(line: Line, next: Line) -> Bool {
+fn leaves_sentence_open(line: Line, next: Line) -> Bool {
   if headings.could_head(line, next) { return false }
   stem = hyphens.strip_final_removable(line.body) else line.body
   prose.runs_on(line.body, next.body)

@@ -89,14 +89,14 @@ fn has_marker_before_capital(line: Line) -> Bool {
 // Such as "1.Nets", or the "一、" and "（１）" of Chinese and Japanese.
 fn has_number_without_space(line: Line) -> Bool {
   inside = unicode.split_prefix_where(line.body, c => c is '(' | '[' | '（').1
-  (number, rest) = unicode.split_prefix_where(inside, is_numeral)
+  (number, rest) = unicode.split_prefix_where(inside, is_item_digit)
   (closing, item) = unicode.split_prefix_where(rest, c => c is '.' | ')' | ']' | '．' | '）' | '、')
   if not 1 <= number.char_count() <= max_item_digits or closing.is_empty() { return false }
   prose.first_char(item) is some(c)
     and (unicode.is_upper(c) or (prose.is_unspaced(c) and not unicode.is_digit(c)))
 }
 
-fn is_numeral(c: Char) -> Bool {
+fn is_item_digit(c: Char) -> Bool {
   unicode.is_digit(c) or c is '一' | '二' | '三' | '四' | '五' | '六' | '七' | '八' | '九' | '十'
 }
 

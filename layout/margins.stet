@@ -108,12 +108,12 @@ pub fn seems_wrapped(line: Line, next: Line) -> Bool {
 
 fn best_width(found: [Sample]) -> Width? {
   widest = try found.map(sample => sample.width).max()
-  winner(tally(found, widest + 1))
+  winner(count_votes(found, widest + 1))
 }
 
 // Each sample votes for the widths that explain it, and against those that it overruns. Short lines
 // count for less, since they're often addresses, titles or unmarked lists.
-fn tally(found: [Sample], size: Int) -> List<Int> {
+fn count_votes(found: [Sample], size: Int) -> List<Int> {
   require size >= 0
 
   claim are_within(result, found.size)
@@ -187,7 +187,7 @@ pub fn Fit.of(lines: [Line], roles: [Role], wraps: [Bool], width: Width) -> Fit 
   }
 
   // The votes go on past the width, since a neighbor's lines may be longer.
-  votes = tally(samples(lines, roles), 2 * width)
+  votes = count_votes(samples(lines, roles), 2 * width)
   Fit { width, breaks: wraps.size, votes, longest, shortest_reach, wander }
 }
 

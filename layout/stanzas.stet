@@ -80,11 +80,12 @@ fn stands_apart(lines: [Line], roles: [Role], start: Int, end: Int) -> Bool {
   require roles.size == lines.size, 0 <= start < end <= lines.size
 
   has_lead_in = lines.get(start - 1) is some(above) and above.body.ends_with(":")
-  (has_lead_in or is_edge(lines, roles, start, start - 1)) and is_edge(lines, roles, end - 1, end)
+  (has_lead_in or sets_off(lines, roles, start, start - 1)) and sets_off(lines, roles, end - 1, end)
 }
 
-// A line with no lower case is a label, such as a speaker's name, a number or a year.
-fn is_edge(lines: [Line], roles: [Role], inside: Int, outside: Int) -> Bool {
+// Whether the line outside a stanza sets it off. One with no lower case is a label, such as a
+// speaker's name, a number or a year.
+fn sets_off(lines: [Line], roles: [Role], inside: Int, outside: Int) -> Bool {
   require roles.size == lines.size, 0 <= inside < lines.size
 
   roles.get(outside) is not some(:prose)

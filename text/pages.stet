@@ -80,11 +80,11 @@ fn is_number(text: Str) -> Bool {
   claim if is_all_digits(text) { result }
 
   word = unicode.trim(text)
-  not word.is_empty() and (unicode.trim_where(word, is_numeral).is_empty() or is_roman(word))
+  not word.is_empty() and (unicode.trim_where(word, is_page_digit).is_empty() or is_roman(word))
 }
 
 // A digit of any script, or a Roman numeral that's one character.
-fn is_numeral(c: Char) -> Bool { unicode.is_digit(c) or c is 'Ⅰ'..='ⅿ' }
+fn is_page_digit(c: Char) -> Bool { unicode.is_digit(c) or c is 'Ⅰ'..='ⅿ' }
 
 // The letters have to be in order and of one case, since "did", "civil" and "Li" are words. Older
 // books write "iiii" for "iv".

@@ -8,7 +8,7 @@ import ./chains
 // on any of the lines that it runs over.
 pub fn find_splits(page: [Line]) -> Set<Int> {
   var splits = Set<Int>()
-  for chain in chains.find(page, at => ends_in_hyphen(page[at]), at => is_one_piece(page[at])) {
+  for chain in chains.find(page, at => ends_in_hyphen(page[at]), at => has_no_space(page[at])) {
     pieces = List.filled_by(chain.size, index => {
       if index == 0 { page[chain[index]].last_word() } else { page[chain[index]].first_word() }
     })
@@ -22,7 +22,7 @@ pub fn find_splits(page: [Line]) -> Set<Int> {
 
 fn ends_in_hyphen(line: Line) -> Bool { hyphens.strip_final_any(line.body) is not none }
 
-fn is_one_piece(line: Line) -> Bool { line.last_word().size == line.body.size }
+fn has_no_space(line: Line) -> Bool { line.last_word().size == line.body.size }
 
 fn is_address(word: Str) -> Bool {
   word.contains("://") or word.contains("www.") or word.has('@') or starts_with_host(word)

@@ -9,7 +9,7 @@ import ../text/pages
 pub fn find(
   page: [Line],
   ends_in_piece: fn(Size) -> Bool,
-  is_one_piece: fn(Size) -> Bool,
+  is_all_piece: fn(Size) -> Bool,
 ) -> List<List<Size>> {
   claim every chain in result {
     chain.size >= 2 and every at in chain { at < page.size }
@@ -20,7 +20,7 @@ pub fn find(
   for at, line in page {
     if page_marks[at] or line.is_blank() { continue }
     goes_on = ends_in_piece(at)
-    if not chain.is_empty() and not (goes_on and is_one_piece(at)) {
+    if not chain.is_empty() and not (goes_on and is_all_piece(at)) {
       chain.push(at)
       chains.push(replace(edit chain, []))
     }
