@@ -16,7 +16,7 @@ import ./layout/roles { Role }
 import ./layout/survey { Survey }
 import ./layout/tables
 import ./text/joins
-import ./text/lines { Line }
+import ./text/lines { Line, split_lines, too_wide }
 import ./text/pages
 import ./text/prose
 import ./words/clues { Clues }
@@ -59,7 +59,7 @@ Unwrapped is Json
 // Takes out the line breaks that wrapping put in, at one width. That's estimated unless it's given.
 pub fn unwrap(text: Str, words: WordList = WordList([]), width: Width? = none) -> Unwrapped {
   claim terminates
-  claim never panics except [lines.too_wide]
+  claim never panics except [too_wide]
 
   // So all that's claimed of `unwrap_with_passages` holds here too.
   claim unwrap_with_passages(text, result.passages, words) == result
@@ -71,28 +71,28 @@ pub fn unwrap(text: Str, words: WordList = WordList([]), width: Width? = none) -
     result.passages.is_empty()
   }
 
-  page = lines.split(text)
-  parts = survey.first_roles(page)
-  rejoin(text, page, parts, one_passage(width else margins.estimate(page, parts)), words)
+  lines = split_lines(text)
+  roles = survey.find_roles(lines)
+  rejoin(text, lines, roles, one_passage(width else margins.estimate(lines, roles)), words)
 }
 
 // Finds the passages that were wrapped at different widths, and unwraps each at its own. If it
 // finds fewer than two, the answer is that of `unwrap`.
 pub fn unwrap_finding_passages(text: Str, words: WordList = WordList([])) -> Unwrapped {
   claim terminates
-  claim never panics except [lines.too_wide]
+  claim never panics except [too_wide]
 
   // So all that's claimed of `unwrap_with_passages` holds here too.
   claim unwrap_with_passages(text, result.passages, words) == result
 
-  claim if lines.split(text) returns all { division.start_at_edges(result.passages, all) }
+  claim if split_lines(text) returns lines { division.start_at_edges(result.passages, lines) }
   claim if result.passages.size < 2 { unwrap(text, words) == result }
 
-  page = lines.split(text)
-  parts = survey.first_roles(page)
-  var found = division.find_passages(page, parts)
-  if found.is_empty() { found = one_passage(margins.estimate(page, parts)) }
-  rejoin(text, page, parts, found, words)
+  lines = split_lines(text)
+  roles = survey.find_roles(lines)
+  var found = division.find_passages(lines, roles)
+  if found.is_empty() { found = one_passage(margins.estimate(lines, roles)) }
+  rejoin(text, lines, roles, found, words)
 }
 
 // Unwraps each of the given passages at its own width. The first has to start at line 1, and each
@@ -103,11 +103,11 @@ pub fn unwrap_with_passages(
   words: WordList = WordList([]),
 ) -> Unwrapped fails BadPassage {
   claim terminates
-  claim never panics except [lines.too_wide]
+  claim never panics except [too_wide]
 
-  claim if lines.split(text) returns all { succeeds == are_valid(given, last_line(all)) }
-  claim if fails BadPassage { index } and lines.split(text) returns all {
-    passages.is_first_bad(given, index, last_line(all))
+  claim if split_lines(text) returns lines { succeeds == are_valid(given, last_line(lines)) }
+  claim if fails BadPassage { index } and split_lines(text) returns lines {
+    passages.is_first_bad(given, index, last_line(lines))
   }
 
   claim if succeeds { result.passages == given }
@@ -120,88 +120,93 @@ pub fn unwrap_with_passages(
   claim if succeeds { joins.restored(result.text, result.joins) == text }
 
   // The claims below go by each join's `line`, so that has to be where the text was changed.
-  claim if succeeds and lines.split(text) returns all {
-    joins.are_where_they_say(result.joins, all)
+  claim if succeeds and split_lines(text) returns lines {
+    joins.are_where_they_say(result.joins, lines)
   }
 
   // Each join is inside one passage, and isn't a break that has to stay at that passage's width.
-  claim if succeeds and lines.split(text) returns all {
+  claim if succeeds and split_lines(text) returns lines {
     every join in result.joins {
-      1 <= join.line < all.size and any index, passage in given {
+      1 <= join.line < lines.size and any index, passage in given {
         has_break(given, index, join.line)
-          and not must_keep(all[join.line - 1], all[join.line], passage.width)
+          and not must_keep(lines[join.line - 1], lines[join.line], passage.width)
       }
     }
   }
 
   // A form feed is only taken out at a page break, and only if a sentence runs on over that.
-  claim if succeeds and lines.split(text) returns all {
+  claim if succeeds and split_lines(text) returns lines {
     every join in result.joins {
-      joins.removes_feed_only_before(join, all[join.line])
-        and if all[join.line].starts_page {
-          prose.runs_on(all[join.line - 1].body, all[join.line].body)
+      joins.removes_feed_only_before(join, lines[join.line])
+        and if lines[join.line].starts_page {
+          prose.runs_on(lines[join.line - 1].body, lines[join.line].body)
         }
     }
   }
 
   // A line that was found to be a row or verse is joined on neither side, so it's left as it was.
-  claim if succeeds and lines.split(text) returns all and tables.find_rows(all) returns rows {
+  claim if succeeds and split_lines(text) returns lines and tables.find_rows(lines) returns rows {
     every join in result.joins { not rows[join.line - 1] and not rows[join.line] }
   }
 
   claim if succeeds
-      and lines.split(text) returns all
-      and survey.first_roles(all) returns first
-      and Survey.of(all, first, given) returns found {
+      and split_lines(text) returns lines
+      and survey.find_roles(lines) returns roles
+      and Survey.of(lines, roles, given) returns found {
     every join in result.joins {
       found.roles[join.line - 1] is not :fixed and found.roles[join.line] is not :fixed
     }
   }
 
   // A page number or a running head is joined on neither side.
-  claim if succeeds and lines.split(text) returns all and pages.find_marks(all) returns marks {
+  claim if succeeds and split_lines(text) returns lines and pages.find_marks(lines) returns marks {
     every join in result.joins {
       not marks[join.line - 1]
         and not marks[join.line]
-        and not pages.is_plain_page_number(all, join.line - 1)
-        and not pages.is_plain_page_number(all, join.line)
+        and not pages.is_plain_page_number(lines, join.line - 1)
+        and not pages.is_plain_page_number(lines, join.line)
     }
   }
 
   // Nor is a pair of fences, or any line between them.
-  claim if succeeds and lines.split(text) returns all {
+  claim if succeeds and split_lines(text) returns lines {
     every join in result.joins {
-      not fences.is_in_pair(all, join.line - 1) and not fences.is_in_pair(all, join.line)
+      not fences.is_in_pair(lines, join.line - 1) and not fences.is_in_pair(lines, join.line)
     }
   }
 
   // Words are only run together at a hyphen or a dash, or in Chinese or Japanese. An address
   // loses no hyphen but a soft one.
   claim if succeeds
-      and lines.split(text) returns all
-      and Clues.of(all, words.spellings) returns clues {
+      and split_lines(text) returns lines
+      and Clues.of(lines, words.spellings) returns clues {
     every join in result.joins {
-      seams.is_allowed(join.kind, all[join.line - 1], all[join.line], clues.after(join.line - 1))
-    }
-  }
-
-  // A split word is spelled as the rest of the document spells that whole word.
-  claim if succeeds
-      and lines.split(text) returns all
-      and Clues.of(all, words.spellings) returns clues {
-    every join in result.joins {
-      seams.follows_spelling(
+      seams.is_allowed(
         join.kind,
-        all[join.line - 1],
-        all[join.line],
+        lines[join.line - 1],
+        lines[join.line],
         clues.after(join.line - 1),
       )
     }
   }
 
-  page = lines.split(text)
-  passages.check(given, last_line(page))
-  rejoin(text, page, survey.first_roles(page), given, words)
+  // A split word is spelled as the rest of the document spells that whole word.
+  claim if succeeds
+      and split_lines(text) returns lines
+      and Clues.of(lines, words.spellings) returns clues {
+    every join in result.joins {
+      seams.follows_spelling(
+        join.kind,
+        lines[join.line - 1],
+        lines[join.line],
+        clues.after(join.line - 1),
+      )
+    }
+  }
+
+  lines = split_lines(text)
+  passages.check(given, last_line(lines))
+  rejoin(text, lines, survey.find_roles(lines), given, words)
 }
 
 fn one_passage(width: Width?) -> List<Passage> {
@@ -210,29 +215,29 @@ fn one_passage(width: Width?) -> List<Passage> {
 
 fn rejoin(
   text: Str,
-  page: [Line],
-  parts: [Role],
+  lines: [Line],
+  roles: [Role],
   passages: [Passage],
   words: WordList,
 ) -> Unwrapped {
-  require parts.size == page.size, page.size >= 1
-  proved require lines.split(text) == page and survey.first_roles(page) == parts
-  proved require are_valid(passages, last_line(page))
+  require roles.size == lines.size, lines.size >= 1
+  proved require split_lines(text) == lines and survey.find_roles(lines) == roles
+  proved require are_valid(passages, last_line(lines))
 
   // This is quicker to prove here than among all the claims of `unwrap_with_passages`.
   claim every join in result.joins {
-    1 <= join.line < page.size and any index, passage in passages {
+    1 <= join.line < lines.size and any index, passage in passages {
       has_break(passages, index, join.line)
-        and not must_keep(page[join.line - 1], page[join.line], passage.width)
+        and not must_keep(lines[join.line - 1], lines[join.line], passage.width)
     }
   }
 
   if passages.is_empty() { return Unwrapped { text, joins: [], width: none } }
-  found = Survey.of(page, parts, passages)
-  wraps = breaks.find_joins(page, found.roles, found.margins)
-  plan = seams.plan(page, wraps, words.spellings)
-  (joined, record) = joins.apply(text, page, plan)
-  Unwrapped { text: joined, joins: record, width: main_width(passages, last_line(page)), passages }
+  found = Survey.of(lines, roles, passages)
+  wraps = breaks.find_joins(lines, found.roles, found.margins)
+  plan = seams.plan(lines, wraps, words.spellings)
+  (joined, record) = joins.apply(text, lines, plan)
+  Unwrapped { text: joined, joins: record, width: main_width(passages, last_line(lines)), passages }
 }
 
 // A break stays if a blank line or a list item follows, or if the next word would clearly have fit.

@@ -1,11 +1,11 @@
 import ../samples { harbor, wrap }
-import ../text/lines
-import ./roles
+import ../text/lines { split_lines }
+import ./roles { assign }
 
 fn margin_of(text: Str, given: Width? = none) -> Margin? {
-  all = lines.split(text)
-  parts = roles.assign(all)
-  measure(all, parts, try (given else estimate(all, parts)))
+  lines = split_lines(text)
+  roles = assign(lines)
+  measure(lines, roles, try (given else estimate(lines, roles)))
 }
 
 test "the estimate is the width of the longest wrapped line" {

@@ -1,4 +1,4 @@
-// A passage is a run of lines that were wrapped at one width. A list of them divides up a page.
+// A passage is a run of lines that were wrapped at one width. A list of them divides up a text.
 
 import ../text/lines { Line }
 import ./margins { Width }
@@ -45,11 +45,11 @@ pub spec fn has_break(passages: [Passage], index: Int, line: Int) -> Bool {
 }
 
 // The number of the last line. An ending that has nothing after it doesn't start another.
-pub fn last_line(page: [Line]) -> Size {
-  if page is [_, .., last] and last.body.is_empty() and last.indent == 0 {
-    page.size - 1
+pub fn last_line(lines: [Line]) -> Size {
+  if lines is [_, .., last] and last.body.is_empty() and last.indent == 0 {
+    lines.size - 1
   } else {
-    page.size
+    lines.size
   }
 }
 

@@ -1,4 +1,4 @@
-// Says what part each line plays on the page.
+// Says what part each line plays in its text.
 
 import ../text/lines { Line, blocks, form_feed }
 import ../text/pages
@@ -45,9 +45,9 @@ pub fn assign(lines: [Line]) -> List<Role> {
   page_marks = pages.find_marks(lines)
   code = fences.find_code(lines)
   var has_fields = List<Bool>()
-  all = blocks(lines)
-  for index, block in all {
-    invariant has_fields.size == all[..index].sum(done => done.size)
+  found = blocks(lines)
+  for index, block in found {
+    invariant has_fields.size == found[..index].sum(done => done.size)
 
     // One field by itself is more likely a sentence that has a colon in it.
     has_fields.grow_by(block.size, block.count(lists.starts_field) > 1)

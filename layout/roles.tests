@@ -1,6 +1,6 @@
-import ../text/lines
+import ../text/lines { split_lines }
 
-fn roles_of(text: Str) -> List<Role> { assign(lines.split(text)) }
+fn roles_of(text: Str) -> List<Role> { assign(split_lines(text)) }
 
 test "bullets, numbers and letters start items" {
   marker =

@@ -18,18 +18,18 @@ type Gap { start: Size, end: Size, has_tab: Bool, is_usual: Bool }
 type Gutter = absent | faint | clear
 
 // Says for each line whether it's part of a table.
-pub fn find_rows(page: [Line]) -> List<Bool> {
-  claim result.size == page.size
-  claim every at in 1..page.size {
-    if has_two_separators(page[at - 1]) and has_two_separators(page[at]) {
+pub fn find_rows(lines: [Line]) -> List<Bool> {
+  claim result.size == lines.size
+  claim every at in 1..lines.size {
+    if has_two_separators(lines[at - 1]) and has_two_separators(lines[at]) {
       result[at - 1] and result[at]
     }
   }
 
   var rows = List<Bool>()
-  for block in blocks(page) { rows.append(rows_in_block(block)) }
-  prove rows.size == page.size
-  List.filled_by(page.size, at => rows[at] or is_among_separated(page, at))
+  for block in blocks(lines) { rows.append(rows_in_block(block)) }
+  prove rows.size == lines.size
+  List.filled_by(lines.size, at => rows[at] or is_among_separated(lines, at))
 }
 
 fn rows_in_block(block: [Line]) -> List<Bool> {
@@ -185,11 +185,11 @@ fn is_figure(word: Str) -> Bool {
 }
 
 // The rows of CSV have commas or semicolons between their cells, and no gaps.
-pub fn is_among_separated(page: [Line], at: Size) -> Bool {
-  require at < page.size
+pub fn is_among_separated(lines: [Line], at: Size) -> Bool {
+  require at < lines.size
 
-  has_two_separators(page[at])
-    and [at - 1, at + 1].any(near => page.get(near) is some(line) and has_two_separators(line))
+  has_two_separators(lines[at])
+    and [at - 1, at + 1].any(near => lines.get(near) is some(line) and has_two_separators(line))
 }
 
 fn has_two_separators(line: Line) -> Bool {

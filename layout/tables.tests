@@ -1,4 +1,6 @@
-fn rows(text: Str) -> List<Bool> { find_rows(lines.split(text)) }
+import ../text/lines { split_lines }
+
+fn rows(text: Str) -> List<Bool> { find_rows(split_lines(text)) }
 
 test "lines that share a gutter are rows, however their cells are aligned" {
   expect rows("The catch:\nherring  1200\ncod         7\nThat was all.")

@@ -146,20 +146,20 @@ fn is_ragged(stanza: [Line], margin: Margin, fewest_short: Int = 1) -> Bool {
 }
 
 // Cuts the lines at each page break that no sentence runs on over, and returns the start and end of
-// each piece. Without such a break, there are no pieces.
+// each page. Without such a break, there are no pages.
 fn parted_pages(lines: [Line]) -> List<(Size, Size)> {
-  claim result.all(piece => piece.0 < piece.1 <= lines.size)
+  claim result.all(page => page.0 < page.1 <= lines.size)
 
-  var pieces = List<(Size, Size)>(), start = 0
+  var pages = List<(Size, Size)>(), start = 0
   for at in 1..lines.size {
     if breaks.parts_pages(lines[at - 1], lines[at]) {
-      pieces.push((start, at))
+      pages.push((start, at))
       start = at
     }
   }
 
-  if start > 0 { pieces.push((start, lines.size)) }
-  pieces
+  if start > 0 { pages.push((start, lines.size)) }
+  pages
 }
 
 pub spec fn only_fixes(before: [Role], after: [Role]) -> Bool {

@@ -1,8 +1,8 @@
-import ./lines
+import ./lines { split_lines }
 
 test "a join records what it replaced, and where" {
   text = "one \r\n  two\nthree\nfour\n"
-  (joined, joins) = apply(text, lines.split(text), [:spaced, none, :closed_up, none])
+  (joined, joins) = apply(text, split_lines(text), [:spaced, none, :closed_up, none])
   expect joined == "one two\nthreefour\n"
   expect joins == [
     Join { line: 1, at: 3, removed: " \r\n  ", kind: :spaced },
@@ -12,9 +12,9 @@ test "a join records what it replaced, and where" {
 
 test "any plan can be undone" (pieces: [Text], choices: [JoinKind?]) {
   text = pieces.join("\n")
-  all = lines.split(text)
-  plan = List.filled_by(all.size - 1, index => choices.get(index) else none)
-  (joined, joins) = apply(text, all, plan)
+  lines = split_lines(text)
+  plan = List.filled_by(lines.size - 1, index => choices.get(index) else none)
+  (joined, joins) = apply(text, lines, plan)
   expect undo(joined, joins) == text
 }
 

@@ -31,7 +31,7 @@ fn is_breaking_space(c: Char) -> Bool {
 
 // Lines end at LF, CR LF or a lone CR. What follows the last ending is a line too, even if it's
 // empty, so that each break lies between two lines.
-pub fn split(text: Str) -> List<Line> {
+pub fn split_lines(text: Str) -> List<Line> {
   claim are_lines_of(text, result) and are_single_lines(text, result)
   claim have_page_breaks_marked(text, result)
   claim result.all(line => text.slice(line.start, line.end()) == line.body)
@@ -154,10 +154,10 @@ proof fn ending_is_invisible(before: Str, ending: u8, after: Str) {
 }
 
 // The runs of lines that are all blank, or that have no blank line among them.
-pub fn blocks(page: [Line]) -> List<[Line]> {
-  claim result.sum(block => block.size) == page.size
+pub fn blocks(lines: [Line]) -> List<[Line]> {
+  claim result.sum(block => block.size) == lines.size
 
-  page.chunks_by(line => line.is_blank())
+  lines.chunks_by(line => line.is_blank())
 }
 
 // The column that is reached by printing a piece of a line from the given column.

@@ -19,20 +19,20 @@ const roman_places: List<(Text, Text, Text)> = [
 type Feeds { is_at_start: Bool, is_at_end: Bool }
 
 // Says for each line whether it's a page number, or a running head that starts with one.
-pub fn find_marks(page: [Line]) -> List<Bool> {
-  claim result.size == page.size
+pub fn find_marks(lines: [Line]) -> List<Bool> {
+  claim result.size == lines.size
   claim every at, is_mark in result {
-    if is_plain_page_number(page, at) { is_mark }
+    if is_plain_page_number(lines, at) { is_mark }
   }
 
-  feeds = page.map(feeds_of)
-  var marks = List.filled(page.size, false), is_after_feed = false, is_before_feed = false
-  for at, line in page {
-    invariant marks.size == page.size
-    invariant if follows_page_break(page, at) { is_after_feed }
+  feeds = lines.map(feeds_of)
+  var marks = List.filled(lines.size, false), is_after_feed = false, is_before_feed = false
+  for at, line in lines {
+    invariant marks.size == lines.size
+    invariant if follows_page_break(lines, at) { is_after_feed }
     invariant every done in 0..at {
-      if is_all_digits(page[done].body)
-          and (page[done].starts_page or follows_page_break(page, done)) {
+      if is_all_digits(lines[done].body)
+          and (lines[done].starts_page or follows_page_break(lines, done)) {
         marks[done]
       }
     }
@@ -44,18 +44,18 @@ pub fn find_marks(page: [Line]) -> List<Bool> {
     is_after_feed = feeds[at].is_at_end or (is_after_feed and line.is_blank())
   }
 
-  for at, line in reverse page {
-    invariant marks.size == page.size
-    invariant if precedes_page_break(page, at - 1) { is_before_feed }
-    invariant every done in 0..page.size {
-      if is_all_digits(page[done].body)
-          and (page[done].starts_page or follows_page_break(page, done)) {
+  for at, line in reverse lines {
+    invariant marks.size == lines.size
+    invariant if precedes_page_break(lines, at - 1) { is_before_feed }
+    invariant every done in 0..lines.size {
+      if is_all_digits(lines[done].body)
+          and (lines[done].starts_page or follows_page_break(lines, done)) {
         marks[done]
       }
     }
 
-    invariant every done in at..page.size {
-      if is_plain_page_number(page, done) { marks[done] }
+    invariant every done in at..lines.size {
+      if is_plain_page_number(lines, done) { marks[done] }
     }
 
     if (is_before_feed or feeds[at].is_at_end) and is_number(line.body) { marks[at] = true }
@@ -115,10 +115,10 @@ fn is_running_head(line: Line) -> Bool {
 }
 
 // The commonest page numbers, in terms that share nothing with the code.
-pub spec fn is_plain_page_number(page: [Line], at: Int) -> Bool {
-  0 <= at < page.size
-    and is_all_digits(page[at].body)
-    and (page[at].starts_page or follows_page_break(page, at) or precedes_page_break(page, at))
+pub spec fn is_plain_page_number(lines: [Line], at: Int) -> Bool {
+  0 <= at < lines.size
+    and is_all_digits(lines[at].body)
+    and (lines[at].starts_page or follows_page_break(lines, at) or precedes_page_break(lines, at))
 }
 
 spec fn is_all_digits(body: [u8]) -> Bool {
@@ -126,19 +126,20 @@ spec fn is_all_digits(body: [u8]) -> Bool {
 }
 
 // Only blank lines are between this line and a form feed on a line by itself above.
-spec fn follows_page_break(page: [Line], at: Int) -> Bool {
-  at <= page.size
-    and any feed in 0..at { page[feed].body == "\u{c}" and are_blank(page, feed + 1, at) }
+spec fn follows_page_break(lines: [Line], at: Int) -> Bool {
+  at <= lines.size and any feed in 0..at {
+    lines[feed].body == "\u{c}" and are_blank(lines, feed + 1, at)
+  }
 }
 
 // Only blank lines are between this line and a form feed below, which starts a page or is by
 // itself.
-spec fn precedes_page_break(page: [Line], at: Int) -> Bool {
-  at >= -1 and any feed in at + 1..page.size {
-    (page[feed].starts_page or page[feed].body == "\u{c}") and are_blank(page, at + 1, feed)
+spec fn precedes_page_break(lines: [Line], at: Int) -> Bool {
+  at >= -1 and any feed in at + 1..lines.size {
+    (lines[feed].starts_page or lines[feed].body == "\u{c}") and are_blank(lines, at + 1, feed)
   }
 }
 
-spec fn are_blank(page: [Line], start: Int, end: Int) -> Bool {
-  0 <= start and end <= page.size and every at in start..end { page[at].body.is_blank() }
+spec fn are_blank(lines: [Line], start: Int, end: Int) -> Bool {
+  0 <= start and end <= lines.size and every at in start..end { lines[at].body.is_blank() }
 }

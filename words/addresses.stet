@@ -6,11 +6,11 @@ import ./chains
 
 // The index of each line that ends in a hyphen inside an address. What shows that it's one may be
 // on any of the lines that it runs over.
-pub fn find_splits(page: [Line]) -> Set<Int> {
+pub fn find_splits(lines: [Line]) -> Set<Int> {
   var splits = Set<Int>()
-  for chain in chains.find(page, at => ends_in_hyphen(page[at]), at => has_no_space(page[at])) {
+  for chain in chains.find(lines, at => ends_in_hyphen(lines[at]), at => has_no_space(lines[at])) {
     pieces = List.filled_by(chain.size, index => {
-      if index == 0 { page[chain[index]].last_word() } else { page[chain[index]].first_word() }
+      if index == 0 { lines[chain[index]].last_word() } else { lines[chain[index]].first_word() }
     })
 
     if not is_address(pieces.join("")) { continue }

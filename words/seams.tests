@@ -1,7 +1,9 @@
+import ../text/lines { split_lines }
+
 // How the first break of the text is joined.
 fn seam(text: Str, listed: [Str] = []) -> JoinKind {
-  page = lines.split(text)
-  plan(page, List.filled(page.size - 1, true), Spellings.of_words(listed))[0]
+  lines = split_lines(text)
+  plan(lines, List.filled(lines.size - 1, true), Spellings.of_words(listed))[0]
     else panic("every break is a wrap")
 }
 
