@@ -8,9 +8,13 @@ import ./indents
 import ./margins { Margin, explains, leaves_a_sixth }
 import ./roles { Role, can_flow }
 
-// Where a line stands in its paragraph. The first item since a blank line may only be the start of
-// a numbered paragraph, but a later one is surely in a list.
-type Place = first_line | later_line | first_item | later_item
+// Where a line stands in its paragraph.
+type Place =
+  | first_line
+  | later_line
+  | top_of_page  // It's a later line, but the page break above it stays.
+  | first_item   // The first item since a blank line may only start a numbered paragraph,
+  | later_item   // but a later one is surely in a list.
 
 // Says for each break whether it was made by wrapping. One that has no margin wasn't.
 pub fn find_wraps(lines: [Line], roles: [Role], margins: [Margin?]) -> List<Bool> {
@@ -30,14 +34,14 @@ pub fn find_wraps(lines: [Line], roles: [Role], margins: [Margin?]) -> List<Bool
     next = lines[index + 1]
     if line.is_blank() { items = 0 }
     if roles[index] is :item { items += 1 }
-    place = place_of(roles[index], items > 1, wraps.last() == true)
-    starts_paragraph = index == 0 or not wraps[index - 1] or parts_pages(lines[index - 1], line)
-    is_wrap = forced[index]
-      and not partings[index]
-      and not (starts_paragraph and headings.could_head(line, next))
-      and indent_continues(line, next, place)
-
-    wraps.push(is_wrap)
+    is_new_page = index > 0 and parts_pages(lines[index - 1], line)
+    place = place_of(roles[index], items > 1, wraps.last() == true, is_new_page)
+    wraps.push(
+      forced[index]
+        and not partings[index]
+        and not is_heading(line, next, place)
+        and indent_continues(line, next, place)
+    )
   }
 
   wraps
@@ -75,11 +79,17 @@ pub spec fn are_possible(wraps: [Bool], lines: [Line], roles: [Role], margins: [
     }
 }
 
-table place_of(role: Role, is_in_list: Bool, follows_wrap: Bool) -> Place {
-  :item | true  | _     => :later_item
-  :item | false | _     => :first_item
-  _     | _     | true  => :later_line
-  _     | _     | false => :first_line
+table place_of(role: Role, is_in_list: Bool, follows_wrap: Bool, is_new_page: Bool) -> Place {
+  :item | true  | _     | _     => :later_item
+  :item | false | _     | _     => :first_item
+  _     | _     | false | _     => :first_line
+  _     | _     | true  | true  => :top_of_page
+  _     | _     | true  | false => :later_line
+}
+
+// In every other place, a line starts a paragraph of the unwrapped text.
+fn is_heading(line: Line, next: Line, place: Place) -> Bool {
+  place is not :later_line and headings.could_head(line, next)
 }
 
 fn was_forced(line: Line, next: Line, margin: Margin) -> Bool {
@@ -104,7 +114,7 @@ fn is_between_sentences(line: Line, next: Line) -> Bool {
 
 // Whether the next line's indent would suit a paragraph or an item that started with this line.
 pub fn could_open(line: Line, role: Role, next: Line) -> Bool {
-  indent_continues(line, next, place_of(role, false, false))
+  indent_continues(line, next, place_of(role, false, false, false))
 }
 
 // Whether the next line is indented as the rest of this line's paragraph would be.
@@ -114,7 +124,7 @@ fn indent_continues(line: Line, next: Line, place: Place) -> Bool {
 
   match place {
     :first_line => next.indent <= line.indent
-    :later_line => next.indent == line.indent
+    :later_line | :top_of_page => next.indent == line.indent
     :first_item => true
     :later_item => next.indent > line.indent
   }
