@@ -1,4 +1,5 @@
 // Rejoins text that was broken at a fixed width into paragraphs, and keeps a record that undoes it.
+// The name above a claim is that of its row in README.md's table of what's proved.
 
 pub module
 
@@ -9,16 +10,18 @@ import json { Json }
 import ./layout/breaks
 import ./layout/division
 import ./layout/fences
-import ./layout/lists
 import ./layout/margins
-import ./layout/passages { are_valid, has_break, last_line, main_width }
+import ./layout/passages { are_valid, last_line, main_width }
 import ./layout/roles { Role }
 import ./layout/survey { Survey }
 import ./layout/tables
+import ./promises {
+  follow_spellings, have_allowed_kinds, leave_alone, remove_only_breaks, spare_form_feeds,
+  spare_kept_breaks,
+}
 import ./text/joins
 import ./text/lines { Line, split_lines, too_wide }
 import ./text/pages
-import ./text/prose
 import ./words/clues { Clues }
 import ./words/seams
 import ./words/spellings { Spellings }
@@ -41,6 +44,7 @@ pub type WordList { spellings: Spellings }
 
 // Case doesn't matter, and a word may have hyphens, as "co-op" does.
 pub fn WordList.new(words: [Str]) -> WordList {
+  // Always ends
   claim terminates
   claim never panics
 
@@ -58,12 +62,14 @@ Unwrapped is Json
 
 // Takes out the line breaks that wrapping put in, at one width. That's estimated unless it's given.
 pub fn unwrap(text: Str, words: WordList = WordList([]), width: Width? = none) -> Unwrapped {
+  // Always ends
   claim terminates
   claim never panics except [too_wide]
 
-  // So all that's claimed of `unwrap_with_passages` holds here too.
+  // Passing back, by which all that's claimed of `unwrap_with_passages` holds here too
   claim unwrap_with_passages(text, result.passages, words) == result
 
+  // One width
   claim width is none or result.width == width
   claim if result.width is some(columns) {
     result.passages is [only] and only.first_line == 1 and only.width == columns
@@ -79,12 +85,14 @@ pub fn unwrap(text: Str, words: WordList = WordList([]), width: Width? = none) -
 // Finds the passages that were wrapped at different widths, and unwraps each at its own. If it
 // finds fewer than two, the answer is that of `unwrap`.
 pub fn unwrap_finding_passages(text: Str, words: WordList = WordList([])) -> Unwrapped {
+  // Always ends
   claim terminates
   claim never panics except [too_wide]
 
-  // So all that's claimed of `unwrap_with_passages` holds here too.
+  // Passing back, by which all that's claimed of `unwrap_with_passages` holds here too
   claim unwrap_with_passages(text, result.passages, words) == result
 
+  // Found passages
   claim if split_lines(text) returns lines { division.start_at_edges(result.passages, lines) }
   claim if result.passages.size < 2 { unwrap(text, words) == result }
 
@@ -102,107 +110,60 @@ pub fn unwrap_with_passages(
   given: [Passage],
   words: WordList = WordList([]),
 ) -> Unwrapped fails BadPassage {
+  spec lines = split_lines(text)
+
+  // Always ends
   claim terminates
   claim never panics except [too_wide]
 
-  claim if split_lines(text) returns lines { succeeds == are_valid(given, last_line(lines)) }
-  claim if fails BadPassage { index } and split_lines(text) returns lines {
-    passages.is_first_bad(given, index, last_line(lines))
-  }
-
-  claim if succeeds { result.passages == given }
-
-  claim if succeeds {
-    every join in result.joins { join.removes_only_a_break() }
-  }
-
-  // So the joins are the only differences between the two texts.
+  // Restores
   claim if succeeds { joins.restored(result.text, result.joins) == text }
 
-  // The claims below go by each join's `line`, so that has to be where the text was changed.
-  claim if succeeds and split_lines(text) returns lines {
-    joins.are_where_they_say(result.joins, lines)
+  // No other changes
+  claim if succeeds { joins.are_where_they_say(result.joins, lines) }
+
+  // Only breaks go
+  claim if succeeds { remove_only_breaks(result.joins) }
+
+  // Form feeds
+  claim if succeeds { spare_form_feeds(result.joins, lines) }
+
+  // Kept breaks
+  claim if succeeds { spare_kept_breaks(result.joins, lines, given) }
+
+  // Tables and verse
+  claim if succeeds and tables.find_rows(lines) returns rows {
+    leave_alone(result.joins, at => rows[at])
   }
 
-  // Each join is inside one passage, and isn't a break that has to stay at that passage's width.
-  claim if succeeds and split_lines(text) returns lines {
-    every join in result.joins {
-      1 <= join.line < lines.size and any index, passage in given {
-        has_break(given, index, join.line)
-          and not must_keep(lines[join.line - 1], lines[join.line], passage.width)
-      }
-    }
+  claim if succeeds and Survey.of(lines, survey.find_roles(lines), given) returns found {
+    leave_alone(result.joins, at => found.roles[at] is :fixed)
   }
 
-  // A form feed is only taken out at a page break, and only if a sentence runs on over that.
-  claim if succeeds and split_lines(text) returns lines {
-    every join in result.joins {
-      joins.removes_feed_only_before(join, lines[join.line])
-        and if lines[join.line].starts_page {
-          prose.runs_on(lines[join.line - 1].body, lines[join.line].body)
-        }
-    }
+  // Page numbers
+  claim if succeeds and pages.find_marks(lines) returns marks {
+    leave_alone(result.joins, at => marks[at] or pages.is_plain_page_number(lines, at))
   }
 
-  // A line that was found to be a row or verse is joined on neither side, so it's left as it was.
-  claim if succeeds and split_lines(text) returns lines and tables.find_rows(lines) returns rows {
-    every join in result.joins { not rows[join.line - 1] and not rows[join.line] }
+  // Fences
+  claim if succeeds {
+    leave_alone(result.joins, at => fences.is_in_pair(lines, at))
   }
 
-  claim if succeeds
-      and split_lines(text) returns lines
-      and survey.find_roles(lines) returns roles
-      and Survey.of(lines, roles, given) returns found {
-    every join in result.joins {
-      found.roles[join.line - 1] is not :fixed and found.roles[join.line] is not :fixed
-    }
+  // Spaces and hyphens
+  claim if succeeds and Clues.of(lines, words.spellings) returns clues {
+    have_allowed_kinds(result.joins, lines, clues)
   }
 
-  // A page number or a running head is joined on neither side.
-  claim if succeeds and split_lines(text) returns lines and pages.find_marks(lines) returns marks {
-    every join in result.joins {
-      not marks[join.line - 1]
-        and not marks[join.line]
-        and not pages.is_plain_page_number(lines, join.line - 1)
-        and not pages.is_plain_page_number(lines, join.line)
-    }
+  // Spellings
+  claim if succeeds and Clues.of(lines, words.spellings) returns clues {
+    follow_spellings(result.joins, lines, clues)
   }
 
-  // Nor is a pair of fences, or any line between them.
-  claim if succeeds and split_lines(text) returns lines {
-    every join in result.joins {
-      not fences.is_in_pair(lines, join.line - 1) and not fences.is_in_pair(lines, join.line)
-    }
-  }
-
-  // Words are only run together at a hyphen or a dash, or in Chinese or Japanese. An address
-  // loses no hyphen but a soft one.
-  claim if succeeds
-      and split_lines(text) returns lines
-      and Clues.of(lines, words.spellings) returns clues {
-    every join in result.joins {
-      seams.is_allowed(
-        join.kind,
-        lines[join.line - 1],
-        lines[join.line],
-        clues.after(join.line - 1),
-      )
-    }
-  }
-
-  // A split word is spelled as the rest of the document spells that whole word.
-  claim if succeeds
-      and split_lines(text) returns lines
-      and Clues.of(lines, words.spellings) returns clues {
-    every join in result.joins {
-      seams.follows_spelling(
-        join.kind,
-        lines[join.line - 1],
-        lines[join.line],
-        clues.after(join.line - 1),
-      )
-    }
-  }
+  // Given passages
+  claim succeeds == are_valid(given, last_line(lines))
+  claim if succeeds { result.passages == given }
+  claim if fails BadPassage { index } { passages.is_first_bad(given, index, last_line(lines)) }
 
   lines = split_lines(text)
   passages.check(given, last_line(lines))
@@ -225,12 +186,7 @@ fn rejoin(
   proved require are_valid(passages, last_line(lines))
 
   // This is quicker to prove here than among all the claims of `unwrap_with_passages`.
-  claim every join in result.joins {
-    1 <= join.line < lines.size and any index, passage in passages {
-      has_break(passages, index, join.line)
-        and not must_keep(lines[join.line - 1], lines[join.line], passage.width)
-    }
-  }
+  claim spare_kept_breaks(result.joins, lines, passages)
 
   if passages.is_empty() { return Unwrapped { text, joins: [], width: none } }
   found = Survey.of(lines, roles, passages)
@@ -240,22 +196,14 @@ fn rejoin(
   Unwrapped { text: joined, joins: record, width: main_width(passages, last_line(lines)), passages }
 }
 
-// A break stays if a blank line or a list item follows, or if the next word would clearly have fit.
-spec fn must_keep(line: Line, next: Line, width: Int) -> Bool {
-  line.body.is_blank()
-    or next.body.is_blank()
-    or lists.plainly_starts_item(next.body)
-    or lists.starts_item(next)
-    or margins.leaves_a_sixth(line, next, width)
-}
-
 // The lines of the unwrapped text that aren't blank, with their indents. So each list item, table
 // row and line of verse is a paragraph of its own.
 pub fn Unwrapped.paragraphs(self) -> List<Str> {
+  // Always ends
   claim terminates
   claim never panics
 
-  // No text is lost, repeated or moved.
+  // Paragraphs
   claim result.flat_map(paragraph => lines.visible(paragraph)) == lines.visible(@text)
   claim every paragraph in result { not paragraph.is_blank() and lines.has_no_ending(paragraph) }
 
@@ -265,6 +213,7 @@ pub fn Unwrapped.paragraphs(self) -> List<Str> {
 // Gives back the original of an unwrapped text. The joins hold offsets, so the text has to be just
 // as `unwrap` returned it.
 pub fn restore(text: Str, record: [Join]) -> Text fails BadJoin {
+  // Always ends
   claim terminates
   claim never panics
 

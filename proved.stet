@@ -1,4 +1,4 @@
-// The rules that take more than one call to state. Nothing imports this file.
+// The row "Restores" in README.md, which takes two calls to state. Nothing imports this file.
 
 import ./hardwrap {
   Passage, Width, WordList, restore, unwrap, unwrap_finding_passages, unwrap_with_passages,

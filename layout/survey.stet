@@ -19,6 +19,8 @@ pub fn find_roles(lines: [Line]) -> List<Role> {
   claim if tables.find_rows(lines) returns rows { are_fixed(result, rows) }
   claim if pages.find_marks(lines) returns marks { are_fixed(result, marks) }
   claim if fences.find_code(lines) returns code { are_fixed(result, code) }
+
+  // This is the row "Stanzas" in README.md.
   claim if assign(lines) returns assigned { verse.fixes_stanzas(lines, assigned, result) }
 
   var roles = assign(lines)

@@ -20,6 +20,8 @@ type Gutter = absent | faint | clear
 // Says for each line whether it's part of a table.
 pub fn find_rows(lines: [Line]) -> List<Bool> {
   claim result.size == lines.size
+
+  // This is the row "Separated rows" in README.md.
   claim every at in 1..lines.size {
     if has_two_separators(lines[at - 1]) and has_two_separators(lines[at]) {
       result[at - 1] and result[at]

@@ -2,13 +2,13 @@
 
 import ../text/hyphens
 import ../text/lines { Line }
-import ./chains
+import ./chains { Ending }
 
 // The index of each line that ends in a hyphen inside an address. What shows that it's one may be
 // on any of the lines that it runs over.
 pub fn find_splits(lines: [Line]) -> Set<Int> {
   var splits = Set<Int>()
-  for chain in chains.find(lines, at => ends_in_hyphen(lines[at]), at => has_no_space(lines[at])) {
+  for chain in chains.find(lines, lines.map(ending_of)) {
     pieces = List.filled_by(chain.size, index => {
       if index == 0 { lines[chain[index]].last_word() } else { lines[chain[index]].first_word() }
     })
@@ -20,9 +20,10 @@ pub fn find_splits(lines: [Line]) -> Set<Int> {
   splits
 }
 
-fn ends_in_hyphen(line: Line) -> Bool { hyphens.strip_final_any(line.body) is not none }
-
-fn has_no_space(line: Line) -> Bool { line.last_word().size == line.body.size }
+fn ending_of(line: Line) -> Ending {
+  if hyphens.strip_final_any(line.body) is none { return :no_piece }
+  if line.last_word().size == line.body.size { :only_piece } else { :piece }
+}
 
 fn is_address(word: Str) -> Bool {
   word.contains("://") or word.contains("www.") or word.has('@') or starts_with_host(word)

@@ -3,14 +3,14 @@
 import ../text/lines { Line }
 import ../text/pages
 
+// Whether a line ends in a piece that goes on below, and if so whether that's all that it has.
+pub type Ending = no_piece | piece | only_piece
+
 // Returns the indexes of the lines that each one runs over. It goes on past blank lines, page
-// numbers and running heads, though no break is taken out there. The two tests are given a line's
-// index, and say whether it ends in a piece, and whether that piece is all that it has.
-pub fn find(
-  lines: [Line],
-  ends_in_piece: fn(Size) -> Bool,
-  is_all_piece: fn(Size) -> Bool,
-) -> List<List<Size>> {
+// numbers and running heads, though no break is taken out there.
+pub fn find(lines: [Line], endings: [Ending]) -> List<List<Size>> {
+  require endings.size == lines.size
+
   claim every chain in result {
     chain.size >= 2 and every at in chain { at < lines.size }
   }
@@ -19,13 +19,12 @@ pub fn find(
   var chains = List<List<Size>>(), chain = List<Size>()
   for at, line in lines {
     if page_marks[at] or line.is_blank() { continue }
-    goes_on = ends_in_piece(at)
-    if not chain.is_empty() and not (goes_on and is_all_piece(at)) {
+    if not chain.is_empty() and endings[at] is not :only_piece {
       chain.push(at)
       chains.push(replace(edit chain, []))
     }
 
-    if goes_on { chain.push(at) }
+    if endings[at] is not :no_piece { chain.push(at) }
   }
 
   if chain.size >= 2 { chains.push(chain) }

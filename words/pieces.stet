@@ -5,7 +5,7 @@ import unicode
 import ../text/hyphens
 import ../text/lines { Line }
 import ../text/prose
-import ./chains
+import ./chains { Ending }
 
 // What one line has of a split word, without any footnote's number. In "the day-to-/day", the first
 // piece is "day-to", and its part beside the break is "to".
@@ -29,7 +29,7 @@ pub data Cut { split_words: List<SplitWord>, rests: List<Str> }
 pub fn cut(lines: [Line]) -> Cut {
   ends = lines.map(line => last_piece(line.body))
   var split_words = List<SplitWord>(), rests = ends.map(end => end.rest)
-  for chain in chains.find(lines, at => not ends[at].text.is_empty(), at => fills_line(ends[at])) {
+  for chain in chains.find(lines, ends.map(ending_of)) {
     for at in chain[1..] { rests[at] = first_piece(rests[at]).rest }
     pieces = List.filled_by(chain.size, index => {
       at = chain[index]
@@ -99,7 +99,10 @@ fn first_piece(body: Str) -> Piece {
   }
 }
 
-fn fills_line(piece: Piece) -> Bool { without_repeat(piece.rest).is_empty() }
+fn ending_of(last: Piece) -> Ending {
+  if last.text.is_empty() { return :no_piece }
+  if without_repeat(last.rest).is_empty() { :only_piece } else { :piece }
+}
 
 // A line may start by repeating the hyphen that ended the one above.
 fn without_repeat(body: Str) -> Str { hyphens.strip_leading_plain(body) else body }
