@@ -185,7 +185,8 @@ fn rejoin(
   proved require split_lines(text) == lines and survey.find_roles(lines) == roles
   proved require are_valid(passages, last_line(lines))
 
-  // This is quicker to prove here than among all the claims of `unwrap_with_passages`.
+  // These are quicker to prove here than among all the claims of its callers.
+  claim result.passages == passages
   claim spare_kept_breaks(result.joins, lines, passages)
 
   if passages.is_empty() { return Unwrapped { text, joins: [], width: none } }

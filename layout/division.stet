@@ -22,6 +22,7 @@ type Group { first: Size, last: Size, fit: Fit } where first <= last
 pub fn find_passages(lines: [Line], roles: [Role]) -> List<Passage> {
   require roles.size == lines.size
 
+  claim result.size != 1
   claim are_valid(result, last_line(lines)) and start_at_edges(result, lines)
 
   sections = sections_of(lines, roles)
