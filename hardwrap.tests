@@ -90,7 +90,7 @@ test "a mail's header and quotes are left alone" {
   expect among_prose(mail) == mail
 }
 
-// Pieces that make a generated text look enough like a page for its lines to be joined.
+// Pieces that make a generated text look enough like a real one for its lines to be joined.
 table Piece | text: Str {
   phrase    | "the boats came in "
   word      | "harbor"
@@ -118,7 +118,7 @@ fn ink(text: Str) -> List<Char> {
   text.char_list().filter(c => not c.is_space() and c is not '-' | '\u{ad}')
 }
 
-test "any page is restored, and keeps its ink, blank lines and items" (
+test "any drawn text is restored, and keeps its ink, blank lines and items" (
   pieces: [Piece],
   width: SmallWidth?,
 ) {
@@ -260,7 +260,7 @@ test "a result can be saved as JSON and restored later" {
 
 // Fills each line to the brim, splitting words wherever two letters are left on both sides.
 fn typeset(paragraph: Str, width: Int) -> Text {
-  var page = "", line = ""
+  var text = "", line = ""
   for word in paragraph.words() {
     room = width - line.size - 2
     if line.is_empty() {
@@ -268,15 +268,15 @@ fn typeset(paragraph: Str, width: Int) -> Text {
     } else if line.size + 1 + word.size <= width {
       line.add(" {word}")
     } else if 2 <= room <= word.size - 3 {
-      page.add("{line} {word[..room]}-\n")
+      text.add("{line} {word[..room]}-\n")
       line = word[room..]
     } else {
-      page.add("{line}\n")
+      text.add("{line}\n")
       line = word
     }
   }
 
-  page + line
+  text + line
 }
 
 test "a typeset paragraph comes back from any width, given its words" {

@@ -3,14 +3,7 @@
 import hardwrap { Unwrapped }
 import random
 import ../samples { harbor, narrow, rejoined, short, wide, wrap }
-
-// Also expects that the result restores, and that its passages give the same result again.
-fn find(text: Str) -> Unwrapped {
-  found = hardwrap.unwrap_finding_passages(text)
-  expect hardwrap.restore(found.text, found.joins) == text
-  expect hardwrap.unwrap_with_passages(text, found.passages) == found
-  found
-}
+import ./ways { joined_lines, unwrap_found }
 
 // The first line and the width of each passage.
 fn pairs(found: Unwrapped) -> List<(Int, Int)> {
@@ -21,10 +14,10 @@ fn first_lines(found: Unwrapped) -> List<Int> { found.passages.map(passage => pa
 
 test "a narrow paragraph after a wide one is a passage, but only if that's asked for" {
   text = "{wide}\n\n{narrow}"
-  found = find(text)
+  found = unwrap_found(text)
   expect pairs(found) == [(1, 60), (6, 30)] and found.width == 60
   expect found.text == "{rejoined(wide)}\n\n{rejoined(narrow)}"
-  expect found.joins.map(join => join.line) == [1, 2, 3, 6, 7, 8]
+  expect joined_lines(found) == [1, 2, 3, 6, 7, 8]
   expect found.joins[5].kind == :hyphen_dropped(:document)
 
   plain = hardwrap.unwrap(text)
@@ -32,7 +25,7 @@ test "a narrow paragraph after a wide one is a passage, but only if that's asked
 }
 
 test "blank lines go with the passage before them, and the first starts at line 1" {
-  expect pairs(find("\n\n{narrow}\n\n \n\n{wide}\n\n")) == [(1, 30), (10, 60)]
+  expect pairs(unwrap_found("\n\n{narrow}\n\n \n\n{wide}\n\n")) == [(1, 30), (10, 60)]
 }
 
 fn indented(paragraph: Str, indent: Str = "    ") -> Text {
@@ -40,7 +33,7 @@ fn indented(paragraph: Str, indent: Str = "    ") -> Text {
 }
 
 test "a change of indent starts a passage, and a width counts the indent" {
-  found = find("{wide}\n{indented(narrow)}\n{wide}")
+  found = unwrap_found("{wide}\n{indented(narrow)}\n{wide}")
   expect pairs(found) == [(1, 60), (5, 34), (9, 60)]
   expect found.text == "{rejoined(wide)}\n    {rejoined(narrow)}\n{rejoined(wide)}"
 }
@@ -53,52 +46,52 @@ test "a list item's first line counts toward its evidence" {
       lay by hand
     """
 
-  found = find("{wide}\n\n{item}\n- lime")
+  found = unwrap_found("{wide}\n\n{item}\n- lime")
   expect pairs(found) == [(1, 60), (6, 32)]
   expect found.paragraphs() == [rejoined(wide), item.replace("\n  ", " "), "- lime"]
 }
 
 test "an indented first line stays with its paragraph, and counts toward its evidence" {
   opened = narrow.replace("We have read", "  We read").replace("\nand", each("\nand", "\nAnn,"))
-  found = find("{wide}\n{opened}\n  {wide}")
+  found = unwrap_found("{wide}\n{opened}\n  {wide}")
   expect first_lines(found) == [1, 5, 9]
   expect found.paragraphs() == [rejoined(wide), rejoined(opened), "  {rejoined(wide)}"]
 }
 
 test "a paragraph whose left margin wanders is still evidence" {
   crooked = narrow.replace("\nand", "\n and").replace("\nbor", "\n bor")
-  found = find("{wide}\n\n{crooked}")
+  found = unwrap_found("{wide}\n\n{crooked}")
   expect first_lines(found) == [1, 6] and found.text.ends_with(rejoined(narrow))
 }
 
 test "a sentence can run on into a quotation and out of it" {
   (lead, quoted) = (wide.trim_suffix("\nthat coast."), narrow.lower_ascii().trim_suffix("."))
-  found = find("{lead}\n{lead}\n{indented(quoted)}\n{wide.lower_ascii()}")
+  found = unwrap_found("{lead}\n{lead}\n{indented(quoted)}\n{wide.lower_ascii()}")
   expect pairs(found) == [(1, 60), (7, 34), (11, 60)]
-  expect found.joins.map(join => join.line) == [1, 2, 3, 4, 5, 7, 8, 9, 11, 12, 13]
+  expect joined_lines(found) == [1, 2, 3, 4, 5, 7, 8, 9, 11, 12, 13]
 }
 
 test "a first line that's indented like the quotation above it costs only its own break" {
-  found = find("{indented(narrow)}\n    {wrap(harbor, 60)}")
+  found = unwrap_found("{indented(narrow)}\n    {wrap(harbor, 60)}")
   expect first_lines(found) == [1, 6]
   expect found.text == "    {rejoined(narrow)}\n    {harbor.replace("in before", "in\nbefore")}"
 }
 
 test "with fewer than two passages, the answer is that of one width" {
   text = each("{wide}\n\n{short}", "{wide}\n\n{wide}", "{wide}\n{narrow}")
-  expect find(text) == hardwrap.unwrap(text) and pairs(find(text)) == [(1, 60)]
-  expect find("{wide}\n\n{short}").text == "{rejoined(wide)}\n\n{short}"
-  expect pairs(find(short)) == [(1, 30)]
+  expect unwrap_found(text) == hardwrap.unwrap(text) and pairs(unwrap_found(text)) == [(1, 60)]
+  expect unwrap_found("{wide}\n\n{short}").text == "{rejoined(wide)}\n\n{short}"
+  expect pairs(unwrap_found(short)) == [(1, 30)]
 }
 
 test "text that wasn't wrapped has no passages" {
   text = each("Dear Ann,\n\nYes.", "", "\n", "{harbor}\n".repeat(5))
-  expect find(text) == Unwrapped { text, joins: [], width: none, passages: [] }
+  expect unwrap_found(text) == Unwrapped { text, joins: [], width: none, passages: [] }
 }
 
 test "two full lines in a row are no evidence, however often they come" {
   three_lines = "We have read your letter twice\nand we agree that the old wall\nmust go."
-  expect pairs(find("{wide}\n\n{three_lines}\n{three_lines}\n\n{three_lines}")) == [(1, 60)]
+  expect pairs(unwrap_found("{wide}\n\n{three_lines}\n{three_lines}\n\n{three_lines}")) == [(1, 60)]
 }
 
 test "tables, verse and quoted mail are no evidence" {
@@ -111,12 +104,12 @@ test "tables, verse and quoted mail are no evidence" {
   quoted = "> {narrow.replace("\n", "\n> ")}"
   trailing_off = "{narrow}\nand\nthen the ice\ncomes in\nat last".replace("freezes.", "freezes")
   rest = each(blocks, quoted, trailing_off)
-  found = find("{wide}\n\n{rest}")
+  found = unwrap_found("{wide}\n\n{rest}")
   expect pairs(found) == [(1, 60)] and found.text == "{rejoined(wide)}\n\n{rest}"
 }
 
 test "a short paragraph goes with the neighbor whose width explains it" {
-  found = find("{wide}\n\n{short}\n\n{narrow}")
+  found = unwrap_found("{wide}\n\n{short}\n\n{narrow}")
   expect pairs(found) == [(1, 60), (6, 30)]
   expect found.paragraphs() == [rejoined(wide), rejoined(short), rejoined(narrow)]
 }
@@ -153,23 +146,23 @@ test "the boundary suits the most short paragraphs, and the wider passage gets t
   }) else panic("there's a count")
 
   start = paragraphs[..best + 1].sum(paragraph => paragraph.lines().size + 1) + 1
-  expect first_lines(find(paragraphs.join("\n\n"))) == [1, start]
+  expect first_lines(unwrap_found(paragraphs.join("\n\n"))) == [1, start]
 }
 
 test "a short quotation is missed between two paragraphs of one width" {
-  found = find("{wide}\n\n{short}\n\n{wide}\n\n{narrow}")
+  found = unwrap_found("{wide}\n\n{short}\n\n{wide}\n\n{narrow}")
   expect pairs(found) == [(1, 60), (14, 30)] and found.text.contains(short)
 }
 
 test "neighbors that one width explains are one passage" {
   close = "{wrap(harbor, 60)}\n\n{wrap(harbor, each(54..=68))}"
-  found = find("{narrow}\n\n{close}")
+  found = unwrap_found("{narrow}\n\n{close}")
   expect first_lines(found) == [1, 6] and found.paragraphs()[1..] == [harbor, harbor]
 }
 
 test "a width that's midway between two others doesn't make one passage of them" {
   text = [55, 55, 55, 64, 72, 55, 72].map(width => wrap(harbor, width)).join("\n\n")
-  expect find(text).paragraphs().all(paragraph => paragraph == harbor)
+  expect unwrap_found(text).paragraphs().all(paragraph => paragraph == harbor)
 }
 
 test "a width doesn't explain a paragraph whose last line overruns it" {
@@ -180,7 +173,7 @@ test "a width doesn't explain a paragraph whose last line overruns it" {
     November, in the first week of low tide.
     """
 
-  found = find("{narrow}\n\n{narrow}\n\n{narrow}\n\n{last}")
+  found = unwrap_found("{narrow}\n\n{narrow}\n\n{narrow}\n\n{last}")
   expect pairs(found) == [(1, 30), (16, 35)] and found.text.ends_with(rejoined(last))
 }
 
@@ -200,7 +193,7 @@ test "every paragraph comes back, whatever the widths of its neighbors" (
   var rng = random.new(seed)
   paragraphs = widths.map(width => sentence(edit rng, width + rng.below(40)))
   text = List.filled_by(widths.size, at => wrap(paragraphs[at], widths[at])).join("\n\n")
-  expect find(text).text == paragraphs.join("\n\n")
+  expect unwrap_found(text).text == paragraphs.join("\n\n")
 }
 
 // Each line has a width of its own, up to an eighth from the given one, as proportional type gives.
@@ -250,7 +243,7 @@ table Block | is_kept: Bool | text: Str {
 type Blocks = List<(Block, Bool, Bool)> where it.size <= 10
 
 // This measures the lines for itself, since the proofs take the package's measurements as given.
-test "on any page, rows and quotes stay, and so does a break that leaves room in its passage" (
+test "in any text, rows and quotes stay, and so does a break that leaves room in its passage" (
   blocks: Blocks,
 ) {
   var text = ""
@@ -259,7 +252,7 @@ test "on any page, rows and quotes stay, and so does a break that leaves room in
     text.add(if stands_apart { "\n\n" } else { "\n" })
   }
 
-  found = find(text.replace("\n", each("\n", "\r\n", "\r")))
+  found = unwrap_found(text.replace("\n", each("\n", "\r\n", "\r")))
   lines = text.lines()
   for join in found.joins {
     passage = found.passages.last_where(passage => passage.first_line <= join.line)

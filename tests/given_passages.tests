@@ -1,49 +1,40 @@
 // Unwrapping at passages that the caller gives.
 
-import hardwrap { BadPassage, Passage, Unwrapped, Width, WordList, unwrap_with_passages }
+import hardwrap { BadPassage, Unwrapped, Width }
 import json
 import ../samples { harbor, narrow, rejoined, short, wide, wrap }
-
-// Each pair is a first line and a width.
-fn unwrap_at(text: Str, pairs: [(Int, Width)], listed: [Str] = []) -> Unwrapped {
-  given = pairs.map(((first_line, width)) => Passage { first_line, width })
-  found = unwrap_with_passages(text, given, WordList(listed))
-  expect found.passages == given and hardwrap.restore(found.text, found.joins) == text
-  found
-}
-
-fn joined_lines(found: Unwrapped) -> List<Int> { found.joins.map(join => join.line) }
+import ./ways { joined_lines, unwrap_given }
 
 test "each passage is unwrapped at its own width, with the spellings of the whole text" {
-  found = unwrap_at("{wide}\n\n{narrow}", [(1, 60), (6, 30)])
+  found = unwrap_given("{wide}\n\n{narrow}", [(1, 60), (6, 30)])
   expect found.paragraphs() == [rejoined(wide), rejoined(narrow)] and found.width == 60
   expect joined_lines(found) == [1, 2, 3, 6, 7, 8]
   expect found.joins[5].kind == :hyphen_dropped(:document)
 }
 
 test "a word list serves every passage" {
-  found = unwrap_at("{short}\n\n{narrow}", [(1, 60), (4, 30)], ["har-bor"])
+  found = unwrap_given("{short}\n\n{narrow}", [(1, 60), (4, 30)], ["har-bor"])
   expect found.joins.last()?.kind == :hyphen_kept(:word_list)
 }
 
 test "a given passage needs no evidence" {
-  expect joined_lines(unwrap_at("{wide}\n\n{short}", [(1, 60), (6, 30)])) == [1, 2, 3, 6]
+  expect joined_lines(unwrap_given("{wide}\n\n{short}", [(1, 60), (6, 30)])) == [1, 2, 3, 6]
 }
 
 test "a passage may start in the middle of a paragraph, and no join crosses into it" {
-  expect joined_lines(unwrap_at(wide, [(1, 60), (3, 60)])) == [1, 3]
+  expect joined_lines(unwrap_given(wide, [(1, 60), (3, 60)])) == [1, 3]
 }
 
 test "with no passages, the text is unchanged and has no width" {
   text = "{wide}\n\n{narrow}"
-  expect unwrap_at(text, []) == Unwrapped { text, joins: [], width: none, passages: [] }
+  expect unwrap_given(text, []) == Unwrapped { text, joins: [], width: none, passages: [] }
 }
 
 test "the first bad passage is named" {
   text = "{wide}\n\n{narrow}"
-  expect unwrap_at(text, [(each(2, 0, -1, Int.min_value()), 60)]) fails BadPassage { index: 0 }
-  expect unwrap_at(text, [(1, 60), (6, 30), (each(6, 5), 40)]) fails BadPassage { index: 2 }
-  expect unwrap_at(text, [(1, 60), (each(10, Int.max_value()), 30), (2, 30)]) fails BadPassage {
+  expect unwrap_given(text, [(each(2, 0, -1, Int.min_value()), 60)]) fails BadPassage { index: 0 }
+  expect unwrap_given(text, [(1, 60), (6, 30), (each(6, 5), 40)]) fails BadPassage { index: 2 }
+  expect unwrap_given(text, [(1, 60), (each(10, Int.max_value()), 30), (2, 30)]) fails BadPassage {
     index: 1,
   }
 
@@ -55,13 +46,13 @@ test "the first bad passage is named" {
 test "a passage may start at the last line, but not after a final line ending" {
   ending = each("\n", "\r\n", "\r")
   text = "a{ending}{each("b", " ", "b{ending}", ending)}"
-  expect unwrap_at(text, [(1, 60), (2, 30)]).text == text
-  expect unwrap_at(text, [(1, 60), (3, 30)]) fails BadPassage { index: 1 }
+  expect unwrap_given(text, [(1, 60), (2, 30)]).text == text
+  expect unwrap_given(text, [(1, 60), (3, 30)]) fails BadPassage { index: 1 }
 }
 
 test "an empty text has one line" {
-  expect unwrap_at("", [(1, 60)]).width == 60
-  expect unwrap_at("", [(1, 60), (2, 60)]) fails BadPassage { index: 1 }
+  expect unwrap_given("", [(1, 60)]).width == 60
+  expect unwrap_given("", [(1, 60), (2, 60)]) fails BadPassage { index: 1 }
 }
 
 test "a table or a stanza is still one if a passage starts in the middle of it" {
@@ -69,16 +60,16 @@ test "a table or a stanza is still one if a passage starts in the middle of it" 
   ledger = "all that they owed is set down\n{rows}\nand there the ledger ends"
   stanza = "The boats go out before the day\nAnd leave the sleeping town and\n".repeat(2)
   text = each(ledger, stanza)
-  expect unwrap_at(text, [(1, 31), (3, 31)]).text == text
+  expect unwrap_given(text, [(1, 31), (3, 31)]).text == text
 }
 
 test "ragged verse is told by the width of its own passage" {
   poem = "the fog\nover the harbor wall and boats\nand stays\nlike a guest who has forgotten\nwhy"
-  expect joined_lines(unwrap_at("{wide}\n{poem}", [(1, 60), (5, 30)])) == [1, 2, 3]
+  expect joined_lines(unwrap_given("{wide}\n{poem}", [(1, 60), (5, 30)])) == [1, 2, 3]
 }
 
 test "the passages are saved with the rest" {
-  found = unwrap_at("{wide}\n\n{narrow}", [(1, 60), (6, 30)])
+  found = unwrap_given("{wide}\n\n{narrow}", [(1, 60), (6, 30)])
   expect json.decode<Unwrapped>(json.encode(found)) == found
 }
 
@@ -97,7 +88,7 @@ test "the single width covers the most lines in all, and is the wider on a tie" 
 
   text = widths.map(_ => "a").join("\n") + if has_final_ending { "\n" } else { "" }
   commonest = widths.max_by(width => (widths.count(other => other == width), width))
-  expect unwrap_at(text, pairs).width == commonest
+  expect unwrap_given(text, pairs).width == commonest
 }
 
 type AnyWidth = Int where 20 <= it <= 90
@@ -114,5 +105,5 @@ test "each passage gets the joins that it would get by itself at that width" (pi
     text.add("{piece}\n")
   }
 
-  expect joined_lines(unwrap_at(text, pairs)) == expected
+  expect joined_lines(unwrap_given(text, pairs)) == expected
 }

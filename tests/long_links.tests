@@ -1,7 +1,7 @@
 // Addresses that are split over more than two lines.
 
 import hardwrap { JoinKind }
-import ./ways { unwrap_at, unwrap_each_way }
+import ./ways { kinds, unwrap_at, unwrap_each_way }
 
 test "a link that runs over three lines keeps its hyphens" {
   text = """
@@ -12,7 +12,7 @@ test "a link that runs over three lines keeps its hyphens" {
 
   found = unwrap_each_way(text)
   expect found.text == text.replace("\n", "")
-  expect found.joins.map(join => join.kind) == [:hyphen_kept(:form), :hyphen_kept(:form)]
+  expect kinds(found) == [:hyphen_kept(:form), :hyphen_kept(:form)]
 }
 
 test "a link goes on past a non-breaking hyphen or a page number, but not past a space" {
@@ -28,7 +28,7 @@ test "a link goes on past a non-breaking hyphen or a page number, but not past a
 
 test "a link's hyphen isn't taken to be suspended" {
   text = "See https://example.org/{each("how", "2")}-\nto well-known ports."
-  expect unwrap_at(text, 28).joins.map(join => join.kind) == [:hyphen_kept(:form)]
+  expect kinds(unwrap_at(text, 28)) == [:hyphen_kept(:form)]
 }
 
 // What shows that each is an address is at its start, in its middle or at its end.

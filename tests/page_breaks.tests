@@ -1,55 +1,44 @@
 // Texts with form feeds, each of which is written here as ^.
 
-import hardwrap { Passage, Unwrapped, Width, WordList }
 import ../samples { harbor, narrow, rejoined, wide, wrap }
-
-fn fed(text: Str) -> Text { text.replace("^", "\u{c}") }
-
-// Also expects that the result restores, and that its passages give the same result again.
-fn unwrap(marked: Str, width: Width? = none, listed: [Str] = []) -> Unwrapped {
-  (text, words) = (fed(marked), WordList(listed))
-  found = hardwrap.unwrap(text, words, width)
-  expect hardwrap.restore(found.text, found.joins) == text
-  expect hardwrap.unwrap_with_passages(text, found.passages, words) == found
-  found
+import ./ways {
+  fed, joined_lines, unwrap_at, unwrap_each_way, unwrap_estimated, unwrap_found, unwrap_given,
 }
 
-fn joined_lines(found: Unwrapped) -> List<Int> { found.joins.map(join => join.line) }
-
 test "a sentence is carried over a page break, and the form feed goes with the break" {
-  found = unwrap(wide.replace("\nin from", "\n^in from"))
+  found = unwrap_estimated(wide.replace("\nin from", "\n^in from"))
   expect found.width == 60 and found.text == rejoined(wide)
   expect joined_lines(found) == [1, 2, 3] and found.joins.all(join => join.kind is :spaced)
   expect found.joins[1].removed == fed("\n^")
 }
 
 test "a word that's split over a page break is mended, in found and in given passages" {
-  text = fed("{wide}\n\n{narrow.replace("\nbor", "\n^bor")}")
-  passages = [Passage { first_line: 1, width: 60 }, Passage { first_line: 6, width: 30 }]
-  found = hardwrap.unwrap_finding_passages(text)
-  expect found.passages == passages and joined_lines(found) == [1, 2, 3, 6, 7, 8]
+  text = "{wide}\n\n{narrow.replace("\nbor", "\n^bor")}"
+  found = unwrap_found(text)
+  expect found == unwrap_given(text, [(1, 60), (6, 30)])
+    and joined_lines(found) == [1, 2, 3, 6, 7, 8]
   expect found.text == "{rejoined(wide)}\n\n{rejoined(narrow)}"
   expect found.joins[5].kind == :hyphen_dropped(:document) and found.joins[5].removed == fed("-\n^")
-  expect hardwrap.restore(found.text, found.joins) == text
-  expect hardwrap.unwrap_with_passages(text, passages) == found
 }
 
 test "a real hyphen is kept at a page break" {
-  found = unwrap("The clerk kept the books of the fish co-\n^op for many years.", 40, ["co-op"])
+  found = unwrap_at("The clerk kept the books of the fish co-\n^op for many years.", 40, ["co-op"])
   expect found.text == "The clerk kept the books of the fish co-op for many years."
   expect found.joins.map(join => (join.kind, join.removed))
     == [(:hyphen_kept(:word_list), fed("\n^"))]
 }
 
 test "a page break comes before the indent, and adds nothing to the width" {
-  found = unwrap("  {wide.replace("\n", "\r\n  ").replace("\n  and", "\n^  and")}")
+  found = unwrap_estimated("  {wide.replace("\n", "\r\n  ").replace("\n  and", "\n^  and")}")
   expect found.width == 62 and found.text == "  {rejoined(wide)}"
   expect found.joins[0].removed == fed("\r\n^  ")
 }
 
 test "a page break between sentences stays, and the new page's lines are joined" {
-  found =
-    unwrap("We have read your letter twice.\n^We all agree that the old wall\nmust be mended.", 31)
+  found = unwrap_at(
+    "We have read your letter twice.\n^We all agree that the old wall\nmust be mended.",
+    31,
+  )
   expect found.text
     == fed("We have read your letter twice.\n^We all agree that the old wall must be mended.")
   expect joined_lines(found) == [2]
@@ -57,12 +46,12 @@ test "a page break between sentences stays, and the new page's lines are joined"
 
 test "a sentence that goes on with a capital isn't carried over" {
   text = "Send the bill to our clerk and\n^Ann will pay it."
-  expect unwrap(text, 30).text == fed(text)
+  expect unwrap_at(text, 30).text == fed(text)
 }
 
 test "a text keeps the form feed that it starts with" {
   start = each("^", "\u{feff}^")
-  found = unwrap("{start}{wide}")
+  found = unwrap_estimated("{start}{wide}")
   expect found.width == 60 and joined_lines(found) == [1, 2, 3]
   expect found.text == fed("{start}{rejoined(wide)}")
 }
@@ -77,12 +66,12 @@ test "a line with any other form feed is joined on neither side" {
     "^\nhe will pay it.",
   )
   text = "Send the bill to our clerk and\n{line}"
-  expect unwrap(text, 30).text == fed(text)
+  expect unwrap_at(text, 30).text == fed(text)
 }
 
 // Says whether the page break between these is taken out, at a width of 30.
 fn is_carried(above: Str, below: Str) -> Bool {
-  unwrap("{above}\n^{below}", 30).joins.any(join => join.removed.has('\u{c}'))
+  unwrap_at("{above}\n^{below}", 30).joins.any(join => join.removed.has('\u{c}'))
 }
 
 const full_line = "Send the bill to our clerk and"
@@ -120,7 +109,7 @@ test "a table that goes on over a page break is left as it was" {
     "gull,Ann Reed,120,fresh herring\n^tern,Bob Reed,75,some old rope",
   )
 
-  expect unwrap(rows, 30).text == fed(rows)
+  expect unwrap_at(rows, 30).text == fed(rows)
 }
 
 test "a page break stays after a quote or a heading, and between two long links" {
@@ -130,24 +119,23 @@ test "a page break stays after a quote or a heading, and between two long links"
 
 test "verse that's too wide for its passage isn't joined at a page break" {
   poem = "the fog comes in over the harbor wall and the boats\n^and stays"
-  expect unwrap(poem, 30).text == fed(poem)
+  expect unwrap_at(poem, 30).text == fed(poem)
 }
 
 test "a sentence isn't carried into another passage" {
-  text = fed("{full_line}\n^he will pay it.")
-  passages = [Passage { first_line: 1, width: 30 }, Passage { first_line: 2, width: 30 }]
-  expect hardwrap.unwrap_with_passages(text, passages).text == text
+  text = "{full_line}\n^he will pay it."
+  expect unwrap_given(text, [(1, 30), (2, 30)]).text == fed(text)
 }
 
 test "a page break that stays doesn't cost a passage its evidence" {
   letter = narrow.replace("\nand we", "\n^Ann, I")
-  found = hardwrap.unwrap_finding_passages(fed("{wide}\n\n{letter}"))
+  found = unwrap_found("{wide}\n\n{letter}")
   expect joined_lines(found) == [1, 2, 3, 7, 8]
 }
 
 test "the second half of a word that's split over a page break is no spelling" {
   text = "He asked us for the old infor-\n^mation, as he did for the well-\nmation."
-  expect unwrap(text, 30, ["well"]).joins[1].kind == :hyphen_dropped(:guess)
+  expect unwrap_at(text, 30, ["well"]).joins[1].kind == :hyphen_dropped(:guess)
 }
 
 table Poem    | text: Str {
@@ -158,17 +146,16 @@ table Poem    | text: Str {
 
 test "a stanza at the top or the foot of a page needs no blank line to set it off" {
   (poem, prose) = (each(Poem.all).text, wrap(harbor, 48))
-  page = each("@\n^{poem}", "{poem}\n^@", "@\n^{poem}\n^@")
-  text = page.replace("@", prose)
-  expect unwrap(text).text == fed(page.replace("@", harbor))
-  expect hardwrap.unwrap_finding_passages(fed(text)) == unwrap(text)
+  frame = each("@\n^{poem}", "{poem}\n^@", "@\n^{poem}\n^@")
+  text = frame.replace("@", prose)
+  expect unwrap_each_way(text).text == fed(frame.replace("@", harbor))
 }
 
 test "a stanza that goes on over a page break is left as it was" {
   lines = each(Poem.all).text.lines()
   at = each(0..4)
   poem = "{lines[..at].join("\n")}\n^{lines[at..].join("\n")}"
-  expect unwrap(poem, 48).text == fed(poem)
+  expect unwrap_at(poem, 48).text == fed(poem)
 }
 
 test "a few capitals or a running head at the top of a page don't make verse" {
@@ -177,12 +164,12 @@ test "a few capitals or a running head at the top of a page don't make verse" {
     ("THE WALL\n", "{full_line}\nhe will pay it."),
   )
 
-  found = unwrap("{wrap(harbor, 30)}\n^{head}{rest}", 30)
+  found = unwrap_at("{wrap(harbor, 30)}\n^{head}{rest}", 30)
   expect found.text == fed("{harbor}\n^{head}{rejoined(rest)}")
 }
 
 test "one short line doesn't make verse of the prose at the top of a page" {
   top = "The harbor master wrote it with\na pencil\nbecause ink ran.\nSo it goes."
-  found = unwrap("{wrap(harbor, 31)}\n^{top}", 31)
+  found = unwrap_at("{wrap(harbor, 31)}\n^{top}", 31)
   expect found.text == fed("{harbor}\n^{top.replace("with\n", "with ")}")
 }

@@ -1,9 +1,10 @@
 // Page numbers and running heads. Each form feed is written here as ^.
 
+import ../samples { narrow }
 import ./ways { fed, joined_lines, unwrap_at, unwrap_each_way }
 
-const letter =
-  "We have read your letter twice\nand we agree that the old wall\nmust be mended before the har-"
+// The foot of a page, which ends in a split word.
+const foot: Text = narrow.trim_suffix("\nbor freezes.")
 
 test "a page number or a running head isn't joined into a sentence" {
   rest = each(
@@ -13,8 +14,8 @@ test "a page number or a running head isn't joined into a sentence" {
     "\n\n{" ".repeat(28)}12\n^bor freezes.",
   )
 
-  for found in [unwrap_at(letter + rest, 30), unwrap_each_way(letter + rest)] {
-    expect joined_lines(found) == [1, 2] and found.text == fed(letter.replace("\n", " ") + rest)
+  for found in [unwrap_at(foot + rest, 30), unwrap_each_way(foot + rest)] {
+    expect joined_lines(found) == [1, 2] and found.text == fed(foot.replace("\n", " ") + rest)
   }
 }
 
@@ -100,7 +101,7 @@ test "whatever is between two pages stays as it is, if it has the page's number"
   }
 
   between = turn.text.replace("#", " ".repeat(indent) + number)
-  above = if splits_word { letter } else { letter.replace("har-", "old") }
+  above = if splits_word { foot } else { foot.replace("har-", "old") }
   text = "{above}{between}bor freezes over in the winter"
   expect unwrap_at(text, 30).text.contains(fed("{above.last_bytes(8)}{between}bor"))
 }

@@ -3,6 +3,7 @@
 
 import hardwrap { Width }
 import unicode
+import ./ways { joined_lines }
 
 // Each ~ is a comma or a semicolon.
 table Piece       | text: Str    | separators: Int {
@@ -45,22 +46,22 @@ fn DrawnLine.text(self) -> Text {
   unicode.pad_end("{cells.replace("~", separator)} so", full_width, 'o')
 }
 
-fn is_row(page: [DrawnLine], at: Int) -> Bool {
-  page[at].has_two_separators()
-    and [at - 1, at + 1].any(near => page.get(near) is some(line) and line.has_two_separators())
+fn is_row(lines: [DrawnLine], at: Int) -> Bool {
+  lines[at].has_two_separators()
+    and [at - 1, at + 1].any(near => lines.get(near) is some(line) and line.has_two_separators())
 }
 
 test "neighbors with two separators each are never joined, and other full lines are" (
-  page: [DrawnLine],
+  lines: [DrawnLine],
   width: Width?,
 ) {
-  text = page.map(line => line.text()).join("\n")
+  text = lines.map(line => line.text()).join("\n")
   var wraps = List<Int>()
-  for at in 1..page.size {
-    if not is_row(page, at - 1) and not is_row(page, at) { wraps.push(at) }
+  for at in 1..lines.size {
+    if not is_row(lines, at - 1) and not is_row(lines, at) { wraps.push(at) }
   }
 
-  expect hardwrap.unwrap(text, width: full_width).joins.map(join => join.line) == wraps
+  expect joined_lines(hardwrap.unwrap(text, width: full_width)) == wraps
   expect hardwrap.unwrap(text, width: width).joins.all(join => wraps.has(join.line))
 }
 

@@ -1,4 +1,4 @@
-// A reader can't see which kind of space a page was laid out with, so that mustn't decide anything.
+// A reader can't see which kind of space a text was laid out with, so that mustn't decide anything.
 
 import hardwrap
 
@@ -26,9 +26,9 @@ table Blank   | text: Str {
 
 type Blanks = List<Blank> where it.size >= 1
 
-fn fill_in(page: Str, blanks: Blanks) -> Text {
+fn fill_in(marked: Str, blanks: Blanks) -> Text {
   var text = ""
-  for index, piece in page.split('~').list() {
+  for index, piece in marked.split('~').list() {
     if index > 0 { text.add(blanks[index % blanks.size].text) }
     text.add(piece)
   }
@@ -40,15 +40,15 @@ fn decisions(found: hardwrap.Unwrapped) -> List<(Int, hardwrap.JoinKind)> {
   found.joins.map(join => (join.line, join.kind))
 }
 
-test "a page gets the same joins, whichever spaces it's laid out with" (
+test "a text gets the same joins, whichever spaces it's laid out with" (
   passages: [Passage],
   blanks: Blanks,
   has_byte_order_mark: Bool,
 ) {
-  page = passages.map(passage => passage.text).join("\n\n")
-  text = "{if has_byte_order_mark { "\u{feff}" } else { "" }}{fill_in(page, blanks)}"
+  marked = passages.map(passage => passage.text).join("\n\n")
+  text = "{if has_byte_order_mark { "\u{feff}" } else { "" }}{fill_in(marked, blanks)}"
   found = hardwrap.unwrap(text)
-  plain = hardwrap.unwrap(fill_in(page, [:plain]))
+  plain = hardwrap.unwrap(fill_in(marked, [:plain]))
   expect found.width == plain.width
   expect decisions(found) == decisions(plain)
   expect hardwrap.restore(found.text, found.joins) == text

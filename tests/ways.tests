@@ -1,24 +1,43 @@
-// Lets a test ask the same of all three ways to unwrap.
+// The ways for a test to unwrap. Each also expects that its result restores, and that the reported
+// passages give the same result again. In the text that they're given, ^ stands for a form feed.
 
-import hardwrap { JoinKind, Unwrapped, Width, WordList }
+import hardwrap { JoinKind, Passage, Unwrapped, Width, WordList }
 
-// Unwraps the text in each way, and expects that they agree and that the result restores. A ^
-// stands for a form feed.
+// Estimates the width if there's none.
+pub fn unwrap_at(marked: Str, width: Width?, listed: [Str] = []) -> Unwrapped {
+  (text, words) = (fed(marked), WordList(listed))
+  checked(hardwrap.unwrap(text, words, width), text, words)
+}
+
+pub fn unwrap_estimated(marked: Str) -> Unwrapped { unwrap_at(marked, none) }
+
+pub fn unwrap_found(marked: Str, listed: [Str] = []) -> Unwrapped {
+  (text, words) = (fed(marked), WordList(listed))
+  checked(hardwrap.unwrap_finding_passages(text, words), text, words)
+}
+
+// Each pair is a passage's first line and its width.
+pub fn unwrap_given(marked: Str, pairs: [(Int, Width)], listed: [Str] = []) -> Unwrapped {
+  (text, words) = (fed(marked), WordList(listed))
+  given = pairs.map(((first_line, width)) => Passage { first_line, width })
+  found = hardwrap.unwrap_with_passages(text, given, words)
+  expect found.passages == given
+  checked(found, text, words)
+}
+
+// Expects that all three ways agree.
 pub fn unwrap_each_way(marked: Str, listed: [Str] = []) -> Unwrapped {
   found = unwrap_at(marked, none, listed)
-  expect hardwrap.unwrap_finding_passages(fed(marked), WordList(listed)) == found
+  expect unwrap_found(marked, listed) == found
   found
 }
 
-// The same, for the two ways that can be given a width.
-pub fn unwrap_at(marked: Str, width: Width?, listed: [Str] = []) -> Unwrapped {
-  (text, words) = (fed(marked), WordList(listed))
-  found = hardwrap.unwrap(text, words, width)
-  given = hardwrap.unwrap_with_passages(text, found.passages, words) catch _ {
+fn checked(found: Unwrapped, text: Str, words: WordList) -> Unwrapped {
+  again = hardwrap.unwrap_with_passages(text, found.passages, words) catch _ {
     panic("they were reported")
   }
 
-  expect given == found and hardwrap.restore(found.text, found.joins) == text
+  expect again == found and hardwrap.restore(found.text, found.joins) == text
   found
 }
 

@@ -30,7 +30,7 @@ test "a word that's split around a page number is still one word" {
   above = "The clerk said that he would look after the day-\n\n12\n^"
   rest = each("to-day costs, and so he wrote to the council to-", "to-")
   found = unwrap_at("{above}{rest}\nday.", rest.size, ["today", "day-to-day"])
-  expect found.joins.map(join => join.kind)
+  expect kinds(found)
     == [if rest == "to-" { JoinKind.hyphen_kept(:word_list) } else { :hyphen_dropped(:word_list) }]
 }
 
