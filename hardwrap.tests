@@ -1,11 +1,5 @@
 import ./samples { harbor, wrap }
-
-// Puts a passage between two wrapped paragraphs, and returns what unwrapping makes of it.
-fn among_prose(passage: Str, width: Int = 50) -> Text {
-  text = unwrap("{wrap(harbor, width)}\n\n{passage}\n\n{wrap(harbor, width)}").text
-  rest = text.strip_prefix("{harbor}\n\n") else panic("the first paragraph wasn't rejoined")
-  rest.strip_suffix("\n\n{harbor}") else panic("the last paragraph wasn't rejoined")
-}
+import ./tests/frames { among_prose }
 
 test "paragraphs come back from any width and any line ending" {
   wrapped = wrap(harbor, each(22..140))
@@ -181,65 +175,6 @@ test "a word list can be passed in" {
   expect unwrap(text, WordList("cat\nco-op\n".lines())).joins[0].kind == :hyphen_kept(:word_list)
 }
 
-test "a table as wide as the prose is left as it was" {
-  passage = """
-    The ledger for the last week of the year shows all
-    boat      owner          what it brought to market
-    gull      Ann Reed       herring and a few lobster
-    tern      Bob Reed       nothing but some old rope
-    and there the harbor master's pencil had run out.
-    """
-
-  expect among_prose(passage) == passage
-}
-
-const sonnet = """
-  When to the sessions of sweet silent thought
-  I summon up remembrance of things past,
-  I sigh the lack of many a thing I sought,
-  And with old woes new wail my dear time's waste:
-  """
-
-const couplet = """
-  So long as men can breathe or eyes can see,
-  So long lives this, and this gives life to thee.
-  """
-
-const blank_verse = """
-  Of Man's first disobedience, and the fruit
-  Of that forbidden tree whose mortal taste
-  Brought death into the World, and all our woe,
-  """
-
-const free_verse = """
-  the fog comes in
-  over the harbor wall and the boats and the nets
-  and stays
-  like a guest who has forgotten where he lives
-  or why
-  """
-
-test "verse is left as it was, by itself or among prose of about its width" {
-  poem = each(sonnet, couplet, blank_verse, free_verse)
-  expect unwrap(poem).text == poem
-  expect among_prose(poem, each(40..60)) == poem
-}
-
-test "verse needs no blank line to set it off" {
-  text = "{wrap(harbor, 50)}\n{sonnet}\n{wrap(harbor, 50)}"
-  expect unwrap(text).text == "{harbor}\n{sonnet}\n{harbor}"
-}
-
-test "prose in capitals isn't verse" {
-  expect unwrap(wrap(harbor.upper_ascii(), 50)).text == harbor.upper_ascii()
-}
-
-test "a greeting or an unmarked list doesn't make verse of the prose beside it" {
-  sentence = "thanks for the ledger, which came this morning\nalong with these:"
-  passage = each("hi ann,\n{sentence}", "{sentence}\neggs\nmilk\nbread")
-  expect among_prose(passage) == passage.replace("morning\n", "morning ")
-}
-
 test "Japanese is joined without spaces, and Korean with them" {
   japanese = "吾輩は猫である。名前はまだ無い。どこ\nで生れたかとんと見当がつかぬ。何でも\n薄暗い所で泣いていた。"
   expect unwrap("{japanese}\n次の段落。").paragraphs() == [japanese.replace("\n", ""), "次の段落。"]
@@ -298,15 +233,6 @@ test "no break is removed where the next word would clearly have fit" (
   }
 }
 
-test "verse that is indented with no-break spaces is left as it was" {
-  poem = sonnet.replace("\nI s", "\n\u{a0}\u{a0}I s")
-  expect unwrap(poem).text == poem
-}
-
-test "verse that follows a byte order mark is left as it was" {
-  expect unwrap("\u{feff}{sonnet}").text == "\u{feff}{sonnet}"
-}
-
 test "a table that is spaced with ideographic spaces is left as it was" {
   rows =
     "品名~~~~産地~~~~値段\nにしん~~~北海道~~~百円\nたら~~~~青森県~~~千円".replace("~", "\u{3000}")
@@ -323,13 +249,6 @@ test "a split word is mended across no-break spaces" {
     == "the harbor wall"
 }
 
-test "a table whose rows are all of one width isn't taken for justified prose" {
-  rule = "=".repeat(29)
-  rows = "herring                    12\ncod                         7"
-  ledger = each("{rule}\n{rows}\n{rule}", "{rows}\nsmoked haddock and kippers 12\nTable 1")
-  expect unwrap(ledger).text.contains("{rows}\n")
-}
-
 test "a list keeps its lines with a word processor's bullets, or in another script" {
   marker = each("o ", "\u{f0b7} ", "➢ ", "[ ] ", "б) ", "1.) ", "1.")
   list = "{marker}Check the nets for holes and mend them all\n{marker}Fill the water casks"
@@ -340,23 +259,6 @@ test "a Japanese list keeps its lines" {
   marker = each("・", "１．", "（１）", "①", "一、")
   list = "{marker}網に穴がないか調べて繕うこと\n{marker}樽に港の井戸の水を満たすこと"
   expect unwrap(list).text == list
-}
-
-test "verse is left as it was under a speaker's name, or above its author's" {
-  poem = "{blank_verse}\nWith loss of Eden, till one greater Man"
-  passage = each("ADAM\n{poem}", "as the poet says:\n{poem}", "{poem}\nMILTON")
-  expect unwrap(passage).text == passage
-}
-
-test "verse is left as it was if a line starts with a number or punctuation" {
-  poem = each(
-    "¿Qué es la vida? Un frenesí.\n¿Qué es la vida? Una ilusión,\nUna sombra, una ficción,\nY el mayor bien es pequeño;",
-    "1. O God, our help in ages past,\nOur hope for years to come,\nOur shelter from the stormy blast,\nAnd our eternal home.",
-    sonnet.replace("I sigh", "—I sigh"),
-  )
-
-  expect unwrap(poem).text == poem
-  expect among_prose(poem, 36) == poem
 }
 
 test "Chinese is joined without spaces at its quotes, ellipses and stops" {
@@ -398,17 +300,6 @@ test "the commas of numbers and of speech don't make rows" {
   )
 
   expect_join(text, text.replace("\n", " "), :spaced)
-}
-
-test "a stanza is still verse if two of its lines look like comma-separated rows" {
-  poem = """
-    Red,white,and blue the flags along the quay,
-    Gull,tern,and skua crying over all
-    The boats that wait upon the turning tide
-    To take them out beyond the harbor wall.
-    """
-
-  expect unwrap(poem).text == poem
 }
 
 test "a split word is looked up without its footnote's number" {
