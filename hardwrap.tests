@@ -1,88 +1,4 @@
-import ./samples { harbor, wrap }
-import ./tests/frames { among_prose }
-
-test "paragraphs come back from any width and any line ending" {
-  wrapped = wrap(harbor, each(22..140))
-  ending = each("\n", "\r\n", "\r")
-  found = unwrap("{wrapped}\n\n{wrapped}\n".replace("\n", ending))
-  expect found.text == "{harbor}{ending}{ending}{harbor}{ending}"
-  expect found.paragraphs() == [harbor, harbor]
-  expect found.joins.size == 2 * wrapped.count("\n")
-}
-
-test "two lines are enough to go on" {
-  expect unwrap("The meeting is next week in\nLondon.").text
-    == "The meeting is next week in London."
-}
-
-test "text that wasn't wrapped is left alone" {
-  text = each("", "\n", "eggs\nmilk\nbread", "{harbor}\n{harbor}\n")
-  expect unwrap(text) == Unwrapped { text, joins: [], width: none }
-}
-
-test "a text that has a width is one passage" {
-  longest = wrap(harbor, 60).lines().map(line => line.size).max() else panic("there are lines")
-  expect unwrap(wrap(harbor, 60)).passages == [Passage { first_line: 1, width: longest }]
-  expect unwrap(each("", "Yes.\n"), width: 40).passages == [Passage { first_line: 1, width: 40 }]
-}
-
-test "a word clearly fits when a sixth of the width would be left over" {
-  text = "one two three four\nfive six"  // "five" would end at column 23.
-  expect unwrap(text, width: 27).text == "one two three four five six"
-  expect unwrap(text, width: each(28, Int.max_value())).text == text
-}
-
-test "a given width can be narrower than any that is estimated" {
-  expect unwrap("to be or\nnot to be", width: 9).text == "to be or not to be"
-}
-
-test "a greeting, an address and a signature keep their lines" {
-  letter = "Dear Ann,\n{wrap(harbor, 72)}\nYours,\nBob Reed\n12 Quay Street\n-- \nbob"
-  expect unwrap(letter).text == "Dear Ann,\n{harbor}\nYours,\nBob Reed\n12 Quay Street\n-- \nbob"
-}
-
-test "a sentence that ends with a little room to spare ends its paragraph" {
-  passage = "The boats had all come in before the storm.\nA week went by."
-  expect among_prose(passage) == passage
-}
-
-test "an indent starts a paragraph, even after a full line" {
-  passage =
-    "  The boats were all tied up along the quay by\nSunday, and nobody went out again until "
-      + "the thaw.\n  Spring came late."
-  expect among_prose(passage) == passage.replace("by\n", "by ")
-}
-
-test "a line that is far too long keeps the breaks on both sides" {
-  passage = "The boats were all tied up along the quay, and\n{harbor}\nthat was that."
-  expect among_prose(passage) == passage
-}
-
-test "each list item keeps its line, and gets its own wrapped lines back" {
-  list = """
-    Before the boats go out, somebody has to do these:
-    1. Check the nets for holes, and mend any that are
-       larger than a hand.
-    2. Fill the water casks from the pump on the quay
-    - and see that the lamps all have oil enough too
-    Then they may go.
-    """
-
-  expect among_prose(list) == list.replace("are\n   larger", "are larger")
-}
-
-test "a mail's header and quotes are left alone" {
-  mail = """
-    From: Ann Reed, on behalf of the harbor committee
-    Subject: What everybody owes for the winter season
-
-    > The boats were all tied up along the quay, and
-    > nobody went out again until the thaw had come on
-    that is so
-    """
-
-  expect among_prose(mail) == mail
-}
+import ./samples { SmallWidth, harbor, wrap }
 
 // Pieces that make a generated text look enough like a real one for its lines to be joined.
 table Piece | text: Str {
@@ -105,8 +21,6 @@ table Piece | text: Str {
   bullet    | "\n- "
   number    | "\n1. "
 }
-
-type SmallWidth = Int where 1 <= it <= 40
 
 fn ink(text: Str) -> List<Char> {
   text.char_list().filter(c => not c.is_space() and c is not '-' | '\u{ad}')
@@ -175,18 +89,6 @@ test "a word list can be passed in" {
   expect unwrap(text, WordList("cat\nco-op\n".lines())).joins[0].kind == :hyphen_kept(:word_list)
 }
 
-test "Japanese is joined without spaces, and Korean with them" {
-  japanese = "吾輩は猫である。名前はまだ無い。どこ\nで生れたかとんと見当がつかぬ。何でも\n薄暗い所で泣いていた。"
-  expect unwrap("{japanese}\n次の段落。").paragraphs() == [japanese.replace("\n", ""), "次の段落。"]
-  korean = "모든 인간은 태어날 때부터\n자유로우며 동등하다."
-  expect unwrap(korean).text == korean.replace("\n", " ")
-}
-
-test "a list of long links keeps its lines" {
-  links = "https://example.org/harbor/ledger\nhttps://example.org/harbor/boats"
-  expect among_prose(links) == links
-}
-
 test "a result can be saved as JSON and restored later" {
   text = each("the har- \r\n  bor wall\nfell", "all the pre-\nand post-war")
   saved = json.decode<Unwrapped>(json.encode(unwrap(text)))
@@ -217,53 +119,6 @@ fn typeset(paragraph: Str, width: Int) -> Text {
 test "a typeset paragraph comes back from any width, given its words" {
   found = unwrap(typeset(harbor, each(22..100)), WordList(harbor.words().list()))
   expect found.text == harbor
-}
-
-type WordSize = Int where 1 <= it <= 9
-
-// This measures the lines for itself, since the proofs take the package's measurements as given.
-test "no break is removed where the next word would clearly have fit" (
-  sizes: [List<WordSize>],
-  width: SmallWidth,
-) {
-  rows = sizes.map(row => row.map(size => "é".repeat(size)).join(" "))
-  for join in unwrap(rows.join("\n"), width: width).joins {
-    spare = width - rows[join.line - 1].char_count() - 1 - sizes[join.line][0]
-    expect spare * 6 < width
-  }
-}
-
-test "a table that is spaced with ideographic spaces is left as it was" {
-  rows =
-    "品名~~~~産地~~~~値段\nにしん~~~北海道~~~百円\nたら~~~~青森県~~~千円".replace("~", "\u{3000}")
-  expect unwrap(rows).text == rows
-}
-
-test "an ideographic space starts a paragraph, even after a full line" {
-  first = "\u{3000}吾輩は猫である。名前はまだ無い。ど\nこで生れたかとんと見当がつかぬのだ。"
-  expect unwrap("{first}\n\u{3000}何でも薄暗い所で。").joins.map(join => join.line) == [1]
-}
-
-test "a split word is mended across no-break spaces" {
-  expect unwrap(each("the har-\u{a0}\nbor wall", "the har-\n\u{a0}\u{a0}bor wall")).text
-    == "the harbor wall"
-}
-
-test "a list keeps its lines with a word processor's bullets, or in another script" {
-  marker = each("o ", "\u{f0b7} ", "➢ ", "[ ] ", "б) ", "1.) ", "1.")
-  list = "{marker}Check the nets for holes and mend them all\n{marker}Fill the water casks"
-  expect unwrap(list, width: 46).text == list
-}
-
-test "a Japanese list keeps its lines" {
-  marker = each("・", "１．", "（１）", "①", "一、")
-  list = "{marker}網に穴がないか調べて繕うこと\n{marker}樽に港の井戸の水を満たすこと"
-  expect unwrap(list).text == list
-}
-
-test "Chinese is joined without spaces at its quotes, ellipses and stops" {
-  text = "他站在港口看着远处的渔船然后说：\n“今天的风浪太大我们不能出海了”\n于是大家都回到了村子里等待天晴，\n1945年的春天就这样过去了。"
-  expect unwrap(text).text == text.replace("\n", "")
 }
 
 test "a link keeps its hyphen, even without its scheme" {

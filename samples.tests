@@ -43,3 +43,20 @@ pub const short = "Send the bill to our clerk and\nhe will pay it."
 
 // A paragraph of these samples as it should come back.
 pub fn rejoined(paragraph: Str) -> Text { paragraph.replace("-\n", "").replace("\n", " ") }
+
+// A line that stops in mid-sentence.
+pub const full_line = "the boats were all tied up along the quay by"
+
+// The kinds of space that a line can be indented with.
+pub table Indent | text: Str {
+  space          | " "
+  tab            | "\t"
+  no_break       | "\u{a0}"
+  wide           | "\u{3000}"
+}
+
+pub type Indents = List<Indent> where it.size <= 3
+
+pub fn spell(indents: [Indent]) -> Text { indents.map(indent => indent.text).join("") }
+
+pub type SmallWidth = Int where 1 <= it <= 40

@@ -2,7 +2,15 @@
 
 import random
 import ../samples { harbor, wrap }
+import ./frames { among_prose }
 import ./ways { joined_lines, unwrap_at, unwrap_each_way }
+
+test "an indent starts a paragraph, even after a full line" {
+  passage =
+    "  The boats were all tied up along the quay by\nSunday, and nobody went out again until "
+      + "the thaw.\n  Spring came late."
+  expect among_prose(passage) == passage.replace("by\n", "by ")
+}
 
 const opening = """
     The clerk came down to the quay at dawn, and he found

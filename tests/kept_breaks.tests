@@ -1,188 +1,49 @@
-// The claim on kept breaks measures lines and recognizes most items with the package's own code.
-// These tests do both for themselves.
+// The breaks that stay in prose: beside a blank line, where the next word would have fit, and in
+// the parts of a letter or a mail. The claim on these measures lines with the package's own code,
+// so the drawn tests measure for themselves.
 
 import hardwrap
-import unicode
+import ../samples { Indents, SmallWidth, full_line, harbor, spell, wrap }
+import ./frames { among_prose }
 
-const full_line = "the boats were all tied up along the quay by"
-
-table Indent | text: Str {
-  space      | " "
-  tab        | "\t"
-  no_break   | "\u{a0}"
-  wide       | "\u{3000}"
+test "a word clearly fits when a sixth of the width would be left over" {
+  text = "one two three four\nfive six"  // "five" would end at column 23.
+  expect hardwrap.unwrap(text, width: 27).text == "one two three four five six"
+  expect hardwrap.unwrap(text, width: each(28, Int.max_value())).text == text
 }
 
-type Indents = List<Indent> where it.size <= 3
-
-fn spell(indents: [Indent]) -> Text { indents.map(indent => indent.text).join("") }
-
-// Whether the break after a full line is kept. Without a reason to keep it, it's taken out.
-fn is_kept_before(next: Str, ending: Str = "\n") -> Bool {
-  found = hardwrap.unwrap("{full_line}{ending}{next}", width: full_line.size + 2)
-  not found.joins.any(join => join.line == 1)
+test "a greeting, an address and a signature keep their lines" {
+  letter = "Dear Ann,\n{wrap(harbor, 72)}\nYours,\nBob Reed\n12 Quay Street\n-- \nbob"
+  expect hardwrap.unwrap(letter).text
+    == "Dear Ann,\n{harbor}\nYours,\nBob Reed\n12 Quay Street\n-- \nbob"
 }
 
-test "a full line is joined to prose, even if that starts a little like an item" {
-  next = each("noon", "1984. Then", "-5 degrees", "2.1 million", "e.g. this", "Note: it rained")
-  expect not is_kept_before(next, each("\n", "\r\n", "\r"))
+test "a sentence that ends with a little room to spare ends its paragraph" {
+  passage = "The boats had all come in before the storm.\nA week went by."
+  expect among_prose(passage) == passage
 }
 
-test "a word or a figure isn't a marker, in any script" {
-  expect not is_kept_before(
-    each(
-      "o barco",
-      "-- and so",
-      "1.5km off",
-      "U.S. ships",
-      "да. Потом",
-      "一人で",
-      "3.5倍に",
-      "船、網",
-    )
-  )
+test "a line that is far too long keeps the breaks on both sides" {
+  passage = "The boats were all tied up along the quay, and\n{harbor}\nthat was that."
+  expect among_prose(passage) == passage
 }
 
-test "a break is kept before each field of a header" {
-  expect is_kept_before("From: Ann\nReply-To: Bob")
+test "a mail's header and quotes are left alone" {
+  mail = """
+    From: Ann Reed, on behalf of the harbor committee
+    Subject: What everybody owes for the winter season
+
+    > The boats were all tied up along the quay, and
+    > nobody went out again until the thaw had come on
+    that is so
+    """
+
+  expect among_prose(mail) == mail
 }
 
-type Number = Int where 0 <= it <= 999
-type Letter = Int where 0 <= it < 17
-
-// Each of these is followed in Unicode by the rest of its digits or letters.
-table Digits | zero: Char {
-  ascii      | '0'
-  arabic     | '٠'
-  devanagari | '०'
-  fullwidth  | '０'
-}
-
-table Alphabet | first: Char {
-  latin        | 'a'
-  late_latin   | 'j'
-  greek        | 'α'
-  cyrillic     | 'а'
-  hebrew       | 'א'
-  kana         | 'ア'
-}
-
-fn char_after(first: Char, steps: Int) -> Char {
-  Char.of(u32(Int(first) + steps)) else panic("no surrogate is drawn")
-}
-
-fn Digits.spell(self, number: Number) -> Text {
-  "{number}".char_list().map(digit => "{char_after(@zero, Int(digit) - Int('0'))}").join("")
-}
-
-table Roman {
-  ii
-  iv
-  ix
-  xiv
-  xxxviii
-}
-
-type Label =
-  | number(Digits, Number)
-  | outline(Number, Number)
-  | inserted(Number, Letter)
-  | letter(Alphabet, Letter)
-  | roman(Roman)
-
-type Marker = bullet(Bullet) | labeled(Label, Brackets, Bool) | section(Number, Number)
-
-table Bullet  | text: Str {
-  hyphen      | "-"
-  star        | "*"
-  plus        | "+"
-  en_dash     | "–"
-  em_dash     | "—"
-  disc        | "•"
-  ring        | "◦"
-  triangle    | "‣"
-  bar         | "⁃"
-  square      | "▪"
-  big_disc    | "●"
-  big_ring    | "○"
-  block       | "■"
-  dot         | "·"
-  minus       | "−"
-  typeset     | "\u{2010}"
-  operator    | "∙"
-  letter_o    | "o"
-  two_hyphens | "--"
-  typed_arrow | "->"
-  typed_box   | "[ ]"
-}
-
-table Brackets | open: Str | close: Str {
-  stop         | ""        | "."
-  half         | ""        | ")"
-  round        | "("       | ")"
-  square       | "["       | "]"
-  both         | ""        | ".)"
-  wide_stop    | ""        | "．"
-  wide_round   | "（"      | "）"
-}
-
-fn Label.text(self) -> Text {
-  match self {
-    :number(digits, number) => digits.spell(number)
-    :inserted(number, letter) => "{number}{char_after('a', letter)}"
-    :outline(major, minor) => "{major}.{minor}"
-    :letter(alphabet, letter) => "{char_after(alphabet.first, letter)}"
-    :roman(numeral) => numeral.name
-  }
-}
-
-fn Marker.text(self) -> Text {
-  match self {
-    :bullet(bullet) => bullet.text
-    :labeled(label, brackets, is_upper) => {
-      text = "{brackets.open}{label.text()}{brackets.close}"
-      if is_upper { unicode.upper(text) } else { text }
-    }
-    :section(major, minor) => "{major}.{minor}"
-  }
-}
-
-// An indent by itself would keep the break, so the line above is an item that this could hang from.
-fn is_taken_for_item(line: Str) -> Bool {
-  hardwrap.unwrap("- {full_line}\n{line}", width: full_line.size + 2).joins.is_empty()
-}
-
-test "a break is kept before any list item" (indents: Indents, marker: Marker, gap: Indent) {
-  expect is_taken_for_item("{spell(indents)}{marker.text()}{gap.text}Nets")
-}
-
-// These are Unicode's arrows, circled numbers, shapes, symbols and dingbats, and the private codes
-// that a word processor gives to the bullets in its symbol fonts.
-test "any picture can be a bullet" {
-  (first, last) =
-    each((0x2190, 0x21ff), (0x2460, 0x24ff), (0x25a0, 0x27bf), (0x2b00, 0x2bff), (0xf020, 0xf0ff))
-  for code in first..=last { expect is_taken_for_item("{char_after('\u{0}', code)} nets") }
-}
-
-test "a number needs no space before a capital, or before Chinese or Japanese" (
-  digits: Digits,
-  number: Number,
-  brackets: Brackets,
-) {
-  expect is_taken_for_item(
-    "{brackets.open}{digits.spell(number)}{brackets.close}{each("Nets", "網を繕う")}"
-  )
-}
-
-test "hyphens need no space before a capital" { expect is_taken_for_item(each("-Nets", "--Nets")) }
-
-test "the markers of Chinese and Japanese need no space" {
-  marker = each("・", "※", "●", "②", "1、", "一、", "十二、", "（三）", "(四)")
-  expect is_taken_for_item("{marker}網を繕う")
-}
-
-test "a break is kept before an item that has no-break spaces around its marker" {
-  expect is_kept_before(each("\u{a0}\u{a0}- nets", "-\u{a0}nets", "1.\u{a0}nets", "\u{3000}• nets"))
+test "a list of long links keeps its lines" {
+  links = "https://example.org/harbor/ledger\nhttps://example.org/harbor/boats"
+  expect among_prose(links) == links
 }
 
 test "a break is kept on both sides of any blank line" (blank: Indents) {
@@ -239,5 +100,19 @@ test "a break is kept just when the next word would leave a sixth of the width" 
   for width in column..=needed * 6 / 5 + 2 {
     clearly_fits = (width - needed) * 6 >= width
     expect hardwrap.unwrap(text, width: width).joins.is_empty() == clearly_fits
+  }
+}
+
+type WordSize = Int where 1 <= it <= 9
+
+// This measures the lines for itself, since the proofs take the package's measurements as given.
+test "no break is removed where the next word would clearly have fit" (
+  sizes: [List<WordSize>],
+  width: SmallWidth,
+) {
+  rows = sizes.map(row => row.map(size => "é".repeat(size)).join(" "))
+  for join in hardwrap.unwrap(rows.join("\n"), width: width).joins {
+    spare = width - rows[join.line - 1].char_count() - 1 - sizes[join.line][0]
+    expect spare * 6 < width
   }
 }

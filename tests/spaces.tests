@@ -2,6 +2,22 @@
 
 import hardwrap
 
+test "a table that is spaced with ideographic spaces is left as it was" {
+  rows =
+    "品名~~~~産地~~~~値段\nにしん~~~北海道~~~百円\nたら~~~~青森県~~~千円".replace("~", "\u{3000}")
+  expect hardwrap.unwrap(rows).text == rows
+}
+
+test "an ideographic space starts a paragraph, even after a full line" {
+  first = "\u{3000}吾輩は猫である。名前はまだ無い。ど\nこで生れたかとんと見当がつかぬのだ。"
+  expect hardwrap.unwrap("{first}\n\u{3000}何でも薄暗い所で。").joins.map(join => join.line) == [1]
+}
+
+test "a split word is mended across no-break spaces" {
+  expect hardwrap.unwrap(each("the har-\u{a0}\nbor wall", "the har-\n\u{a0}\u{a0}bor wall")).text
+    == "the harbor wall"
+}
+
 // Each ~ is a blank of two columns.
 table Passage | text: Str {
   indented    | "~The boats were all tied up at the quay by\nSunday, and none went out until the thaw.\n~Spring came."

@@ -3,6 +3,19 @@
 import hardwrap
 import unicode
 
+test "Japanese is joined without spaces, and Korean with them" {
+  japanese = "吾輩は猫である。名前はまだ無い。どこ\nで生れたかとんと見当がつかぬ。何でも\n薄暗い所で泣いていた。"
+  expect hardwrap.unwrap("{japanese}\n次の段落。").paragraphs()
+    == [japanese.replace("\n", ""), "次の段落。"]
+  korean = "모든 인간은 태어날 때부터\n자유로우며 동등하다."
+  expect hardwrap.unwrap(korean).text == korean.replace("\n", " ")
+}
+
+test "Chinese is joined without spaces at its quotes, ellipses and stops" {
+  text = "他站在港口看着远处的渔船然后说：\n“今天的风浪太大我们不能出海了”\n于是大家都回到了村子里等待天晴，\n1945年的春天就这样过去了。"
+  expect hardwrap.unwrap(text).text == text.replace("\n", "")
+}
+
 table Phrase    | text: Str {
   chinese       | "今天的风浪太大"
   japanese      | "吾輩は猫である"
