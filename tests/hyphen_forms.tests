@@ -1,7 +1,51 @@
-// Where a hyphen's form settles its join, these try every kind of character on each side of it.
+// The hyphens whose form settles their join, and the suspended ones. Most of these try every kind
+// of character on each side.
 
 import hardwrap { JoinKind, WordList }
 import unicode
+import ./ways { expect_join }
+
+test "a non-breaking hyphen is kept, and gains no space" {
+  text = "The clerk kept the books of the fish co\u{2011}\nop for many years."
+  expect_join(text, text.replace("\n", ""), :hyphen_kept(:form))
+  expect_join(text, text.replace("\n", ""), :hyphen_kept(:form), ["coop"])
+}
+
+test "a hyphen that's repeated on the next line isn't doubled" {
+  expect_join(
+    "Ela saiu de casa cedo com o seu guarda-\n-chuva novo.",
+    "Ela saiu de casa cedo com o seu guarda-chuva novo.",
+    :hyphen_dropped(:form),
+  )
+}
+
+test "a number after a hyphen is no footnote" {
+  expect_join(
+    "The clerk asked the town about its COVID-\n19 rules.",
+    "The clerk asked the town about its COVID-19 rules.",
+    :hyphen_kept(:form),
+    width: 41,
+  )
+}
+
+test "a hyphen that's taken to be suspended is reported" {
+  text = each(
+    "The fleet sailed out at dawn and ran in-\nto well-known waters by noon.",
+    "The clerk kept the books of all the 10-\nand 12-ton boats.",
+    "The clerk kept the books of all the 10-\nand 12\u{2011}ton boats.",
+  )
+
+  expect_join(text, text.replace("\n", " "), :hyphen_suspended)
+}
+
+test "a spelling outranks the guess that a hyphen is suspended" {
+  expect_join(
+    "The fleet sailed out at dawn and ran in-\nto well-known waters by noon.",
+    "The fleet sailed out at dawn and ran into well-known waters by noon.",
+    :hyphen_dropped(:word_list),
+    ["into"],
+  )
+}
 
 table Side      | text: Str   | is_letter: Bool | is_digit: Bool {
   lower         | "co"        | true            | false
@@ -86,4 +130,22 @@ test "no hyphen is taken for a repeat in an address, or among three" {
 test "a soft or a non-breaking hyphen is no repeat" {
   expect join("co-", "\u{ad}op", "co-op") == (:hyphen_kept(:document), "co-\u{ad}op")
   expect join("co\u{2011}", "-op") == (:spaced, "co\u{2011} -op")
+}
+
+// Tries a letter and a digit at each place in "ab-cde".
+test "digits keep a hyphen by its form, unless they only trail the second half's letters" {
+  head = "{each("a", "1")}{each("b", "2")}"
+  tail = "{each("c", "3")}{each("d", "4")}{each("e", "5")}"
+  text = "the town knew of the {head}-\n{tail} line\n\n{head}{tail} {head}{tail[..2]} {head}{tail[..1]} {head}"
+  is_looked_up = head == "ab" and tail is "cde" | "cd5" | "c45"
+  kind: JoinKind = if is_looked_up { :hyphen_dropped(:document) } else { :hyphen_kept(:form) }
+  expect hardwrap.unwrap(text, width: 24).joins.map(join => join.kind) == [kind]
+}
+
+// No typesetter splits a word of these scripts with a hyphen.
+test "a hyphen beside a Chinese, Japanese or Korean letter is never dropped" {
+  letter = each("京", "𠮷", "ん", "ン", "ー", "울")
+  (head, tail) = each((letter, letter), (letter, "net"), ("net", letter))
+  text = "the town knew of the {head}-\n{tail} line\n\n{head}{tail}"
+  expect hardwrap.unwrap(text, width: 24).text == text.replace("-\n", "-")
 }

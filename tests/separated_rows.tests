@@ -1,9 +1,31 @@
-// The claim on comma-separated rows counts separators with the package's own code. These tests
-// build lines from pieces whose separators were counted by hand.
+// The claim on comma-separated rows counts separators with the package's own code. The drawn
+// tests build lines from pieces whose separators were counted by hand.
 
 import hardwrap { Width }
 import unicode
-import ./ways { joined_lines }
+import ./ways { expect_join, joined_lines }
+
+test "comma-separated rows are left as they were" {
+  rows = """
+    name,boat,owed,paid on,remarks about it
+    Ann Lee,Petrel,120,4 May,paid in coins
+    Bo Chan,Skua,75,11 May,still owes ice
+    """
+
+  text = rows.replace(",", each(",", ";"))
+  found = if each(true, false) { hardwrap.unwrap(text, width: 40) } else { hardwrap.unwrap(text) }
+  expect found.text == text and found.joins.is_empty()
+  expect hardwrap.restore(found.text, found.joins) == text
+}
+
+test "the commas of numbers and of speech don't make rows" {
+  text = each(
+    "The town took 1,200,000 fish in May and\nsold some 1,150,000 of them.",
+    "\"Yes,\" said Ann. \"No,\" said Bo, and then\ncame \"Well,\" and \"Maybe,\" from Cy.",
+  )
+
+  expect_join(text, text.replace("\n", " "), :spaced)
+}
 
 // Each ~ is a comma or a semicolon.
 table Piece       | text: Str    | separators: Int {

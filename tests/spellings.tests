@@ -1,8 +1,59 @@
-// The proofs take the counting of spellings as given. This draws a document, and counts what it put
-// there, so it shares nothing with the code.
+// Split words that are mended by a spelling in the document or the word list.
 
 import hardwrap { JoinKind, WordList }
 import unicode
+import ../samples { harbor }
+import ./ways { expect_join }
+
+test "a word list can be passed in" {
+  text = "They all bought shares in the co-\nop last spring."
+  expect hardwrap.unwrap(text, WordList(["co-op"])).text
+    == "They all bought shares in the co-op last spring."
+  expect hardwrap.unwrap(text, WordList("cat\nco-op\n".lines())).joins[0].kind
+    == :hyphen_kept(:word_list)
+}
+
+test "a split word is looked up without its footnote's number" {
+  asked = "The clerk asked the town for more"
+  expect_join(
+    "{asked} infor-\nmation1 but no information came.",
+    "{asked} information1 but no information came.",
+    :hyphen_dropped(:document),
+  )
+
+  text = "{asked} infor-\nmation12 but none came."
+  expect_join(text, "{asked} information12 but none came.", :hyphen_dropped(:word_list), [
+    "information",
+  ])
+
+  expect_join(text, "{asked} infor-mation12 but none came.", :hyphen_kept(:guess))
+}
+
+// Fills each line to the brim, splitting words wherever two letters are left on both sides.
+fn typeset(paragraph: Str, width: Int) -> Text {
+  var text = "", line = ""
+  for word in paragraph.words() {
+    room = width - line.size - 2
+    if line.is_empty() {
+      line = word
+    } else if line.size + 1 + word.size <= width {
+      line.add(" {word}")
+    } else if 2 <= room <= word.size - 3 {
+      text.add("{line} {word[..room]}-\n")
+      line = word[room..]
+    } else {
+      text.add("{line}\n")
+      line = word
+    }
+  }
+
+  text + line
+}
+
+test "a typeset paragraph comes back from any width, given its words" {
+  found = hardwrap.unwrap(typeset(harbor, each(22..100)), WordList(harbor.words().list()))
+  expect found.text == harbor
+}
 
 table Halves | head: Str      | tail: Str {
   plain      | "co"           | "op"
@@ -61,6 +112,8 @@ fn Mention.line(self) -> Text {
   "{@place.start}{@setting.before}{if @is_upper { unicode.upper(word) } else { word }}{@setting.after}\n\n"
 }
 
+// The proofs take the counting of spellings as given. This draws a document, and counts what it put
+// there, so it shares nothing with the code.
 test "a split word is spelled as the document spells it, or else as the word list does" (
   split: Halves,
   setting: Setting,
@@ -117,43 +170,4 @@ test "a split word is spelled as the document spells it, or else as the word lis
   expect join.kind
     == if is_real { JoinKind.hyphen_kept(evidence) } else { :hyphen_dropped(evidence) }
   expect found.text == "{above}{opening}{if is_real { hyphen } else { "" }}{closing}\n\n{below}"
-}
-
-// Tries a letter and a digit at each place in "ab-cde".
-test "digits keep a hyphen by its form, unless they only trail the second half's letters" {
-  head = "{each("a", "1")}{each("b", "2")}"
-  tail = "{each("c", "3")}{each("d", "4")}{each("e", "5")}"
-  text = "the town knew of the {head}-\n{tail} line\n\n{head}{tail} {head}{tail[..2]} {head}{tail[..1]} {head}"
-  is_looked_up = head == "ab" and tail is "cde" | "cd5" | "c45"
-  kind: JoinKind = if is_looked_up { :hyphen_dropped(:document) } else { :hyphen_kept(:form) }
-  expect hardwrap.unwrap(text, width: 24).joins.map(join => join.kind) == [kind]
-}
-
-// No typesetter splits a word of these scripts with a hyphen.
-test "a hyphen beside a Chinese, Japanese or Korean letter is never dropped" {
-  letter = each("京", "𠮷", "ん", "ン", "ー", "울")
-  (head, tail) = each((letter, letter), (letter, "net"), ("net", letter))
-  text = "the town knew of the {head}-\n{tail} line\n\n{head}{tail}"
-  expect hardwrap.unwrap(text, width: 24).text == text.replace("-\n", "-")
-}
-
-test "a link comes back as it was, at whichever of its hyphens it was broken" {
-  scheme = each("", "http://", "https://www.", "www.", "ftp://ann@")
-  host = each("sea-wall.org", "old.sea-wall.co.uk", "sea-wall.example:8080")
-  path = each("/", "/harbor-master", "/harbor-master2", "/a.b/co-op.html?salt-cod#top-line")
-  (open, close) = each(("", ""), ("<", ">"), ("(", ")."))
-  link = "{open}{scheme}{host}{path}{close}"
-  solid = "seawall harbormaster coop saltcod topline"
-  for at, byte in link.bytes {
-    if byte != '-' { continue }
-    line = "the whole of the ledger can now be read at {link[..at + 1]}"
-    text = "{line}\n{link[at + 1..]} by all\n\n{solid}"
-    expect hardwrap.unwrap(text, width: line.size + 4).text == text.replace("-\n", "-")
-  }
-}
-
-test "a word is mended beside a slash or a stop that makes no link" {
-  word = each("and/or/har-\nbor", "e.g./har-\nbor", "har-\nbor/U.S./quay", "har-\nbor.Then/now")
-  text = "the whole town knew of the {word} there\n\nharbor"
-  expect hardwrap.unwrap(text, width: 34).text == text.replace("-\n", "")
 }

@@ -32,6 +32,12 @@ pub fn unwrap_each_way(marked: Str, listed: [Str] = []) -> Unwrapped {
   found
 }
 
+// Expects that two lines become one by this kind of join.
+pub fn expect_join(text: Str, joined: Str, kind: JoinKind, listed: [Str] = [], width: Width = 40) {
+  found = unwrap_at(text, width, listed)
+  expect found.text == joined and kinds(found) == [kind]
+}
+
 fn checked(found: Unwrapped, text: Str, words: WordList) -> Unwrapped {
   again = hardwrap.unwrap_with_passages(text, found.passages, words) catch _ {
     panic("they were reported")

@@ -1,7 +1,34 @@
-// Addresses that are split over more than two lines.
+// Links and mail addresses that are split at their hyphens, over any number of lines.
 
 import hardwrap { JoinKind }
 import ./ways { kinds, unwrap_at, unwrap_each_way }
+
+test "a link keeps its hyphen, even without its scheme" {
+  text =
+    "The ledger can be read at example.org/harbor-\nmaster by anybody. The harbormaster agreed."
+  expect hardwrap.unwrap(text).text == text.replace("\n", "")
+}
+
+test "a link comes back as it was, at whichever of its hyphens it was broken" {
+  scheme = each("", "http://", "https://www.", "www.", "ftp://ann@")
+  host = each("sea-wall.org", "old.sea-wall.co.uk", "sea-wall.example:8080")
+  path = each("/", "/harbor-master", "/harbor-master2", "/a.b/co-op.html?salt-cod#top-line")
+  (open, close) = each(("", ""), ("<", ">"), ("(", ")."))
+  link = "{open}{scheme}{host}{path}{close}"
+  solid = "seawall harbormaster coop saltcod topline"
+  for at, byte in link.bytes {
+    if byte != '-' { continue }
+    line = "the whole of the ledger can now be read at {link[..at + 1]}"
+    text = "{line}\n{link[at + 1..]} by all\n\n{solid}"
+    expect hardwrap.unwrap(text, width: line.size + 4).text == text.replace("-\n", "-")
+  }
+}
+
+test "a word is mended beside a slash or a stop that makes no link" {
+  word = each("and/or/har-\nbor", "e.g./har-\nbor", "har-\nbor/U.S./quay", "har-\nbor.Then/now")
+  text = "the whole town knew of the {word} there\n\nharbor"
+  expect hardwrap.unwrap(text, width: 34).text == text.replace("-\n", "")
+}
 
 test "a link that runs over three lines keeps its hyphens" {
   text = """
