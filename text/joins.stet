@@ -16,8 +16,8 @@ pub type JoinKind =
 fn JoinKind.adds_space(self) -> Bool { self is :spaced | :hyphen_suspended }
 
 // What decided whether a hyphen was real. Its :form decides if it's soft, non-breaking or repeated,
-// or isn't between two letters of a script that's hyphenated, or is in an address, or in a word
-// with digits that can't be a footnote's number.
+// or isn't between two letters of a script that's hyphenated, or is in an address, or is beside a
+// part with digits that can't be a footnote's number.
 pub type Evidence = form | document | word_list | guess
 
 // One line break that was taken out.
